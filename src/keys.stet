@@ -1,0 +1,59 @@
+// The keys of a telephone, and the numbers that are dialled with them.
+
+pub table Key | symbol: Ascii {
+  zero        | '0'
+  one         | '1'
+  two         | '2'
+  three       | '3'
+  four        | '4'
+  five        | '5'
+  six         | '6'
+  seven       | '7'
+  eight       | '8'
+  nine        | '9'
+  star        | '*'
+  hash        | '#'
+}
+
+// A number is a row of keys and never an integer, so 007 and 7 are different numbers.
+pub type Number = List<Key>
+
+pub fn Key.of_symbol(symbol: u8) -> Key? {
+  claim every key: Key { (result == key) == (key.symbol == symbol) }
+
+  Key.all.first_where(key => key.symbol == symbol)
+}
+
+// Returns none if the text has anything but keys in it.
+pub fn read_number(text: Str) -> Number? {
+  // Each character becomes the key that it shows.
+  claim if result is some(number) { is_spelled(number, text.bytes) }
+  claim if result is none {
+    any symbol in text.bytes { Key.of_symbol(symbol) is none }
+  }
+
+  var number = Number()
+  for symbol in text.bytes { number.push(try Key.of_symbol(symbol)) }
+  number
+}
+
+pub fn spell(number: [Key]) -> Text {
+  claim is_spelled(number, result.bytes)
+
+  var text = ""
+  for key in number { text.push(key.symbol) }
+  text
+}
+
+spec fn is_spelled(number: [Key], text: [u8]) -> Bool {
+  text.size == number.size and every at in 0..number.size { text[at] == number[at].symbol }
+}
+
+// A number that was read is printed just as it was written, with its leading zeros.
+pub proof fn prints_as_written(text: Str) {
+  claim if read_number(text) is some(number) { spell(number).bytes == text.bytes }
+}
+
+expect spell(try read_number("007*#")) == "007*#"
+expect read_number("007") != read_number("7")
+expect read_number("12a") is none
