@@ -1,6 +1,6 @@
 // Reads the text of a plan, and refuses one that a call couldn't safely follow.
 import ./patterns
-import ./plans { Context, ContextId, Plan, Rewrite, Rule, RuleId, Step }
+import ./plans { Context, ContextId, Plan, Rewrite, Rule, Step }
 import ./source { Statement }
 
 // A rule whose `}` hasn't come yet. `shortest` is the fewest keys that its number can have after
@@ -16,7 +16,7 @@ pub fn parse(text: Str) -> Plan {
   for statement in statements {
     if edit open_rule is some(open) {
       if statement.words is ["}"] {
-        add_rule(edit plan, contexts[contexts.size - 1].id, open.rule)
+        add_rule(edit plan.contexts[contexts[contexts.size - 1].id], open.rule)
         open_rule = none
       } else {
         open.add_step(plan, statement)
@@ -98,15 +98,13 @@ fn begin_rule(statement: Statement, word: Str, is_immediate: Bool) -> OpenRule {
   OpenRule { rule: Rule { pattern, is_immediate, line_number: statement.line_number }, shortest }
 }
 
-fn add_rule(edit plan: Plan, context: ContextId, take rule: Rule) {
+fn add_rule(edit context: Context, take rule: Rule) {
   if rule.goto is none and rule.steps.all(step => step is :rewrite(_)) {
     message = "this rule needs a try, an announce or a goto"
     fail source.Mistake { line_number: rule.line_number, message }
   }
 
-  plan.rules.push(rule)
-  id = RuleId.at(plan.rules, plan.rules.size - 1)
-  plan.contexts[context].rules.push(id)
+  context.rules.push(rule)
 }
 
 fn OpenRule.add_step(edit self, plan: Plan, statement: Statement) {

@@ -18,7 +18,7 @@ const nested = """
 fn reach(name: Str) -> Text {
   plan = parse(nested)
   context = plan.find_context(name) else panic("no such context")
-  patterns = plan.rules_in(context).map(id => plan.rules[id].pattern.text)
+  patterns = plan.rules_in(context).map(rule => rule.pattern.text)
   "{patterns.join(" ")} in {plan.timer_in(context)}"
 }
 
@@ -39,7 +39,7 @@ test "a context has its own rules, then those around it, and the nearest timer" 
 test "a rule keeps its steps in order" {
   plan =
     parse(`line a; context c { 0X immediate { strip 1; try a prefix 00; announce "Hi"; goto c } }`)
-  rule = plan.rules[0]
+  rule = plan.contexts[0].rules[0]
   expect rule.is_immediate and rule.goto == plan.find_context("c")
   expect rule.steps == [
     :rewrite(Rewrite { strip: 1 }),

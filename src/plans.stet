@@ -7,15 +7,14 @@ const default_timer = 4s
 
 pub type LineId = index of Plan.lines
 pub type ContextId = index of Plan.contexts
-pub type RuleId = index of Plan.rules
 
-pub data Plan { lines: List<Text> = [], contexts: List<Context> = [], rules: List<Rule> = [] }
+pub data Plan { lines: List<Text> = [], contexts: List<Context> = [] }
 
 pub data Context {
   name: Text,
   parent: ContextId? = none,
   timer: Duration? = none,
-  rules: List<RuleId> = [],
+  rules: List<Rule> = [],
 }
 
 pub data Rule {
@@ -58,8 +57,13 @@ fn Plan.enclosing(self, context: ContextId) -> List<ContextId> {
 }
 
 // The rules that a caller in this context can reach. Where several match, the first one wins.
-pub fn Plan.rules_in(self, context: ContextId) -> List<RuleId> {
-  @enclosing(context).flat_map(id => copy @contexts[id].rules)
+pub fn Plan.rules_in(self, context: ContextId) -> List<read Rule> {
+  var rules = List<read Rule>()
+  for id in @enclosing(context) {
+    for rule in @contexts[id].rules { rules.push(rule) }
+  }
+
+  rules
 }
 
 pub fn Plan.timer_in(self, context: ContextId) -> Duration {

@@ -1,0 +1,106 @@
+// Follows a number a key at a time, and decides whether its call goes now or waits.
+import ./keys { Key, Number }
+import ./patterns
+import ./plans { Rule }
+
+// `rules` is those of the caller's context, in order of precedence.
+pub type Dialling {
+  pub readonly rules: List<read Rule>,
+  pub readonly number: Number,
+  pub readonly possible: List<read Rule>,
+}
+  // A pattern is dropped exactly when the number can no longer become one that it matches.
+  claim @possible == @rules.filter(rule => rule.pattern.is_possible(@number))
+
+pub type Verdict =
+  | commit(read Rule)
+  | pause(read Rule, rivals: List<read Rule>)  // The number is whole, but a longer one could match.
+  | incomplete                                 // Only a longer number could match.
+  | no_match
+
+pub fn Dialling.new(take rules: List<read Rule>) -> Dialling {
+  claim result.number.is_empty() and result.rules == old rules
+
+  Dialling { rules, number: [], possible: rules }
+}
+
+pub fn Dialling.press(edit self, key: Key) {
+  claim @number == old @number + [key] and @rules == old @rules
+
+  prove every rule in @rules {
+    rule.pattern.is_possible(@number + [key])
+      == (rule.pattern.is_possible(@number) and rule.pattern.allows(@number.size, key))
+  } by {
+    patterns.one_more_key(rule.pattern, @number, key)
+  }
+
+  proof filter_twice(
+    @rules,
+    rule => rule.pattern.is_possible(@number),
+    rule => rule.pattern.allows(@number.size, key),
+    rule => rule.pattern.is_possible(@number + [key]),
+  )
+  @possible = @possible.filter(rule => rule.pattern.allows(@number.size, key))
+  @number.push(key)
+}
+
+pub fn Dialling.verdict(self, has_timer_expired: Bool) -> Verdict {
+  spec winner = @rules.first_where(rule => rule.pattern.matches(@number))
+  spec longer = @rules.filter(rule => rule.pattern.matches_longer(@number))
+  claim match result {
+    :commit(rule) =>
+      winner == rule and (longer.is_empty() or rule.is_immediate or has_timer_expired)
+    :pause(rule, rivals) => winner == rule
+      and rivals == longer
+      and not (longer.is_empty() or rule.is_immediate or has_timer_expired)
+    :incomplete => winner is none and not longer.is_empty()
+    :no_match => winner is none and longer.is_empty()
+  }
+
+  dialled = @number.size
+  prove every rule in @rules {
+    rule.pattern.matches_longer(@number)
+      == (rule.pattern.is_possible(@number) and rule.pattern.has_room_after(dialled))
+  } by {
+    patterns.room_means_longer(rule.pattern, @number)
+  }
+
+  proof filter_twice(
+    @rules,
+    rule => rule.pattern.is_possible(@number),
+    rule => rule.pattern.has_room_after(dialled),
+    rule => rule.pattern.matches_longer(@number),
+  )
+  rivals = @possible.filter(rule => rule.pattern.has_room_after(dialled))
+  whole = @possible.first_where(rule => rule.pattern.min_size() <= dialled)
+    else return if rivals.is_empty() { :no_match } else { :incomplete }
+  if rivals.is_empty() or whole.is_immediate or has_timer_expired {
+    :commit(whole)
+  } else {
+    :pause(whole, rivals)
+  }
+}
+
+// A caller who is partway through a number that the plan knows is never refused, and while the
+// timer runs, only an immediate rule can send them somewhere else.
+pub proof fn lets_the_caller_finish(dialling: Dialling, wanted: Rule, rest: [Key]) {
+  require dialling.rules.has(wanted), rest.size > 0, wanted.pattern.matches(dialling.number + rest)
+  claim match dialling.verdict(has_timer_expired: false) {
+    :commit(rule) => rule.is_immediate
+    :pause(_, rivals) => rivals.has(wanted)
+    :incomplete => true
+    :no_match => false
+  }
+}
+
+proof fn filter_twice<T: Exact>(
+  items: [T],
+  first: fn(T) -> Bool,
+  second: fn(T) -> Bool,
+  both: fn(T) -> Bool,
+) {
+  require every item in items { both(item) == (first(item) and second(item)) }
+  claim items.filter(first).filter(second) == items.filter(both)
+
+  if items.size > 0 { filter_twice(items[..items.size - 1], first, second, both) }
+}
