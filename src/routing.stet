@@ -1,0 +1,77 @@
+// Runs the steps of a rule: its rewrites, its announcements and its attempts on lines.
+import ./availability { Availability, Status }
+import ./keys { Key, Number }
+import ./plans { LineId, Rewrite, Step }
+
+// What happened on the way to a line.
+pub type Action = rewrote(Number) | announced(Text) | failed(LineId, Status, offered: Number)
+
+// `number` is what was sent on `line`. If no line took the call, it's what a goto carries on with.
+pub data Route { actions: List<Action>, line: LineId?, number: Number }
+
+spec fn rewritten(number: [Key], rewrite: Rewrite) -> [Key] {
+  rewrite.prefix + number[min(rewrite.strip, number.size)..]
+}
+
+// The number after these steps. An attempt leaves no mark on it.
+spec fn number_after(steps: [Step], dialled: [Key]) -> [Key] {
+  last = steps.last() else return dialled
+  before = number_after(steps[..steps.size - 1], dialled)
+  if last is :rewrite(rewrite) { rewritten(before, rewrite) } else { before }
+}
+
+spec fn connects(step: Step, lines: Availability, now: Duration) -> Bool {
+  step is :attempt(line, _) and lines.status(line, now) is :up
+}
+
+spec fn strips(step: Step) -> Bool {
+  step is :rewrite(rewrite) | :attempt(_, rewrite) and rewrite.strip > 0
+}
+
+spec fn ends_with(number: [Key], tail: [Key]) -> Bool {
+  number.size >= tail.size and number[number.size - tail.size..] == tail
+}
+
+pub fn route(steps: [Step], dialled: [Key], lines: Availability, now: Duration) -> Route {
+  // The first line that's up takes the call, and of all the attempts only its own rewrite counts.
+  claim match steps.find_where(step => connects(step, lines, now)) {
+    some(at) => steps[at] is :attempt(line, rewrite)
+      and result.line == line
+      and result.number == rewritten(number_after(steps[..at], dialled), rewrite)
+    none => result.line is none and result.number == number_after(steps, dialled)
+  }
+
+  // No call is sent into a dead line, and no key is lost unless the rule strips some.
+  claim if result.line is some(line) { lines.status(line, now) is :up }
+  claim if not steps.any(step => strips(step)) { ends_with(result.number, dialled) }
+
+  var number: Number = copy dialled, actions = List<Action>()
+  for at, step in steps {
+    invariant number == number_after(steps[..at], dialled)
+    invariant every earlier in steps[..at] { not connects(earlier, lines, now) }
+    invariant if not steps.any(other => strips(other)) { ends_with(number, dialled) }
+
+    match step {
+      :rewrite(rewrite) => {
+        number = apply(rewrite, number)
+        actions.push(:rewrote(number))
+      }
+      :announce(text) => actions.push(:announced(text))
+      :attempt(line, rewrite) => {
+        offered = apply(rewrite, number)
+        status = lines.status(line, now)
+        if status is :up { return Route { actions, line, number: offered } }
+        actions.push(:failed(line, status, offered))
+      }
+    }
+  }
+
+  Route { actions, line: none, number }
+}
+
+fn apply(rewrite: Rewrite, number: [Key]) -> Number {
+  require rewrite.strip <= number.size  // A plan that could break this is refused when it's read.
+  claim result == rewritten(number, rewrite)
+
+  rewrite.prefix + number[rewrite.strip..]
+}
