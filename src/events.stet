@@ -1,0 +1,94 @@
+// Reads the timed key presses and line changes, and sorts the presses into calls.
+import ./availability { Availability, Change, Status }
+import ./keys { Key }
+import ./plans { ContextId, Plan }
+import ./source { Statement }
+
+// The sessions are in the order in which they began.
+pub data Events { sessions: List<Session>, lines: Availability }
+
+// All that a caller did after lifting the receiver once, in order of time.
+pub data Session {
+  caller: Text,
+  context: ContextId,
+  lifted_at: Duration,
+  presses: List<Press> = [],
+  hung_up_at: Duration? = none,
+}
+
+pub data Press { at: Duration, key: Key }
+
+type Move = lift(ContextId) | press(Key) | hang_up
+type CallerEvent { at: Duration, caller: Str, move: Move, line_number: Int }
+
+const usage = "expected a time, and then CALLER lifts in CONTEXT, CALLER presses KEYS [every TIME], CALLER hangs up, or LINE is up, busy or down"
+
+pub fn parse(text: Str, plan: Plan) -> Events {
+  var events = List<CallerEvent>(), changes = List<Change>()
+  for statement in source.statements(text) {
+    [time, name, _, _, ..] = statement.words else fail statement.mistake(usage)
+    at = statement.read_time(time)
+    if statement.words[2..] is ["is", word] {
+      status = Status.from_name(word) else fail statement.mistake(usage)
+      changes.push(Change { at, line: plan.read_line(statement, name), status })
+    } else {
+      for (delay, move) in parse_moves(statement, plan, longest: source.max_time - at) {
+        events.push(CallerEvent {
+          at: at + delay,
+          caller: name,
+          move,
+          line_number: statement.line_number,
+        })
+      }
+    }
+  }
+
+  // The sort is stable, so events at the same instant stay in the file's order.
+  events.sort_by(event => event.at)
+  Events { sessions: gather_sessions(events), lines: Availability(changes) }
+}
+
+// Returns the caller's moves, each with how long after the statement's time it's made.
+fn parse_moves(statement: Statement, plan: Plan, longest: Duration) -> List<(Duration, Move)> {
+  match statement.words[2..] {
+    ["lifts", "in", context] => [(0s, :lift(plan.read_context(statement, context)))]
+    ["hangs", "up"] => [(0s, :hang_up)]
+    ["presses", word] => statement.read_number(word).map(key => (0s, Move.press(key)))
+    ["presses", word, "every", time] => {
+      number = statement.read_number(word)
+      gap = statement.read_time(time)
+      if gap * (number.size - 1) > longest {
+        fail statement.mistake("the last key comes after 10,000 years")
+      }
+
+      List.filled_by(number.size, index => (gap * index, Move.press(number[index])))
+    }
+    else => fail statement.mistake(usage)
+  }
+}
+
+fn gather_sessions(events: [CallerEvent]) -> List<Session> {
+  var sessions = List<Session>(), off_hook = Map<Text, Size>()
+  for event in events {
+    current = off_hook.get(event.caller)
+    match (event.move, current) {
+      (:lift(context), _) => {
+        // Nobody can lift a receiver again without putting it down.
+        if current is some(index) { sessions[index].hung_up_at = event.at }
+        off_hook[event.caller] = sessions.size
+        sessions.push(Session { caller: event.caller, context, lifted_at: event.at })
+      }
+      (:press(key), some(index)) => sessions[index].presses.push(Press { at: event.at, key })
+      (:hang_up, some(index)) => {
+        sessions[index].hung_up_at = event.at
+        _ = off_hook.swap_remove(event.caller)
+      }
+      (_, none) => {
+        message = "{event.caller}'s receiver is down at {event.at}"
+        fail source.Mistake { line_number: event.line_number, message }
+      }
+    }
+  }
+
+  sessions
+}

@@ -1,0 +1,57 @@
+import ./plan_parser
+
+fn island() -> Plan {
+  plan_parser.parse(`line cable; context island { context hotel { } }`)
+}
+
+fn sessions(text: Str) -> List<Text> {
+  plan = island()
+  parse(text, plan).sessions.map(session => {
+    presses = session.presses.map(press => " {Char(press.key.symbol)}@{press.at}").join("")
+    end = session.hung_up_at.map(at => " to {at}") else ""
+    "{session.caller} {plan.contexts[session.context].name} from {session.lifted_at}{presses}{end}"
+  })
+}
+
+fn mistake(text: Str) -> Text {
+  _ = parse(text, island()) catch e { return "{e.line_number}: {e.message}" }
+  "no mistake"
+}
+
+test "callers' events may be interleaved, and needn't be in order" {
+  text = """
+    9s ann hangs up
+    2s ann lifts in island
+    3s ann presses 007 every 1.5s
+    1s bo lifts in hotel
+    4s bo presses *#
+    5s ann presses 1
+    """
+  expect sessions(text)
+    == ["bo hotel from 1s *@4s #@4s", "ann island from 2s 0@3s 0@4.5s 1@5s 7@6s to 9s"]
+}
+
+test "lifting again ends the caller's last call" {
+  expect sessions("1s ann lifts in island; 2s ann lifts in hotel; 2s ann presses 0")
+    == ["ann island from 1s to 2s", "ann hotel from 2s 0@2s"]
+}
+
+test "line changes are read" {
+  plan = island()
+  lines = parse("3s cable is up; 2s cable is busy; 1s cable is down", plan).lines
+  cable = try plan.find_line("cable")
+  expect [0s, 1s, 2s, 3s].map(at => lines.status(cable, at)) == [:up, :down, :busy, :up]
+}
+
+test "a mistake is reported with its line" {
+  expect mistake(each("1s ann presses 1", "1s ann hangs up")) == "1: ann's receiver is down at 1s"
+  expect mistake("0s a lifts in hotel\n1s a presses 123 every 1s\n2.5s a hangs up")
+    == "2: a's receiver is down at 3s"
+  expect mistake("\n1s ann lifts in moon") == "2: the plan has no context moon"
+  expect mistake("1s radio is up") == "1: the plan has no line radio"
+  expect mistake("1s ann presses 5X") == "1: expected keys (0-9, * and #), but found 5X"
+  expect mistake("1 ann hangs up") == "1: expected a time such as 1.5s or 300ms, but found 1"
+  expect mistake("1s ann presses 123456 every 3650000d")
+    == "1: the last key comes after 10,000 years"
+  expect mistake(each("1s", "}", "1s cable is fine", "1s ann lifts island")) == "1: {usage}"
+}
