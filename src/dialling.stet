@@ -5,20 +5,20 @@ import ./plans { Rule }
 
 // `rules` is those of the caller's context, in order of precedence.
 pub type Dialling {
-  pub readonly rules: List<read Rule>,
+  pub readonly rules: List<Rule>,
   pub readonly number: Number,
-  pub readonly possible: List<read Rule>,
+  pub readonly possible: List<Rule>,
 }
   // A pattern is dropped exactly when the number can no longer become one that it matches.
   claim @possible == @rules.filter(rule => rule.pattern.is_possible(@number))
 
 pub type Verdict =
-  | commit(read Rule)
-  | pause(read Rule, rivals: List<read Rule>)  // The number is whole, but a longer one could match.
-  | incomplete                                 // Only a longer number could match.
+  | commit(Rule)
+  | pause(Rule, rivals: List<Rule>)  // The number is whole, but a longer one could match.
+  | incomplete                       // Only a longer number could match.
   | no_match
 
-pub fn Dialling.new(take rules: List<read Rule>) -> Dialling {
+pub fn Dialling.new(take rules: List<Rule>) -> Dialling {
   claim result.number.is_empty() and result.rules == old rules
 
   Dialling { rules, number: [], possible: rules }

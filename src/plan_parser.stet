@@ -1,11 +1,11 @@
 // Reads the text of a plan, and refuses one that a call couldn't safely follow.
 import ./patterns
-import ./plans { Context, ContextId, Plan, Rewrite, Rule, Step }
+import ./plans { Context, ContextId, Plan, Rewrite, RuleBody, Step }
 import ./source { Statement }
 
 // A rule whose `}` hasn't come yet. `shortest` is the fewest keys that its number can have after
 // the steps so far.
-type OpenRule { rule: Rule, shortest: Int }
+type OpenRule { rule: RuleBody, shortest: Int }
 
 // A context whose `}` hasn't come yet, and the line of its `{`.
 type OpenContext { id: ContextId, line_number: Int }
@@ -95,16 +95,19 @@ fn set_timer(edit context: Context, statement: Statement, word: Str) {
 fn begin_rule(statement: Statement, word: Str, is_immediate: Bool) -> OpenRule {
   pattern = patterns.parse(word) catch e { fail statement.mistake("{word}: {e.message}") }
   shortest = pattern.min_size()
-  OpenRule { rule: Rule { pattern, is_immediate, line_number: statement.line_number }, shortest }
+  OpenRule {
+    rule: RuleBody { pattern, is_immediate, line_number: statement.line_number },
+    shortest,
+  }
 }
 
-fn add_rule(edit context: Context, take rule: Rule) {
+fn add_rule(edit context: Context, take rule: RuleBody) {
   if rule.goto is none and rule.steps.all(step => step is :rewrite(_)) {
     message = "this rule needs a try, an announce or a goto"
     fail source.Mistake { line_number: rule.line_number, message }
   }
 
-  context.rules.push(rule)
+  context.rules.push(Frozen.of(rule))
 }
 
 fn OpenRule.add_step(edit self, plan: Plan, statement: Statement) {

@@ -17,7 +17,10 @@ pub data Context {
   rules: List<Rule> = [],
 }
 
-pub data Rule {
+// Every call holds lists of rules, so they're shared and not copied.
+pub type Rule = Frozen<RuleBody>
+
+pub data RuleBody {
   pattern: Pattern,
   is_immediate: Bool,
   line_number: Int,
@@ -57,13 +60,8 @@ fn Plan.enclosing(self, context: ContextId) -> List<ContextId> {
 }
 
 // The rules that a caller in this context can reach. Where several match, the first one wins.
-pub fn Plan.rules_in(self, context: ContextId) -> List<read Rule> {
-  var rules = List<read Rule>()
-  for id in @enclosing(context) {
-    for rule in @contexts[id].rules { rules.push(rule) }
-  }
-
-  rules
+pub fn Plan.rules_in(self, context: ContextId) -> List<Rule> {
+  @enclosing(context).flat_map(id => copy @contexts[id].rules)
 }
 
 pub fn Plan.timer_in(self, context: ContextId) -> Duration {

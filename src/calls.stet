@@ -1,0 +1,152 @@
+// Plays one call against the plan, a key at a time, and keeps a log of what was decided.
+import ./availability { Availability }
+import ./dialling { Dialling }
+import ./events { Session }
+import ./keys { Key, Number }
+import ./plans { ContextId, LineId, Plan, Rule }
+import ./routing { Action }
+
+pub data Call {
+  log: List<Entry> = [],
+  ending: Ending? = none,  // This stays none if the caller is left listening to a dial tone.
+  unsent: Number = [],     // The keys that came too late to be part of the number.
+  needless_pauses: List<Wait> = [],
+}
+
+pub data Entry { at: Duration, event: Event }
+
+pub type Event =
+  | took_key(Key, possible: List<Rule>)
+  | waited(Wait)
+  | matched(Rule, Number)
+  | acted(Action)
+  | entered(ContextId, Number)
+
+// A time for which the number matched `rule`, and was held back because of `rivals`.
+pub data Wait { rule: Rule, rivals: List<Rule>, length: Duration, end: WaitEnd }
+pub type WaitEnd = next_key | timer | hang_up
+
+pub data Ending { at: Duration, outcome: Outcome }
+
+pub type Outcome =
+  | connected(LineId, Number)
+  | announced
+  | no_line
+  | no_match(Number)
+  | incomplete(Number, possible: List<Rule>)
+  | looped(Rule)
+  | hung_up
+
+// A call in progress. `since` is when its timer was last started.
+type Exchange {
+  plan: read Plan,
+  lines: read Availability,
+  context: ContextId,
+  dialling: Dialling,
+  since: Duration,
+  call: Call = Call {},
+}
+
+pub fn play(plan: Plan, lines: Availability, session: Session) -> Call {
+  context = session.context
+  dialling = Dialling(plan.rules_in(context))
+  var exchange = Exchange { plan, lines, context, dialling, since: session.lifted_at }
+  for press in session.presses {
+    exchange.run_timer(until: press.at, has_more_keys: true)
+    exchange.press(press.key, press.at)
+  }
+
+  exchange.run_timer(until: session.hung_up_at, has_more_keys: false)
+  if session.hung_up_at is some(at) { exchange.hang_up(at) }
+  take exchange.call
+}
+
+// The timer runs only once there's a key in the number, so a dial tone lasts for ever.
+fn Exchange.deadline(self) -> Duration? {
+  if @call.ending is not none or @dialling.number.is_empty() { return none }
+  @since + @plan.timer_in(@context)
+}
+
+// Lets time pass. A timer that's due at the same instant as a key or a hang-up comes first.
+fn Exchange.run_timer(edit self, until: Duration?, has_more_keys: Bool) {
+  while @deadline() is some(now) and now <= (until else now) {
+    wait = @end_wait(now, :timer)
+      else return @end(now, :incomplete(@dialling.number, @dialling.possible))
+    @advance([], now, has_timer_expired: true)
+
+    // A caller who goes on dialling after the call has gone hadn't finished, and was only slow.
+    if @call.ending is none or not has_more_keys { @call.needless_pauses.push(wait) }
+  }
+}
+
+fn Exchange.press(edit self, key: Key, now: Duration) {
+  if @call.ending is not none { return @call.unsent.push(key) }
+  _ = @end_wait(now, :next_key)
+  @advance([key], now, has_timer_expired: false)
+}
+
+fn Exchange.hang_up(edit self, now: Duration) {
+  if @call.ending is not none { return }
+  if @end_wait(now, :hang_up) is some(wait) { @call.needless_pauses.push(wait) }
+  @end(now, :hung_up)
+}
+
+// Logs and returns the wait that has just ended, if a whole number was held back for any time.
+fn Exchange.end_wait(edit self, now: Duration, end: WaitEnd) -> Wait? {
+  :pause(rule, rivals) = @dialling.verdict(has_timer_expired: false) else return none
+  if now == @since { return none }
+  wait = Wait { rule, rivals, length: now - @since, end }
+  @log(@since, :waited(wait))
+  wait
+}
+
+// Takes in the keys, and follows rules until the call ends or has to wait. A goto puts its number
+// back in the queue, so that the new context sees it just as if it were being dialled.
+fn Exchange.advance(edit self, keys: [Key], now: Duration, has_timer_expired: Bool) {
+  var queue = keys.reversed(), followed = List<Rule>()
+  @since = now
+  while @call.ending is none {
+    if queue.pop() is some(key) {
+      @dialling.press(key)
+      @log(now, :took_key(key, @dialling.possible))
+    }
+
+    match @dialling.verdict(has_timer_expired and queue.is_empty()) {
+      :pause(_, _) | :incomplete => if queue.is_empty() { return }
+      :no_match => @end(now, :no_match(@dialling.number))
+      :commit(rule) if followed.has(rule) => @end(now, :looped(rule))
+      :commit(rule) => {
+        followed.push(rule)
+        if @follow(rule, now) is some(number) { queue.extend(number.reversed()) }
+      }
+    }
+  }
+
+  @call.unsent = queue.reversed()
+}
+
+// Runs a rule, and either ends the call or returns the number to dial in its new context.
+fn Exchange.follow(edit self, rule: Rule, now: Duration) -> Number? {
+  @log(now, :matched(rule, @dialling.number))
+  route = routing.route(rule.steps, @dialling.number, @lines, now)
+  for action in route.actions { @log(now, :acted(action)) }
+  if route.line is some(line) {
+    @end(now, :connected(line, route.number))
+  } else if rule.goto is some(context) {
+    @context = context
+    @dialling = Dialling(@plan.rules_in(context))
+    @log(now, :entered(context, route.number))
+    return route.number
+  } else {
+    has_failed = route.actions.any(action => action is :failed(_, _, _))
+    @end(now, if has_failed { :no_line } else { :announced })
+  }
+
+  none
+}
+
+fn Exchange.log(edit self, at: Duration, take event: Event) { @call.log.push(Entry { at, event }) }
+
+fn Exchange.end(edit self, at: Duration, take outcome: Outcome) {
+  @call.ending = Ending { at, outcome }
+}
