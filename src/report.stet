@@ -1,0 +1,113 @@
+// Puts into words what happened to each call.
+import printf
+import ./calls { Call, Entry, Event, Outcome, Wait }
+import ./events { Session }
+import ./keys { Key }
+import ./plans { Plan, Rule }
+import ./routing { Action }
+
+type Seconds = Decimal(6)
+
+// The story of one call, with a line for each decision.
+pub fn story(plan: Plan, session: Session, call: Call) -> Text {
+  context = plan.contexts[session.context].name
+  var lines: List<Text> = [
+    "{session.caller} lifts in {context} at {seconds(session.lifted_at)} and dials {dialled(session)}",
+  ]
+  for entry in decisions(call.log) {
+    lines.push(timed(entry.at, describe_event(plan, entry.event)))
+  }
+
+  if call.ending is some(ending) {
+    lines.push(timed(ending.at, describe_outcome(plan, ending.outcome)))
+  } else {
+    lines.push(indented("", "left with a dial tone"))
+  }
+
+  if not call.unsent.is_empty() {
+    lines.push(indented("", "too late to count: {digits(call.unsent)}"))
+  }
+
+  lines.map(line => printf.replace_control_chars(line)).join("\n") + "\n"
+}
+
+// Leaves out the single keys. A pattern such as 00X+ makes the same wait after every key, and only
+// the last of those is kept.
+fn decisions(log: [Entry]) -> List<Entry> {
+  var kept = List<Entry>()
+  for entry in log {
+    if entry.event is :took_key(_, _) { continue }
+    if entry.event is :waited(wait)
+        and kept.last()?.event is some(:waited(earlier))
+        and earlier.rule == wait.rule
+        and earlier.rivals == wait.rivals {
+      _ = kept.pop()
+    }
+
+    kept.push(entry)
+  }
+
+  kept
+}
+
+fn describe_event(plan: Plan, event: Event) -> Text {
+  match event {
+    :took_key(key, possible) => "key {digits([key])} leaves {list_rules(possible)}"
+    :waited(wait) => describe_wait(wait)
+    :matched(rule, number) => "{digits(number)} matches {name_rule(rule)}"
+    :acted(action) => describe_action(plan, action)
+    :entered(context, number) => "goes to {plan.contexts[context].name} with {digits(number)}"
+  }
+}
+
+fn describe_wait(wait: Wait) -> Text {
+  until = match wait.end {
+    :next_key => "the next key"
+    :timer => "the timer expires"
+    :hang_up => "hanging up"
+  }
+
+  rivals = "{if wait.rivals.size == 1 { "rival" } else { "rivals" }} {list_rules(wait.rivals)}"
+  "waits {seconds(wait.length)} until {until}: {name_rule(wait.rule)} has the {rivals}"
+}
+
+fn describe_action(plan: Plan, action: Action) -> Text {
+  match action {
+    :rewrote(number) => "rewritten to {digits(number)}"
+    :announced(text) => "hears \"{text}\""
+    :failed(line, status, offered) =>
+      "can't send {digits(offered)} on {plan.lines[line]}, which is {status.name}"
+  }
+}
+
+fn describe_outcome(plan: Plan, outcome: Outcome) -> Text {
+  match outcome {
+    :connected(line, number) => "committed: sent {digits(number)} on {plan.lines[line]}"
+    :announced => "committed: an announcement only"
+    :no_line => "committed, but no line could take it"
+    :no_match(number) => "refused: no pattern fits {digits(number)}"
+    :incomplete(number, possible) =>
+      "refused: the timer expired with {digits(number)} too short for {list_rules(possible)}"
+    :looped(rule) => "refused: the plan loops back to {name_rule(rule)}"
+    :hung_up => "hangs up before the call is committed"
+  }
+}
+
+fn timed(at: Duration, text: Str) -> Text { indented(seconds(at), text) }
+fn indented(margin: Str, text: Str) -> Text { "{margin.pad_start(8)}  {text}" }
+
+fn seconds(time: Duration) -> Text {
+  "{Seconds.units(time.micros()).text().without_trailing_zeros()}s"
+}
+
+fn dialled(session: Session) -> Text { digits(session.presses.map(press => press.key)) }
+
+fn digits(number: [Key]) -> Text {
+  if number.is_empty() { "nothing" } else { keys.spell(number) }
+}
+
+fn name_rule(rule: Rule) -> Text { "{rule.pattern.text} (plan:{rule.line_number})" }
+
+fn list_rules(rules: [Rule]) -> Text {
+  if rules.is_empty() { "nothing" } else { rules.map(rule => name_rule(rule)).join(", ") }
+}
