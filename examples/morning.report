@@ -47,3 +47,14 @@ guest lifts in hotel at 53s and dials 8999
    55.5s  999 matches 999 (plan:11)
    55.5s  committed: sent 999 on emergency
 
+7 calls, 6 connected, 3 needless pauses
+
+Needless pauses
+caller  lifted  dialled      pause        matched              rivals
+cy      20s     5234         4s           [2-5]XXX (plan:15)   52[2-5]XXX (plan:12)
+ed      40s     00442079460  4s           00ZXXXXX+ (plan:22)  00ZXXXXX+ (plan:22)
+guest   50s     0            1s, gave up  0 (plan:31)          00ZXXXXX+ (plan:22)
+
+Cut off while still dialling
+caller  lifted  dialled  sent    too late
+di      30s     523456   525234  56

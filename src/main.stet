@@ -33,10 +33,14 @@ fn mistake_in(name: Str, mistake: source.Mistake) -> Failure {
 
 fn print_report(plan: Plan, given: Events) {
   io.with_stdout(add => {
+    var summary = report.Summary()
     for session in given.sessions {
       call = calls.play(plan, given.lines, session)
       add(report.story(plan, session, call) + "\n")
+      summary.add(session, call)
     }
+
+    add(summary.text())
   })
 }
 

@@ -51,6 +51,16 @@ test "every wait names all its rivals, and a repeated one is shown once" with sc
   })
 }
 
+test "the summary leaves out its tables when nobody suffered" with scenarios {
+  with_tool(() => {
+    expect run_command("island -", input: "").stdout == "0 calls, 0 connected, 0 needless pauses\n"
+    expect run_command(
+      "island -",
+      input: "0s ann lifts in island; 1s ann presses 523456 every 1s",
+    ).stdout.ends_with("\n\n1 call, 1 connected, 0 needless pauses\n")
+  })
+}
+
 test "control characters don't reach the terminal" with scenarios {
   with_tool(() => {
     expect story("1 \{ announce \"\u{1b}[2J\" }", "1s ann presses 1")[1]

@@ -1,5 +1,6 @@
 // Puts into words what happened to each call.
 import printf
+import unicode
 import ./calls { Call, Entry, Event, Outcome, Wait }
 import ./events { Session }
 import ./keys { Key }
@@ -91,6 +92,45 @@ fn describe_outcome(plan: Plan, outcome: Outcome) -> Text {
     :looped(rule) => "refused: the plan loops back to {name_rule(rule)}"
     :hung_up => "hangs up before the call is committed"
   }
+}
+
+// The callers whom the plan served badly, as the rows of two tables.
+pub type Summary {
+  calls: Int = 0,
+  connected: Int = 0,
+  pauses: List<List<Text>> = [],
+  cut_off: List<List<Text>> = [],
+}
+
+pub fn Summary.new() -> Summary { Summary {} }
+
+pub fn Summary.add(edit self, session: Session, call: Call) {
+  who: List<Text> = [session.caller, seconds(session.lifted_at), dialled(session)]
+  @calls += 1
+  for wait in call.needless_pauses {
+    length = seconds(wait.length) + if wait.end is :hang_up { ", gave up" } else { "" }
+    @pauses.push(who + [length, name_rule(wait.rule), list_rules(wait.rivals)])
+  }
+
+  if call.ending?.outcome is some(:connected(_, number)) {
+    @connected += 1
+    if not call.unsent.is_empty() { @cut_off.push(who + [digits(number), digits(call.unsent)]) }
+  }
+}
+
+pub fn Summary.text(self) -> Text {
+  pauses = @pauses.size.with_noun("needless pause", "needless pauses")
+  "{@calls.with_noun("call", "calls")}, {@connected} connected, {pauses}\n"
+    + section("Needless pauses", ["pause", "matched", "rivals"], @pauses)
+    + section("Cut off while still dialling", ["sent", "too late"], @cut_off)
+}
+
+fn section(title: Str, headings: [Text], rows: [List<Text>]) -> Text {
+  if rows.is_empty() { return "" }
+  var table: List<List<Text>> = [["caller", "lifted", "dialled"]]
+  table[0].extend(headings)
+  table.extend(rows)
+  "\n{title}\n{unicode.format_table(table, [])}"
 }
 
 fn timed(at: Duration, text: Str) -> Text { indented(seconds(at), text) }
