@@ -1,4 +1,4 @@
-// one-digit PLAN EVENTS
+// one-digit PLAN EVENTS [--trace]
 //
 // Plays timed key presses against a dial plan, and prints what happened to each call.
 import cli
@@ -12,7 +12,11 @@ import ./report
 import ./source
 
 // Plays the key presses and line changes in EVENTS (- for standard input) against the dial PLAN.
-data Options { plan: cli.File, events: cli.FileOrDash }
+data Options {
+  plan: cli.File,
+  events: cli.FileOrDash,
+  trace: Bool,  // show the patterns that remain possible after each key
+}
 
 Options is cli.Cli { plan as "PLAN", events as "EVENTS" }
 
@@ -31,12 +35,12 @@ fn mistake_in(name: Str, mistake: source.Mistake) -> Failure {
   Failure { exit_code: 1, message: "{name}:{mistake.line_number}: {mistake.message}" }
 }
 
-fn print_report(plan: Plan, given: Events) {
+fn print_report(plan: Plan, given: Events, is_trace: Bool) {
   io.with_stdout(add => {
     var summary = report.Summary()
     for session in given.sessions {
       call = calls.play(plan, given.lines, session)
-      add(report.story(plan, session, call) + "\n")
+      add(report.story(plan, session, call, is_trace) + "\n")
       summary.add(session, call)
     }
 
@@ -49,7 +53,7 @@ fn run(options: Options) {
   plan = plan_parser.parse(plan_text) catch e { fail mistake_in(options.plan.text(), e) }
   events_text = read_text(options.events.text(), options.events.path())
   given = events.parse(events_text, plan) catch e { fail mistake_in(options.events.text(), e) }
-  print_report(plan, given) catch e {
+  print_report(plan, given, options.trace) catch e {
     fail Failure { exit_code: 3, message: "the output is incomplete: {e}" }
   }
 }

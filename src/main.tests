@@ -12,9 +12,9 @@ fn with_tool(scene: fn()) {
 }
 
 // Returns the story of a call that begins at 0s in the context c, without its first line.
-fn story(rules: Str, events: Str) -> List<Text> {
+fn story(rules: Str, events: Str, options: Str = "") -> List<Text> {
   write_file("plan", "line a; line b; context c \{ {rules} }")
-  result = run_command("plan -", input: "0s ann lifts in c; {events}")
+  result = run_command("plan - {options}", input: "0s ann lifts in c; {events}")
   expect result.exit_code == 0 and result.stderr == ""
   result.stdout.cut_text("\n\n").0.lines()[1..].map(line => Text(line.trim()))
 }
@@ -47,6 +47,23 @@ test "every wait names all its rivals, and a repeated one is shown once" with sc
     expect story(`1+ { try a }; 11X { try b }`, "1s ann presses 1111 every 1s")[..2] == [
       "2s  waits 1s until the next key: 1+ (plan:1) has the rivals 1+ (plan:1), 11X (plan:1)",
       "4s  waits 4s until the timer expires: 1+ (plan:1) has the rival 1+ (plan:1)",
+    ]
+  })
+}
+
+test "a trace shows what each key leaves possible, also after a goto" with scenarios {
+  with_tool(() => {
+    rules = `01 { try a }; 0[12]X { try b }; 5 { strip 1 prefix 0; goto c }`
+    expect story(rules, "1s ann presses 51* every 1s", "--trace") == [
+      "1s  key 5 leaves 5 (plan:1)",
+      "1s  5 matches 5 (plan:1)",
+      "1s  rewritten to 0",
+      "1s  goes to c with 0",
+      "1s  key 0 leaves 01 (plan:1), 0[12]X (plan:1)",
+      "2s  key 1 leaves 01 (plan:1), 0[12]X (plan:1)",
+      "2s  waits 1s until the next key: 01 (plan:1) has the rival 0[12]X (plan:1)",
+      "3s  key * leaves nothing",
+      "3s  refused: no pattern fits 01*",
     ]
   })
 }
@@ -111,7 +128,12 @@ test "damaged input doesn't crash or hang the program" (
     plan = plan_parser.parse(plan_text) catch _ { return 0 }
     given = events.parse(events_text, plan) catch _ { return 0 }
     given.sessions.sum(
-      session => report.story(plan, session, calls.play(plan, given.lines, session)).size
+      session => report.story(
+        plan,
+        session,
+        calls.play(plan, given.lines, session),
+        is_trace: true,
+      ).size
     )
   })
 }

@@ -9,13 +9,13 @@ import ./routing { Action }
 
 type Seconds = Decimal(6)
 
-// The story of one call, with a line for each decision.
-pub fn story(plan: Plan, session: Session, call: Call) -> Text {
+// The story of one call, with a line for each decision, or in a trace for each key too.
+pub fn story(plan: Plan, session: Session, call: Call, is_trace: Bool) -> Text {
   context = plan.contexts[session.context].name
   var lines: List<Text> = [
     "{session.caller} lifts in {context} at {seconds(session.lifted_at)} and dials {dialled(session)}",
   ]
-  for entry in decisions(call.log) {
+  for entry in if is_trace { call.log } else { decisions(call.log) } {
     lines.push(timed(entry.at, describe_event(plan, entry.event)))
   }
 
