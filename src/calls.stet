@@ -47,6 +47,9 @@ type Exchange {
   call: Call = Call {},
 }
 
+// A rule that a call has followed, and how many keys it had then, counting those still queued.
+type Visit { rule: Rule, keys_left: Int }
+
 pub fn play(plan: Plan, lines: Availability, session: Session) -> Call {
   context = session.context
   dialling = Dialling(plan.rules_in(context))
@@ -103,7 +106,7 @@ fn Exchange.end_wait(edit self, now: Duration, end: WaitEnd) -> Wait? {
 // Takes in the keys, and follows rules until the call ends or has to wait. A goto puts its number
 // back in the queue, so that the new context sees it just as if it were being dialled.
 fn Exchange.advance(edit self, keys: [Key], now: Duration, has_timer_expired: Bool) {
-  var queue = keys.reversed(), followed = List<Rule>()
+  var queue = keys.reversed(), visits = List<Visit>()
   @since = now
   while @call.ending is none {
     if queue.pop() is some(key) {
@@ -111,18 +114,24 @@ fn Exchange.advance(edit self, keys: [Key], now: Duration, has_timer_expired: Bo
       @log(now, :took_key(key, @dialling.possible))
     }
 
+    keys_left = @dialling.number.size + queue.size
     match @dialling.verdict(has_timer_expired and queue.is_empty()) {
       :pause(_, _) | :incomplete => if queue.is_empty() { return }
       :no_match => @end(now, :no_match(@dialling.number))
-      :commit(rule) if followed.has(rule) => @end(now, :looped(rule))
+      :commit(rule) if is_loop(visits, rule, keys_left) => @end(now, :looped(rule))
       :commit(rule) => {
-        followed.push(rule)
+        visits.push(Visit { rule, keys_left })
         if @follow(rule, now) is some(number) { queue.extend(number.reversed()) }
       }
     }
   }
 
   @call.unsent = queue.reversed()
+}
+
+// A call may come back to a rule only with fewer keys than before, which can't go on for ever.
+fn is_loop(visits: [Visit], rule: Rule, keys_left: Int) -> Bool {
+  visits.any(visit => visit.keys_left <= keys_left and visit.rule == rule)
 }
 
 // Runs a rule, and either ends the call or returns the number to dial in its new context.

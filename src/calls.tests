@@ -4,6 +4,7 @@ const island = """
   line town; line cable; line radio
   context island \{
     timer 4s
+    4* \{ strip 2 prefix ###999; goto island }
     999 immediate \{ try town }
     52XXXX \{ try town }
     [2-5]XXX \{ prefix 52; goto island }
@@ -12,6 +13,8 @@ const island = """
     8 \{ prefix 00; goto island }
     6 immediate \{ prefix 999; goto island }
     1 \{ goto island }
+    * \{ prefix *; goto island }
+    # \{ strip 1; goto island }
   }
   context hotel \{
     timer 2s
@@ -106,4 +109,9 @@ test "a rewritten number is taken a key at a time" {
 test "a plan that goes round in a circle is stopped" {
   expect summary("1s ann presses 1") == "loop in 1 at 1s"
   expect summary("0s cable is down; 1s ann presses 1", "hotel") == "loop in 1 at 1s"
+  expect summary("1s ann presses *") == "loop in * at 1s, without *"
+}
+
+test "a rule that's met again with a shorter number isn't a loop" {
+  expect summary("1s ann presses 4*") == "999 on town at 1s"
 }

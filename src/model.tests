@@ -169,13 +169,17 @@ fn Model.end(edit self, now: Int, how: Str, unsent: Str = "") {
 }
 
 // Adds the first of the keys to the number, decides, and goes on with the rest.
-fn Model.dial(edit self, keys: Str, now: Int, is_final: Bool, followed: List<Int>) {
+fn Model.dial(edit self, keys: Str, now: Int, is_final: Bool, followed: List<(Int, Int)>) {
   @idle = 0
   @number += keys.first_bytes(1)
   rest = keys[min(1, keys.size)..]
   if @winner() is some(rule)
       and (@rivals().is_empty() or rule.is_immediate or (is_final and rest.is_empty())) {
-    if followed.has(rule.name) { return @end(now, "loop", rest) }
+    size = (@number + rest).size
+    if followed.any(((name, before)) => name == rule.name and size >= before) {
+      return @end(now, "loop", rest)
+    }
+
     var number = copy @number
     for step in rule.steps {
       changed = step.prefix + number[step.strip..]
@@ -190,7 +194,7 @@ fn Model.dial(edit self, keys: Str, now: Int, is_final: Bool, followed: List<Int
     @context =
       rule.goto else return @end(now, if has_tried { "no_line" } else { "announced" }, rest)
     @number = ""
-    @dial(number + rest, now, is_final, followed + [rule.name])
+    @dial(number + rest, now, is_final, followed + [(rule.name, size)])
   } else if @rivals().is_empty() {
     @end(now, "no_match {@number}", rest)
   } else if not rest.is_empty() {
