@@ -120,7 +120,7 @@ pub fn Summary.add(edit self, session: Session, call: Call) {
 
 pub fn Summary.text(self) -> Text {
   pauses = @pauses.size.with_noun("needless pause", "needless pauses")
-  "{@calls.with_noun("call", "calls")}, {@connected} connected, {pauses}\n"
+  "{@calls.with_noun("call", "calls")}, {@connected.with_commas()} connected, {pauses}\n"
     + section("Needless pauses", ["pause", "matched", "rivals"], @pauses)
     + section("Cut off while still dialling", ["sent", "too late"], @cut_off)
 }

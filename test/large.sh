@@ -1,0 +1,40 @@
+#!/bin/sh
+# Runs the built program, $PROGRAM, on inputs that are large in each direction.
+set -eu
+
+expect_line() {
+  grep -qF -- "$1" out || { echo "expected '$1', but the output ends: $(tail -c 300 out)"; exit 1; }
+}
+
+# Each of 2,000 new numbers has a rule. Every old and every new number is called five times.
+# The 20 old numbers from 5200 to 5219 look like the start of a new one.
+awk 'BEGIN {
+  print "line town; context island {"
+  for (n = 0; n < 2000; n++) printf "52%04d { try town }\n", n
+  print "[45]XXX { strip 1 prefix 520; goto island } }"
+}' > plan
+awk 'BEGIN {
+  for (i = 0; i < 10000; i++) {
+    printf "%ds old%d lifts in island; %ds old%d presses %d every 0.3s\n", i, i, i, i, 4000 + i % 2000
+    printf "%ds new%d lifts in island; %ds new%d presses 52%04d every 0.3s\n", i, i, i, i, i % 2000
+  }
+}' > events
+"$PROGRAM" plan events > out
+expect_line '20,000 calls, 20,000 connected, 100 needless pauses'
+
+# A number of a million zeros arrives whole.
+echo 'line town; context island { X+ { try town } }' > plan
+head -c 1000000 /dev/zero | tr '\0' 0 > zeros
+echo "0s ann lifts in island; 1s ann presses $(cat zeros) every 0.1s" > events
+"$PROGRAM" plan events > out
+sed -n 's/.*committed: sent \(.*\) on town/\1/p' out | tr -d '\n' | cmp - zeros
+
+# A call is handed down through 3,000 nested contexts.
+awk 'BEGIN {
+  print "line town"
+  for (i = 0; i < 3000; i++) printf "context c%d { X { goto c%d }\n", i, i + 1
+  print "context c3000 { X { try town }"
+  for (i = 0; i <= 3000; i++) print "}"
+}' > plan
+echo '0s ann lifts in c0; 1s ann presses 0' | "$PROGRAM" plan - > out
+expect_line '1s  committed: sent 0 on town'
