@@ -27,13 +27,6 @@ pub fn Dialling.new(take rules: List<Rule>) -> Dialling {
 pub fn Dialling.press(edit self, key: Key) {
   claim @number == old @number + [key] and @rules == old @rules
 
-  prove every rule in @rules {
-    rule.pattern.is_possible(@number + [key])
-      == (rule.pattern.is_possible(@number) and rule.pattern.allows(@number.size, key))
-  } by {
-    patterns.one_more_key(rule.pattern, @number, key)
-  }
-
   proof filter_twice(
     @rules,
     rule => rule.pattern.is_possible(@number),

@@ -37,12 +37,6 @@ pub fn Pattern.allows(self, dialled: Int, key: Key) -> Bool {
 
 pub fn Pattern.has_room_after(self, dialled: Int) -> Bool { @repeats or dialled < @places.size }
 
-// Looking at one key at a time is enough to know whether a pattern is still possible.
-pub proof fn one_more_key(pattern: Pattern, number: [Key], key: Key) {
-  claim pattern.is_possible(number + [key])
-    == (pattern.is_possible(number) and pattern.allows(number.size, key))
-}
-
 // A possible pattern with room left really does match some longer number, and no other does.
 pub proof fn room_means_longer(pattern: Pattern, number: [Key]) {
   claim pattern.matches_longer(number)

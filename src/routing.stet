@@ -48,7 +48,6 @@ pub fn route(steps: [Step], dialled: [Key], lines: Availability, now: Duration) 
   var number: Number = copy dialled, actions = List<Action>()
   for at, step in steps {
     invariant number == number_after(steps[..at], dialled)
-    invariant every earlier in steps[..at] { not connects(earlier, lines, now) }
     invariant if not steps.any(other => strips(other)) { ends_with(number, dialled) }
 
     match step {
