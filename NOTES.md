@@ -7,7 +7,7 @@
   back to the shorter number, which the caller didn't mean to dial.
 - **What makes a pause needless?** The caller had dialled a whole number, and then sat through the
   wait until the timer expired or they hung up. A caller who was only slow, and went on dialling
-  after the call had gone, is listed as cut off instead.
+  after the call had gone, isn't counted. If it was connected, they're listed as cut off.
 - **Does a rewritten number wait again?** Not if the timer has just expired and the number is whole
   in its new context. Nobody sits through the timer twice for one number.
 - **Do calls use up lines?** No. A line is up, busy or down only because the events say so.
@@ -21,6 +21,25 @@
 4. A fallback line gets my number as it was before the failed attempt rewrote it.
 5. My call goes out on the first of its rule's lines that is up, and never on one that isn't.
 6. No digit of mine is lost or changed, least of all a leading zero, unless a rule strips it.
-7. Every call comes to an end, even if the plan sends it round in a circle.
+7. A plan that sends my call round in a circle can't hold it for ever.
 
 ## Other rules
+- A key or a hang-up at the very instant that the timer expires is too late. A line's change counts
+  from its own instant, and lines are tried as they are when the call is committed.
+- The timer doesn't run while the number is empty, so a dial tone lasts until the caller acts. That
+  goes for the second one too, after a goto with no keys left.
+- A number that's still too short when the timer expires is refused.
+- Announcements, rewrites and attempts take no time.
+- `#` is an ordinary key, and doesn't end a wait.
+- After a goto the number is taken a key at a time, so a rule may commit partway through it. The
+  keys left over are reported as too late, like those pressed after a call has ended.
+- A call is refused as a loop if, with no key or timer in between, it comes back to a rule and its
+  number is no shorter than it was there before.
+- Lifting again hangs up the caller's last call. Pressing a key or hanging up with the receiver
+  down is a mistake in the events.
+- Calls are reported in the order that they began. Of a run of waits with the same rule and rivals,
+  only the last is shown, except in a trace. A wait that takes no time isn't shown.
+- No two lines, and no two contexts, may have the same name. A rule needs a try, an announce or a
+  goto. Only the first mistake found is reported, and then no call is played.
+- A timer has to be above 0s. Times are kept to the microsecond, and can't be above 10,000 years,
+  so that sums of them stay exact.
