@@ -19,6 +19,14 @@ fn story(rules: Str, events: Str, options: Str = "") -> List<Text> {
   result.stdout.cut_text("\n\n").0.lines()[1..].map(line => Text(line.trim()))
 }
 
+// Returns the whole report.
+fn report_for(plan: Str, events: Str) -> Text {
+  write_file("plan", plan)
+  result = run_command("plan -", input: events)
+  expect result.exit_code == 0 and result.stderr == ""
+  result.stdout
+}
+
 test "the example" with scenarios {
   with_tool(() => {
     expect run_command("island morning") == CommandResult { stdout: morning_report }
@@ -39,6 +47,50 @@ test "each way for a call to end" with scenarios {
       == ["1s  can't send 1 on a, which is busy", "1s  committed, but no line could take it"]
     expect story(`1 { goto c }`, "1s ann presses 1").last()
       == "1s  refused: the plan loops back to 1 (plan:1)"
+  })
+}
+
+test "an old number reaches a subscriber who has moved" with scenarios {
+  plan = """
+    line town
+    context island \{
+      523456 \{ announce "This subscriber has moved"; strip 6 prefix 4567; goto island }
+      52[2-5]XXX \{ try town }
+      [2-5]XXX \{ prefix 52; goto island }
+    }
+    """
+  given =
+    "0s ann lifts in island; 1s ann presses 3456; 10s bo lifts in island; 11s bo presses 523456"
+  with_tool(() => {
+    expect report_for(plan, given) == """
+      ann lifts in island at 0s and dials 3456
+            1s  3456 matches [2-5]XXX (plan:5)
+            1s  rewritten to 523456
+            1s  goes to island with 523456
+            1s  523456 matches 523456 (plan:3)
+            1s  hears "This subscriber has moved"
+            1s  rewritten to 4567
+            1s  goes to island with 4567
+            1s  4567 matches [2-5]XXX (plan:5)
+            1s  rewritten to 524567
+            1s  goes to island with 524567
+            1s  524567 matches 52[2-5]XXX (plan:4)
+            1s  committed: sent 524567 on town
+
+      bo lifts in island at 10s and dials 523456
+           11s  523456 matches 523456 (plan:3)
+           11s  hears "This subscriber has moved"
+           11s  rewritten to 4567
+           11s  goes to island with 4567
+           11s  4567 matches [2-5]XXX (plan:5)
+           11s  rewritten to 524567
+           11s  goes to island with 524567
+           11s  524567 matches 52[2-5]XXX (plan:4)
+           11s  committed: sent 524567 on town
+
+      2 calls, 2 connected, 0 needless pauses
+
+      """
   })
 }
 
