@@ -77,6 +77,31 @@ fn random_world(seed: u64) -> World {
   World { rules, timers, context: rng.below(3), presses, hang_up, changes }
 }
 
+// A rule that replaces `strip` keys and nearly always sends the call on.
+fn forwarding_rule(edit rng: Rng, name: Int, context: Int, places: Str, strip: Int) -> Rule {
+  size = if rng.below(4) == 0 { rng.below(strip + 3) } else { strip }
+  line: Text? = if rng.below(8) == 0 { "a" } else { none }
+  steps: List<Step> = [Step { line, strip, prefix: random_text(edit rng, size, ["0", "1"]) }]
+  repeats = rng.below(20) == 0
+  Rule { name, context, places, repeats, is_immediate: false, steps, goto: rng.below(3) }
+}
+
+// A world in which calls keep coming back to the same rules. Context 0 has a rule that every three
+// keys match, and context 2 forwards each of those numbers to another.
+fn forwarding_world(seed: u64) -> World {
+  var rng = random.new(seed), rules = List<Rule>()
+  for context, places in ["XXX", random_text(edit rng, 1 + rng.below(3), ["0", "1", "X"])] {
+    rules.push(forwarding_rule(edit rng, rules.size + 2, context, places, strip: rng.below(2)))
+  }
+
+  for number in 0..8 {
+    rules.push(forwarding_rule(edit rng, rules.size + 2, 2, number.to_radix(2, 3), strip: 3))
+  }
+
+  presses = List.filled_by(3 + rng.below(3), at => (at, pick(edit rng, ["0", "1"])))
+  World { ..random_world(seed), rules, presses, hang_up: none }
+}
+
 fn Rule.text(self) -> Text {
   var text = "{@places}{if @repeats { "+" } else { "" }}"
   if @is_immediate { text += " immediate" }
@@ -137,8 +162,12 @@ fn World.is_up(self, line: Str, now: Int) -> Bool {
   is_up
 }
 
+// If it doesn't stop loops, the model follows this many rules in a row and calls the call endless.
+const patience = 100
+
 type Model {
   world: World,
+  stops_loops: Bool,
   context: Int,
   number: Text = "",
   idle: Int = 0,
@@ -176,7 +205,9 @@ fn Model.dial(edit self, keys: Str, now: Int, is_final: Bool, followed: List<(In
   if @winner() is some(rule)
       and (@rivals().is_empty() or rule.is_immediate or (is_final and rest.is_empty())) {
     size = (@number + rest).size
-    if followed.any(((name, before)) => name == rule.name and size >= before) {
+    if not @stops_loops {
+      if followed.size == patience { return @end(now, "endless") }
+    } else if followed.any(((name, before)) => name == rule.name and size >= before) {
       return @end(now, "loop", rest)
     }
 
@@ -202,8 +233,8 @@ fn Model.dial(edit self, keys: Str, now: Int, is_final: Bool, followed: List<(In
   }
 }
 
-fn expected(world: World) -> Text {
-  var model = Model { world, context: world.context }
+fn expected(world: World, stops_loops: Bool = true) -> Text {
+  var model = Model { world, stops_loops, context: world.context }
   for now in 0..40 {
     if model.ending is none and not model.number.is_empty() and model.idle == model.timer() {
       if model.pause() is some(pause) {
@@ -259,20 +290,35 @@ fn actual(world: World) -> Text {
   "{ending else "dial_tone"}, paused {pauses}, unsent {keys.spell(call.unsent)}"
 }
 
-// Returns how the call ended. A failure shows the plan and the events.
-fn compare(seed: u64) -> Text {
-  world = random_world(seed)
-  input = "{world.plan_text()}\n{world.events_text()}\n"
+// The plan and the events, for a failure to show.
+fn World.input(self) -> Text { "{@plan_text()}\n{@events_text()}\n" }
+
+fn how_it_ended(story: Str) -> Text { story.cut(',').0.cut(' ').0 }
+
+// Returns how the call ended.
+fn compare(world: World) -> Text {
   story = expected(world)
-  expect input + actual(world) == input + story
-  story.cut(',').0.cut(' ').0
+  expect world.input() + actual(world) == world.input() + story
+  how_it_ended(story)
 }
 
-test "a call agrees with the model" (seed: u64) { _ = compare(seed) }
+test "a call agrees with the model" (seed: u64) {
+  _ = compare(random_world(seed))
+  _ = compare(forwarding_world(seed))
+}
 
 test "the random worlds reach every way for a call to end" {
   var endings = Set<Text>()
-  for seed in 0..3000 { endings.add(compare(u64(seed))) }
+  for seed in 0..3000 { endings.add(compare(random_world(u64(seed)))) }
   expect endings.keys().sorted()
     == ["announced", "dial_tone", "hung_up", "incomplete", "loop", "no_line", "no_match", "sent"]
+}
+
+// This knows no rule about loops. It lets the call run, and sees whether it ends.
+test "the plan is said to loop only if the call really goes on and on" (seed: u64) {
+  for world in [random_world(seed), forwarding_world(seed)] {
+    when = actual(world).cut(',').0.strip_prefix("loop") else continue
+    expect world.input() + expected(world, stops_loops: false).cut(',').0
+      == world.input() + "endless{when}"
+  }
 }
