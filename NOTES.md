@@ -21,7 +21,8 @@
 4. A fallback line gets my number as it was before the failed attempt rewrote it.
 5. My call goes out on the first of its rule's lines that is up, and never on one that isn't.
 6. No digit of mine is lost or changed, least of all a leading zero, unless a rule strips it.
-7. A plan that sends my call round in a circle can't hold it for ever.
+7. No plan can hold my call for ever, even one that makes my number longer each time.
+8. The report says that the plan loops only if my call really would go round for ever.
 
 ## Other rules
 - A key or a hang-up at the very instant that the timer expires is too late. A line's change counts
@@ -33,8 +34,6 @@
 - `#` is an ordinary key, and doesn't end a wait.
 - After a goto the number is taken a key at a time, so a rule may commit partway through it. The
   keys left over are reported as too late, like those pressed after a call has ended.
-- A call is refused as a loop if, with no key or timer in between, it comes back to a rule and its
-  number is no shorter than it was there before.
 - Lifting again hangs up the caller's last call. Pressing a key or hanging up with the receiver
   down is a mistake in the events.
 - Calls are reported in the order that they began. Of a run of waits with the same rule and rivals,

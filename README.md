@@ -69,6 +69,18 @@ still match, unless that rule is `immediate` or the timer expires. Then its step
 | `announce "TEXT"` | Plays an announcement. |
 | `goto CONTEXT` | Dials the number again there, and the caller may add to it. This has to come last. |
 
+A call may come back to a rule. Of its visits to one rule, with no key press or timer expiry in
+between:
+- One with the same number as an earlier visit, and the same keys still to be taken after it, is
+  `refused: the plan loops back to RULE`.
+- Any other return counts if its number, with the keys still to be taken, is no shorter than on
+  some earlier visit. The limit is ten: nine are followed, and the tenth is
+  `refused: came back to RULE 10 times`.
+- A return with fewer keys than on every earlier visit never counts.
+
+Each rule has its own count, even if another is written just like it. After either refusal, the
+keys still to be taken are shown as too late.
+
 ## Events
 
     0s  ann lifts in hotel

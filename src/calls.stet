@@ -3,8 +3,9 @@ import ./availability { Availability }
 import ./dialling { Dialling }
 import ./events { Session }
 import ./keys { Key, Number }
-import ./plans { ContextId, LineId, Plan, Rule }
+import ./plans { ContextId, LineId, Plan, Rule, RuleId }
 import ./routing { Action }
+import ./visits { Visit, Visits }
 
 pub data Call {
   log: List<Entry> = [],
@@ -35,6 +36,7 @@ pub type Outcome =
   | no_match(Number)
   | incomplete(Number, possible: List<Rule>)
   | looped(Rule)
+  | too_many_returns(Rule)
   | hung_up
 
 // A call in progress. `since` is when its timer was last started.
@@ -46,9 +48,6 @@ type Exchange {
   since: Duration,
   call: Call = Call {},
 }
-
-// A rule that a call has followed, and how many keys it had then, counting those still queued.
-type Visit { rule: Rule, keys_left: Int }
 
 pub fn play(plan: Plan, lines: Availability, session: Session) -> Call {
   context = session.context
@@ -106,7 +105,7 @@ fn Exchange.end_wait(edit self, now: Duration, end: WaitEnd) -> Wait? {
 // Takes in the keys, and follows rules until the call ends or has to wait. A goto puts its number
 // back in the queue, so that the new context sees it just as if it were being dialled.
 fn Exchange.advance(edit self, keys: [Key], now: Duration, has_timer_expired: Bool) {
-  var queue = keys.reversed(), visits = List<Visit>()
+  var queue = keys.reversed(), visited = Map<RuleId, Visits>()
   @since = now
   while @call.ending is none {
     if queue.pop() is some(key) {
@@ -114,24 +113,21 @@ fn Exchange.advance(edit self, keys: [Key], now: Duration, has_timer_expired: Bo
       @log(now, :took_key(key, @dialling.possible))
     }
 
-    keys_left = @dialling.number.size + queue.size
     match @dialling.verdict(has_timer_expired and queue.is_empty()) {
       :pause(_, _) | :incomplete => if queue.is_empty() { return }
       :no_match => @end(now, :no_match(@dialling.number))
-      :commit(rule) if is_loop(visits, rule, keys_left) => @end(now, :looped(rule))
       :commit(rule) => {
-        visits.push(Visit { rule, keys_left })
-        if @follow(rule, now) is some(number) { queue.extend(number.reversed()) }
+        visit = Visit { number: @dialling.number, queue }
+        match visited.get_or_insert(rule.id, Visits()).admit(visit) {
+          :admitted => if @follow(rule, now) is some(number) { queue.extend(number.reversed()) }
+          :repeated => @end(now, :looped(rule))
+          :too_many_returns => @end(now, :too_many_returns(rule))
+        }
       }
     }
   }
 
   @call.unsent = queue.reversed()
-}
-
-// A call may come back to a rule only with fewer keys than before, which can't go on for ever.
-fn is_loop(visits: [Visit], rule: Rule, keys_left: Int) -> Bool {
-  visits.any(visit => visit.keys_left <= keys_left and visit.rule == rule)
 }
 
 // Runs a rule, and either ends the call or returns the number to dial in its new context.

@@ -39,6 +39,7 @@ fn summary(text: Str, context: Str = "island") -> Text {
     :no_match(number) => "no match for {keys.spell(number)}"
     :incomplete(number, _) => "incomplete {keys.spell(number)}"
     :looped(rule) => "loop in {rule.pattern.text}"
+    :too_many_returns(rule) => "too often in {rule.pattern.text}"
     :announced => "announced"
     :no_line => "no line"
     :hung_up => "hung up"
@@ -109,7 +110,10 @@ test "a rewritten number is taken a key at a time" {
 test "a plan that goes round in a circle is stopped" {
   expect summary("1s ann presses 1") == "loop in 1 at 1s"
   expect summary("0s cable is down; 1s ann presses 1", "hotel") == "loop in 1 at 1s"
-  expect summary("1s ann presses *") == "loop in * at 1s, without *"
+}
+
+test "a plan that makes the number longer each time is stopped" {
+  expect summary("1s ann presses *") == "too often in * at 1s, without **********"
 }
 
 test "a rule that's met again with a shorter number isn't a loop" {

@@ -94,6 +94,136 @@ test "an old number reaches a subscriber who has moved" with scenarios {
   })
 }
 
+test "a fallback may send a longer number through the same rule" with scenarios {
+  plan = """
+    line cable
+    line satellite
+    context island \{
+      0X+ \{ goto outside }
+    }
+    context outside \{
+      004X \{ try cable; prefix 0; goto island }
+      0004X \{ try satellite strip 1 }
+    }
+    """
+  with_tool(() => {
+    expect report_for(plan, "0s cable is down; 0s ann lifts in island; 1s ann presses 0047") == """
+      ann lifts in island at 0s and dials 0047
+            1s  waits 4s until the timer expires: 0X+ (plan:4) has the rival 0X+ (plan:4)
+            5s  0047 matches 0X+ (plan:4)
+            5s  goes to outside with 0047
+            5s  0047 matches 004X (plan:7)
+            5s  can't send 0047 on cable, which is down
+            5s  rewritten to 00047
+            5s  goes to island with 00047
+            5s  00047 matches 0X+ (plan:4)
+            5s  goes to outside with 00047
+            5s  00047 matches 0004X (plan:8)
+            5s  committed: sent 0047 on satellite
+
+      1 call, 1 connected, 1 needless pause
+
+      Needless pauses
+      caller  lifted  dialled  pause  matched       rivals
+      ann     0s      0047     4s     0X+ (plan:4)  0X+ (plan:4)
+
+      """
+  })
+}
+
+test "two subscribers who are forwarded to each other make a loop" with scenarios {
+  rules = """
+    523456 \{ strip 6 prefix 4567; goto c }
+    524567 \{ strip 6 prefix 3456; goto c }
+    [2-5]XXX \{ prefix 52; goto c }
+    """
+  with_tool(() => {
+    expect story(rules, "1s ann presses 3456") == [
+      "1s  3456 matches [2-5]XXX (plan:3)",
+      "1s  rewritten to 523456",
+      "1s  goes to c with 523456",
+      "1s  523456 matches 523456 (plan:1)",
+      "1s  rewritten to 4567",
+      "1s  goes to c with 4567",
+      "1s  4567 matches [2-5]XXX (plan:3)",
+      "1s  rewritten to 524567",
+      "1s  goes to c with 524567",
+      "1s  524567 matches 524567 (plan:2)",
+      "1s  rewritten to 3456",
+      "1s  goes to c with 3456",
+      "1s  refused: the plan loops back to [2-5]XXX (plan:3)",
+    ]
+  })
+}
+
+test "nine returns to a rule are followed, and the tenth is refused" with scenarios {
+  var rules = `XX { goto moved } }; context moved { 10 { try a }`, moves = List<Text>()
+  for n in 0..10 {
+    (from, to) = (n.zero_pad(2), (n + 1).zero_pad(2))
+    rules += "; {from} \{ strip 2 prefix {to}; goto c }"
+    moves += [
+      "1s  {from} matches XX (plan:1)",
+      "1s  goes to moved with {from}",
+      "1s  {from} matches {from} (plan:1)",
+      "1s  rewritten to {to}",
+      "1s  goes to c with {to}",
+    ]
+  }
+
+  with_tool(() => {
+    expect story(rules, "1s ann presses 01")
+      == moves[5..] + [
+        "1s  10 matches XX (plan:1)",
+        "1s  goes to moved with 10",
+        "1s  10 matches 10 (plan:1)",
+        "1s  committed: sent 10 on a",
+      ]
+    expect story(rules, "1s ann presses 00")
+      == moves + ["1s  refused: came back to XX (plan:1) 10 times"]
+  })
+}
+
+test "the keys of a number that keeps growing are shown as too late" with scenarios {
+  round = "1s  0 matches 0 (plan:1)\n1s  rewritten to 00\n1s  goes to c with 00\n"
+  with_tool(() => {
+    expect story(`0 { prefix 0; goto c }`, "1s ann presses 0").join("\n")
+      == round.repeat(10)
+        + "1s  refused: came back to 0 (plan:1) 10 times\ntoo late to count: 0000000000"
+  })
+}
+
+test "a rule may strip any number of zeros, one at a time" with scenarios {
+  rules = """
+    5 \{ strip 1 prefix 0000000000007; goto zeros } }
+    context zeros \{ 0 \{ strip 1; goto zeros }; 7 \{ try a }
+    """
+  round = "1s  0 matches 0 (plan:2)\n1s  rewritten to nothing\n1s  goes to zeros with nothing\n"
+  with_tool(() => {
+    expect story(rules, "1s ann presses 5")[3..].join("\n")
+      == round.repeat(12) + "1s  7 matches 7 (plan:2)\n1s  committed: sent 7 on a"
+  })
+}
+
+test "rules that are written alike on one line are different rules" with scenarios {
+  round = "1s  1 matches 1 (plan:1)\n1s  goes to d with 1\n"
+  with_tool(() => {
+    expect story(`1 { goto d } }; context d { 1 { goto d }`, "1s ann presses 1").join("\n")
+      == round.repeat(2) + "1s  refused: the plan loops back to 1 (plan:1)"
+  })
+}
+
+test "a key press or the timer lets a call come back afresh" with scenarios {
+  with_tool(() => {
+    expect story(`0 { strip 1; goto c }; 7 { try a }`, "1s ann presses 0000000000007").last()
+      == "1s  committed: sent 7 on a"
+
+    // The first visit leaves the call waiting on 2, and the second comes when the timer expires.
+    rules = `1 { strip 1 prefix 2; goto c }; 2 { strip 1 prefix 1; goto c }; 22 { try a }`
+    expect story(rules, "1s ann presses 1").last()
+      == "5s  refused: the plan loops back to 2 (plan:1)"
+  })
+}
+
 test "every wait names all its rivals, and a repeated one is shown once" with scenarios {
   with_tool(() => {
     expect story(`1+ { try a }; 11X { try b }`, "1s ann presses 1111 every 1s")[..2] == [

@@ -162,6 +162,22 @@ fn World.is_up(self, line: Str, now: Int) -> Bool {
   is_up
 }
 
+type Visit { rule: Int, number: Text, rest: Text }
+
+// Why the call is refused at the last of these visits, if it is.
+fn refusal(visits: [Visit]) -> Text? {
+  latest = visits[visits.size - 1]
+  same_rule = visits.filter(visit => visit.rule == latest.rule)
+  if same_rule.count(visit => visit == latest) > 1 { return "loop" }
+  sizes = same_rule.map(visit => (visit.number + visit.rest).size)
+  var returns = 0
+  for at, size in sizes {
+    if sizes[..at].any(earlier => size >= earlier) { returns += 1 }
+  }
+
+  if returns == 10 { "too_many" } else { none }
+}
+
 // If it doesn't stop loops, the model follows this many rules in a row and calls the call endless.
 const patience = 100
 
@@ -198,17 +214,17 @@ fn Model.end(edit self, now: Int, how: Str, unsent: Str = "") {
 }
 
 // Adds the first of the keys to the number, decides, and goes on with the rest.
-fn Model.dial(edit self, keys: Str, now: Int, is_final: Bool, followed: List<(Int, Int)>) {
+fn Model.dial(edit self, keys: Str, now: Int, is_final: Bool, followed: List<Visit>) {
   @idle = 0
   @number += keys.first_bytes(1)
   rest = keys[min(1, keys.size)..]
   if @winner() is some(rule)
       and (@rivals().is_empty() or rule.is_immediate or (is_final and rest.is_empty())) {
-    size = (@number + rest).size
+    visits = followed + [Visit { rule: rule.name, number: @number, rest }]
     if not @stops_loops {
       if followed.size == patience { return @end(now, "endless") }
-    } else if followed.any(((name, before)) => name == rule.name and size >= before) {
-      return @end(now, "loop", rest)
+    } else if refusal(visits) is some(why) {
+      return @end(now, why, rest)
     }
 
     var number = copy @number
@@ -225,7 +241,7 @@ fn Model.dial(edit self, keys: Str, now: Int, is_final: Bool, followed: List<(In
     @context =
       rule.goto else return @end(now, if has_tried { "no_line" } else { "announced" }, rest)
     @number = ""
-    @dial(number + rest, now, is_final, followed + [(rule.name, size)])
+    @dial(number + rest, now, is_final, visits)
   } else if @rivals().is_empty() {
     @end(now, "no_match {@number}", rest)
   } else if not rest.is_empty() {
@@ -275,6 +291,7 @@ fn actual(world: World) -> Text {
       :no_match(number) => "no_match {keys.spell(number)}"
       :incomplete(number, _) => "incomplete {keys.spell(number)}"
       :looped(_) => "loop"
+      :too_many_returns(_) => "too_many"
       :announced => "announced"
       :no_line => "no_line"
       :hung_up => "hung_up"
@@ -310,8 +327,10 @@ test "a call agrees with the model" (seed: u64) {
 test "the random worlds reach every way for a call to end" {
   var endings = Set<Text>()
   for seed in 0..3000 { endings.add(compare(random_world(u64(seed)))) }
-  expect endings.keys().sorted()
-    == ["announced", "dial_tone", "hung_up", "incomplete", "loop", "no_line", "no_match", "sent"]
+  expect endings.keys().sorted() == [
+    "announced", "dial_tone", "hung_up", "incomplete", "loop", "no_line", "no_match", "sent",
+    "too_many",
+  ]
 }
 
 // This knows no rule about loops. It lets the call run, and sees whether it ends.

@@ -20,7 +20,11 @@ pub data Context {
 // Every call holds lists of rules, so they're shared and not copied.
 pub type Rule = Frozen<RuleBody>
 
+// Where a rule begins among the plan's statements. This tells apart rules that are written alike.
+pub type RuleId = Size
+
 pub data RuleBody {
+  id: RuleId,
   pattern: Pattern,
   is_immediate: Bool,
   line_number: Int,

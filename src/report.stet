@@ -6,6 +6,7 @@ import ./events { Session }
 import ./keys { Key }
 import ./plans { Plan, Rule }
 import ./routing { Action }
+import ./visits { return_limit }
 
 type Seconds = Decimal(6)
 
@@ -90,6 +91,7 @@ fn describe_outcome(plan: Plan, outcome: Outcome) -> Text {
     :incomplete(number, possible) =>
       "refused: the timer expired with {digits(number)} too short for {list_rules(possible)}"
     :looped(rule) => "refused: the plan loops back to {name_rule(rule)}"
+    :too_many_returns(rule) => "refused: came back to {name_rule(rule)} {return_limit} times"
     :hung_up => "hangs up before the call is committed"
   }
 }
