@@ -4,6 +4,7 @@ import ./dialling { Dialling }
 import ./events { Session }
 import ./keys { Key, Number }
 import ./plans { ContextId, LineId, Plan, Rule, RuleId }
+import ./queues { Queue }
 import ./routing { Action }
 import ./visits { Visit, Visits }
 
@@ -105,7 +106,7 @@ fn Exchange.end_wait(edit self, now: Duration, end: WaitEnd) -> Wait? {
 // Takes in the keys, and follows rules until the call ends or has to wait. A goto puts its number
 // back in the queue, so that the new context sees it just as if it were being dialled.
 fn Exchange.advance(edit self, keys: [Key], now: Duration, has_timer_expired: Bool) {
-  var queue = keys.reversed(), visited = Map<RuleId, Visits>()
+  var queue = Queue(keys), visited = Map<RuleId, Visits>()
   @since = now
   while @call.ending is none {
     if queue.pop() is some(key) {
@@ -119,7 +120,7 @@ fn Exchange.advance(edit self, keys: [Key], now: Duration, has_timer_expired: Bo
       :commit(rule) => {
         visit = Visit { number: @dialling.number, queue }
         match visited.get_or_insert(rule.id, Visits()).admit(visit) {
-          :admitted => if @follow(rule, now) is some(number) { queue.extend(number.reversed()) }
+          :admitted => if @follow(rule, now) is some(number) { queue.put_in_front(number) }
           :repeated => @end(now, :looped(rule))
           :too_many_returns => @end(now, :too_many_returns(rule))
         }
@@ -127,7 +128,7 @@ fn Exchange.advance(edit self, keys: [Key], now: Duration, has_timer_expired: Bo
     }
   }
 
-  @call.unsent = queue.reversed()
+  @call.unsent = queue.list()
 }
 
 // Runs a rule, and either ends the call or returns the number to dial in its new context.

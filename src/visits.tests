@@ -3,7 +3,7 @@ fn refusal(written: [Text]) -> Text {
   var visits = Visits()
   for at, text in written {
     (number, queue) = text.cut('/')
-    visit = Visit { number: read(number), queue: read(queue else "").reversed() }
+    visit = Visit { number: read(number), queue: Queue(read(queue else "")) }
     admission = visits.admit(visit)
     if admission is not :admitted { return "{admission.name} at return {at}" }
   }

@@ -38,3 +38,20 @@ awk 'BEGIN {
 }' > plan
 echo '0s ann lifts in c0; 1s ann presses 0' | "$PROGRAM" plan - > out
 expect_line '1s  committed: sent 0 on town'
+
+# One rule strips 200,000 zeros, a zero at a time. Copying the keys that are still to be taken at
+# each visit would need 20 GB.
+echo 'line town; context island { X+ { goto zeros } }
+  context zeros { 0 { strip 1; goto zeros }; 7 { try town } }' > plan
+echo "0s ann lifts in island; 1s ann presses $(head -c 200000 zeros)7" > events
+"$PROGRAM" plan events > out
+expect_line '5s  committed: sent 7 on town'
+
+# A loop is found, and a growing number is stopped, with a million keys still to be taken.
+echo "0s ann lifts in island; 1s ann presses $(cat zeros)" > events
+echo 'context island { X+ { goto round } }; context round { 0 { goto round } }' > plan
+"$PROGRAM" plan events > out
+expect_line '5s  refused: the plan loops back to 0 (plan:1)'
+echo 'context island { X+ { goto round } }; context round { 0 { prefix 0; goto round } }' > plan
+"$PROGRAM" plan events > out
+expect_line '5s  refused: came back to 0 (plan:1) 10 times'
