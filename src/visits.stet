@@ -1,5 +1,5 @@
 // Decides whether a call may come back to a rule, with no key press or timer expiry in between.
-import ./keys { Number }
+import ./keys { Key, Number }
 import ./queues { Queue }
 
 // The return that's refused. Those before it are followed.
@@ -17,12 +17,44 @@ fn Visit.repeats(self, earlier: Visit) -> Bool {
 
 // The visits to one rule that were followed, the size of the shortest, and the returns that count.
 pub type Visits { followed: List<Visit> = [], shortest: Int? = none, returns: Int = 0 }
+  claim match @shortest {
+    some(size) => @followed.any(visit => visit.keys().size == size)
+      and @followed.all(visit => visit.keys().size >= size)
+    none => @followed.is_empty()
+  }
+  claim @returns == counted_returns(@followed) and @returns < 10
+
+spec fn Visit.keys(self) -> [Key] { @number + @queue.keys() }
+
+spec fn is_repeat(visit: Visit, before: [Visit]) -> Bool {
+  any earlier in before {
+    earlier.number == visit.number and earlier.queue.keys() == visit.queue.keys()
+  }
+}
+
+// Whether a return counts toward the limit.
+spec fn counts(visit: Visit, before: [Visit]) -> Bool {
+  any earlier in before { visit.keys().size >= earlier.keys().size }
+}
+
+spec fn counted_returns(visits: [Visit]) -> Int {
+  last = visits.last() else return 0
+  before = visits[..visits.size - 1]
+  counted_returns(before) + if counts(last, before) { 1 } else { 0 }
+}
 
 pub type Admission = admitted | repeated | too_many_returns
 
 pub fn Visits.new() -> Visits { Visits {} }
 
 pub fn Visits.admit(edit self, take visit: Visit) -> Admission {
+  claim (result is :repeated) == is_repeat(old visit, old @followed)
+  claim if result is not :repeated {
+    (result is :too_many_returns) == (counted_returns(old @followed + [old visit]) == 10)
+  }
+
+  claim @followed == if result is :admitted { old @followed + [old visit] } else { old @followed }
+
   if @shortest is some(shortest) and visit.size() >= shortest {
     if @followed.any(earlier => visit.repeats(earlier)) { return :repeated }
     if @returns + 1 == return_limit { return :too_many_returns }
