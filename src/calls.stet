@@ -49,8 +49,11 @@ type Exchange {
   since: Duration,
   call: Call = Call {},
 }
+  claim every rule in @dialling.rules { @plan.all_rules().has(rule) }
 
 pub fn play(plan: Plan, lines: Availability, session: Session) -> Call {
+  claim terminates  // No plan can hold a call for ever.
+
   context = session.context
   dialling = Dialling(plan.rules_in(context))
   var exchange = Exchange { plan, lines, context, dialling, since: session.lifted_at }
@@ -70,9 +73,15 @@ fn Exchange.deadline(self) -> Duration? {
   @since + @plan.timer_in(@context)
 }
 
+spec fn Exchange.is_held_back(self) -> Bool {
+  @call.ending is none and @dialling.verdict(has_timer_expired: false) is :pause(_, _)
+}
+
 // Lets time pass. A timer that's due at the same instant as a key or a hang-up comes first.
 fn Exchange.run_timer(edit self, until: Duration?, has_more_keys: Bool) {
   while @deadline() is some(now) and now <= (until else now) {
+    decreases if @is_held_back() { 1 } else { 0 }
+
     wait = @end_wait(now, :timer)
       else return @end(now, :incomplete(@dialling.number, @dialling.possible))
     @advance([], now, has_timer_expired: true)
@@ -106,9 +115,19 @@ fn Exchange.end_wait(edit self, now: Duration, end: WaitEnd) -> Wait? {
 // Takes in the keys, and follows rules until the call ends or has to wait. A goto puts its number
 // back in the queue, so that the new context sees it just as if it were being dialled.
 fn Exchange.advance(edit self, keys: [Key], now: Duration, has_timer_expired: Bool) {
+  claim if has_timer_expired { not @is_held_back() }
+
   var queue = Queue(keys), visited = Map<RuleId, Visits>()
   @since = now
   while @call.ending is none {
+    invariant every _, visits in visited { visits.has_any() }
+    decreases (
+      if @call.ending is none { 1 } else { 0 },
+      unvisited(@plan.all_rules(), visited),
+      visited.values().sum(each => each.left()),
+      queue.size,
+    )
+
     if queue.pop() is some(key) {
       @dialling.press(key)
       @log(now, :took_key(key, @dialling.possible))
@@ -119,7 +138,15 @@ fn Exchange.advance(edit self, keys: [Key], now: Duration, has_timer_expired: Bo
       :no_match => @end(now, :no_match(@dialling.number))
       :commit(rule) => {
         visit = Visit { number: @dialling.number, queue }
-        match visited.get_or_insert(rule.id, Visits()).admit(visit) {
+        spec before = visited
+        prove @plan.all_rules().has(rule)
+        admission = visited.get_or_insert(rule.id, Visits()).admit(visit)
+        proof first_visit_leaves_fewer(@plan.all_rules(), rule, before, visited)
+        prove if admission is :admitted and before.has(rule.id) {
+          visited.values().sum(each => each.left()) < before.values().sum(each => each.left())
+        }
+
+        match admission {
           :admitted => if @follow(rule, now) is some(number) { queue.put_in_front(number) }
           :repeated => @end(now, :looped(rule))
           :too_many_returns => @end(now, :too_many_returns(rule))
@@ -131,8 +158,31 @@ fn Exchange.advance(edit self, keys: [Key], now: Duration, has_timer_expired: Bo
   @call.unsent = queue.list()
 }
 
+spec fn unvisited(rules: [Rule], visited: Map<RuleId, Visits>) -> Int {
+  rules.count(rule => not visited.has(rule.id))
+}
+
+proof fn first_visit_leaves_fewer(
+  rules: [Rule],
+  rule: Rule,
+  before: Map<RuleId, Visits>,
+  after: Map<RuleId, Visits>,
+) {
+  require every id: RuleId { after.has(id) == (before.has(id) or id == rule.id) }
+  claim unvisited(rules, after) <= unvisited(rules, before)
+  claim if rules.has(rule) and not before.has(rule.id) {
+    unvisited(rules, after) < unvisited(rules, before)
+  }
+
+  if rules.size > 0 {
+    first_visit_leaves_fewer(rules[..rules.size - 1], rule, before, after)
+  }
+}
+
 // Runs a rule, and either ends the call or returns the number to dial in its new context.
 fn Exchange.follow(edit self, rule: Rule, now: Duration) -> Number? {
+  claim identical(@plan, old @plan)
+
   @log(now, :matched(rule, @dialling.number))
   route = routing.route(rule.steps, @dialling.number, @lines, now)
   for action in route.actions { @log(now, :acted(action)) }

@@ -59,12 +59,22 @@ pub fn Plan.read_context(self, statement: Statement, name: Str) -> ContextId {
 // The context itself, and then those around it, from the inside out.
 fn Plan.enclosing(self, context: ContextId) -> List<ContextId> {
   var chain: List<ContextId> = [context]
-  while @contexts[chain[chain.size - 1]].parent is some(parent) { chain.push(parent) }
+  while @contexts[chain[chain.size - 1]].parent is some(parent) {
+    decreases Int(chain[chain.size - 1])
+
+    if parent >= chain[chain.size - 1] { panic("a context begins after the one around it") }
+    chain.push(parent)
+  }
+
   chain
 }
 
+pub spec fn Plan.all_rules(self) -> [Rule] { @contexts.flat_map(context => context.rules) }
+
 // The rules that a caller in this context can reach. Where several match, the first one wins.
 pub fn Plan.rules_in(self, context: ContextId) -> List<Rule> {
+  claim every rule in result { @all_rules().has(rule) }
+
   @enclosing(context).flat_map(id => copy @contexts[id].rules)
 }
 

@@ -43,6 +43,15 @@ spec fn counted_returns(visits: [Visit]) -> Int {
   counted_returns(before) + if counts(last, before) { 1 } else { 0 }
 }
 
+pub spec fn Visits.has_any(self) -> Bool { @shortest is not none }
+
+// After the first visit, at most this many more are followed.
+pub spec fn Visits.left(self) -> Int {
+  claim result >= 0
+
+  if @shortest is some(size) { size + 9 - @returns } else { 0 }
+}
+
 pub type Admission = admitted | repeated | too_many_returns
 
 pub fn Visits.new() -> Visits { Visits {} }
@@ -54,6 +63,11 @@ pub fn Visits.admit(edit self, take visit: Visit) -> Admission {
   }
 
   claim @followed == if result is :admitted { old @followed + [old visit] } else { old @followed }
+
+  // No rule can be followed for ever.
+  claim @has_any()
+  claim if (old self).has_any() and result is :admitted { @left() < (old self).left() }
+  claim if result is not :admitted { identical(self, old self) }
 
   if @shortest is some(shortest) and visit.size() >= shortest {
     if @followed.any(earlier => visit.repeats(earlier)) { return :repeated }
