@@ -28,9 +28,7 @@ pub fn Queue.is_empty(self) -> Bool { @size == 0 }
 pub fn Queue.put_in_front(edit self, number: [Key]) {
   claim @keys() == number + (old self).keys()
 
-  for at, key in reverse number {
-    invariant @keys() == number[at..] + (old self).keys()
-
+  for key in reverse number {
     self = Queue { size: @size + 1, front: Frozen.of(Link { key, rest: self }) }
   }
 }
@@ -48,11 +46,7 @@ pub fn Queue.list(self) -> Number {
   claim result == @keys()
 
   var rest = copy self, number = Number()
-  while rest.pop() is some(key) {
-    invariant number + rest.keys() == @keys()
-
-    number.push(key)
-  }
+  while rest.pop() is some(key) { number.push(key) }
 
   number
 }
