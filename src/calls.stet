@@ -120,11 +120,12 @@ fn Exchange.advance(edit self, keys: [Key], now: Duration, has_timer_expired: Bo
   var queue = Queue(keys), visited = Map<RuleId, Visits>()
   @since = now
   while @call.ending is none {
-    invariant every _, visits in visited { visits.has_any() }
+    // Each turn ends the call, meets a rule for the first time, uses up a return or takes a key.
+    invariant every _, each in visited { each.has_any() }
     decreases (
       if @call.ending is none { 1 } else { 0 },
-      unvisited(@plan.all_rules(), visited),
-      visited.values().sum(each => each.left()),
+      visits.unvisited(@plan.all_rules(), visited),
+      visits.returns_left(visited),
       queue.size,
     )
 
@@ -141,9 +142,9 @@ fn Exchange.advance(edit self, keys: [Key], now: Duration, has_timer_expired: Bo
         spec before = visited
         prove @plan.all_rules().has(rule)
         admission = visited.get_or_insert(rule.id, Visits()).admit(visit)
-        proof first_visit_leaves_fewer(@plan.all_rules(), rule, before, visited)
+        proof visits.first_visit_leaves_fewer(@plan.all_rules(), rule, before, visited)
         prove if admission is :admitted and before.has(rule.id) {
-          visited.values().sum(each => each.left()) < before.values().sum(each => each.left())
+          visits.returns_left(visited) < visits.returns_left(before)
         }
 
         match admission {
@@ -156,27 +157,6 @@ fn Exchange.advance(edit self, keys: [Key], now: Duration, has_timer_expired: Bo
   }
 
   @call.unsent = queue.list()
-}
-
-spec fn unvisited(rules: [Rule], visited: Map<RuleId, Visits>) -> Int {
-  rules.count(rule => not visited.has(rule.id))
-}
-
-proof fn first_visit_leaves_fewer(
-  rules: [Rule],
-  rule: Rule,
-  before: Map<RuleId, Visits>,
-  after: Map<RuleId, Visits>,
-) {
-  require every id: RuleId { after.has(id) == (before.has(id) or id == rule.id) }
-  claim unvisited(rules, after) <= unvisited(rules, before)
-  claim if rules.has(rule) and not before.has(rule.id) {
-    unvisited(rules, after) < unvisited(rules, before)
-  }
-
-  if rules.size > 0 {
-    first_visit_leaves_fewer(rules[..rules.size - 1], rule, before, after)
-  }
 }
 
 // Runs a rule, and either ends the call or returns the number to dial in its new context.

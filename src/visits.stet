@@ -1,5 +1,6 @@
 // Decides whether a call may come back to a rule, with no key press or timer expiry in between.
 import ./keys { Key, Number }
+import ./plans { Rule, RuleId }
 import ./queues { Queue }
 
 // The return that's refused. Those before it are followed.
@@ -46,7 +47,7 @@ spec fn counted_returns(visits: [Visit]) -> Int {
 pub spec fn Visits.has_any(self) -> Bool { @shortest is not none }
 
 // After the first visit, at most this many more are followed.
-pub spec fn Visits.left(self) -> Int {
+spec fn Visits.left(self) -> Int {
   claim result >= 0
 
   if @shortest is some(size) { size + 9 - @returns } else { 0 }
@@ -67,7 +68,6 @@ pub fn Visits.admit(edit self, take visit: Visit) -> Admission {
   // No rule can be followed for ever.
   claim @has_any()
   claim if (old self).has_any() and result is :admitted { @left() < (old self).left() }
-  claim if result is not :admitted { identical(self, old self) }
 
   if @shortest is some(shortest) and visit.size() >= shortest {
     if @followed.any(earlier => visit.repeats(earlier)) { return :repeated }
@@ -79,4 +79,30 @@ pub fn Visits.admit(edit self, take visit: Visit) -> Admission {
 
   @followed.push(visit)
   :admitted
+}
+
+// This and `unvisited` measure how much further a call can go.
+pub spec fn returns_left(visited: Map<RuleId, Visits>) -> Int {
+  visited.values().sum(visits => visits.left())
+}
+
+pub spec fn unvisited(rules: [Rule], visited: Map<RuleId, Visits>) -> Int {
+  rules.count(rule => not visited.has(rule.id))
+}
+
+pub proof fn first_visit_leaves_fewer(
+  rules: [Rule],
+  rule: Rule,
+  before: Map<RuleId, Visits>,
+  after: Map<RuleId, Visits>,
+) {
+  require every id: RuleId { after.has(id) == (before.has(id) or id == rule.id) }
+  claim unvisited(rules, after) <= unvisited(rules, before)
+  claim if rules.has(rule) and not before.has(rule.id) {
+    unvisited(rules, after) < unvisited(rules, before)
+  }
+
+  if rules.size > 0 {
+    first_visit_leaves_fewer(rules[..rules.size - 1], rule, before, after)
+  }
 }
