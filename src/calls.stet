@@ -137,6 +137,7 @@ fn Exchange.advance(edit self, keys: [Key], now: Duration, has_timer_expired: Bo
     match @dialling.verdict(has_timer_expired and queue.is_empty()) {
       :pause(_, _) | :incomplete => if queue.is_empty() { return }
       :no_match => @end(now, :no_match(@dialling.number))
+      :commit(rule) if rule.goto is none => { _ = @follow(rule, now) }  // There's no coming back.
       :commit(rule) => {
         visit = Visit { number: @dialling.number, queue }
         spec before = visited
