@@ -1,16 +1,7 @@
 # Notes
 
 ## Open questions about the spec
-- **Which rule wins when several match the same number?** The one in the innermost context, and
-  there the one that is written first. Only the winner's `immediate` counts.
-- **What if a waiting caller presses a key that fits nothing?** The call is refused. It doesn't go
-  back to the shorter number, which the caller didn't mean to dial.
-- **What makes a pause needless?** The caller had dialled a whole number, and then sat through the
-  wait until the timer expired or they hung up. A caller who was only slow, and went on dialling
-  after the call had gone, isn't counted. If it was connected, they're listed as cut off.
-- **Does a rewritten number wait again?** Not if the timer has just expired and the number is whole
-  in its new context. Nobody sits through the timer twice for one number.
-- **Do calls use up lines?** No. A line is up, busy or down only because the events say so.
+None.
 
 ## Rules that must always hold
 1. My call isn't put through while I could still be dialling a longer number, unless its rule is
@@ -25,6 +16,16 @@
 8. The report says that the plan loops only if my call really would go round for ever.
 
 ## Other rules
+- If several rules match a number, the one in the innermost context wins, and there the one that is
+  written first. Only the winner's `immediate` counts.
+- If a waiting caller presses a key that fits nothing, the call is refused. It doesn't go back to
+  the shorter number, which the caller didn't mean to dial.
+- A pause is needless if the caller had dialled a whole number, and then sat through the wait until
+  the timer expired or they hung up. A caller who was only slow, and went on dialling after the call
+  had gone, isn't counted. If it was connected, they're listed as cut off.
+- A rewritten number doesn't wait again if the timer has just expired and the number is whole in its
+  new context. Nobody sits through the timer twice for one number.
+- Calls don't use up lines. A line is up, busy or down only because the events say so.
 - A key or a hang-up at the very instant that the timer expires is too late. A line's change counts
   from its own instant, and lines are tried as they are when the call is committed.
 - The timer doesn't run while the number is empty, so a dial tone lasts until the caller acts. That
