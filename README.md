@@ -102,10 +102,15 @@ Proved, for any list of rules and any number:
 - A rule sends its call on the first of its lines that is up. That line gets the rule's rewrites so
   far and its own, and none from a failed attempt. If the rule strips nothing, no key is lost.
 - A number that's read and printed again is unchanged, leading zeros included.
+- Playing a call always comes to an end, whatever the plan. That contexts aren't nested in a circle
+  is checked as it runs.
+- Given the earlier visits to a rule, a return is refused as a loop exactly when it repeats one of
+  them, and is otherwise refused exactly when it's the tenth that counts.
 
 Only tested, by examples and against a separate model on random plans: reading the two files, which
-rules a context has and in what order, timers, gotos, stopping loops, finding a line's status at a
-given time, and which pauses count as needless. The report's wording is tested by examples.
+rules a context has and in what order, timers, gotos, which earlier visits a return is compared
+with, that a call said to loop really would go on, finding a line's status at a given time, and
+which pauses count as needless. The report's wording is tested by examples.
 
 A plan that could strip more keys than a number has is refused. That's tested, and each strip is
 checked again as it runs.
