@@ -144,6 +144,8 @@ fn Exchange.advance(edit self, keys: [Key], now: Duration, has_timer_expired: Bo
         prove @plan.all_rules().has(rule)
         admission = visited.get_or_insert(rule.id, Visits()).admit(visit)
         proof visits.first_visit_leaves_fewer(@plan.all_rules(), rule, before, visited)
+
+        // A later visit that's followed uses up one of its rule's returns.
         prove if admission is :admitted and before.has(rule.id) {
           visits.returns_left(visited) < visits.returns_left(before)
         }
