@@ -1,10 +1,10 @@
-// Compares calls with a slow, plain model, on random plans and events. The model works on text,
-// moves a second at a time, and finds rivals by trying longer numbers.
+// Compares whole reports with those of a slow, plain model, on random plans and events. The model
+// works on text, moves a second at a time, and finds rivals by trying longer numbers.
 import random { Rng }
 import ./calls
 import ./events
-import ./keys
 import ./plan_parser
+import ./report
 
 // Context 1 is inside 0, and 2 stands alone. Keys are 0 and 1, so that patterns often overlap.
 const reach: List<List<Int>> = [[0], [1, 0], [2]]
@@ -102,8 +102,11 @@ fn forwarding_world(seed: u64) -> World {
   World { ..random_world(seed), rules, presses, hang_up: none }
 }
 
+fn Rule.pattern(self) -> Text { "{@places}{if @repeats { "+" } else { "" }}" }
+fn Rule.label(self) -> Text { "{@pattern()} (plan:{@name})" }
+
 fn Rule.text(self) -> Text {
-  var text = "{@places}{if @repeats { "+" } else { "" }}"
+  var text = @pattern()
   if @is_immediate { text += " immediate" }
   text += ` { announce "Hello"`
   for step in @steps {
@@ -151,15 +154,15 @@ fn Rule.matches_longer(self, number: Str, more: Int = 3) -> Bool {
     )
 }
 
-fn World.is_up(self, line: Str, now: Int) -> Bool {
-  var is_up = true
+fn World.status(self, line: Str, now: Int) -> Text {
+  var latest = "up"
   for second in 0..=now {
     for (at, name, status) in @changes {
-      if at == second and name == line { is_up = status == "up" }
+      if at == second and name == line { latest = status }
     }
   }
 
-  is_up
+  latest
 }
 
 type Visit { rule: Int, number: Text, rest: Text }
@@ -168,27 +171,41 @@ type Visit { rule: Int, number: Text, rest: Text }
 fn refusal(visits: [Visit]) -> Text? {
   latest = visits[visits.size - 1]
   same_rule = visits.filter(visit => visit.rule == latest.rule)
-  if same_rule.count(visit => visit == latest) > 1 { return "loop" }
+  if same_rule.count(visit => visit == latest) > 1 { return "the plan loops back to RULE" }
   sizes = same_rule.map(visit => (visit.number + visit.rest).size)
   var returns = 0
   for at, size in sizes {
     if sizes[..at].any(earlier => size >= earlier) { returns += 1 }
   }
 
-  if returns == 10 { "too_many" } else { none }
+  if returns == 10 { "came back to RULE 10 times" } else { none }
 }
 
 // If it doesn't stop loops, the model follows this many rules in a row and calls the call endless.
 const patience = 100
 
+fn shown(number: Str) -> Text {
+  if number.is_empty() { "nothing" } else { number }
+}
+
+fn labels(rules: [Rule]) -> Text { shown(rules.map(rule => rule.label()).join(", ")) }
+
+// A line of a call's story. For a wait, `cause` is its rule and its rivals.
+type Line { margin: Text, text: Text, cause: Text? = none }
+
+// One call. `pauses` has the last three columns of its needless pauses.
 type Model {
   world: World,
   stops_loops: Bool,
+  is_trace: Bool,
   context: Int,
+  dialled: Text = "",
   number: Text = "",
   idle: Int = 0,
-  ending: Text? = none,
-  pauses: List<Text> = [],
+  lines: List<Line> = [],
+  has_ended: Bool = false,
+  sent: Text? = none,
+  pauses: List<List<Text>> = [],
   unsent: Text = "",
 }
 
@@ -197,26 +214,70 @@ fn Model.rules(self) -> List<Rule> {
 }
 
 fn Model.winner(self) -> Rule? { @rules().first_where(rule => rule.matches(@number)) }
-
-fn Model.rivals(self) -> List<Int> {
-  @rules().filter(rule => rule.matches_longer(@number)).map(rule => rule.name)
-}
+fn Model.rivals(self) -> List<Rule> { @rules().filter(rule => rule.matches_longer(@number)) }
 
 fn Model.timer(self) -> Int {
   reach[@context].filter_map(context => @world.timers[context]).first() else 4
 }
 
-fn Model.pause(self) -> Text? { "{@idle}s at {(try @winner()).name} for {@rivals()}" }
+fn Model.say(edit self, now: Int, text: Str) { @lines.push(Line { margin: "{now}s", text }) }
 
 fn Model.end(edit self, now: Int, how: Str, unsent: Str = "") {
-  @ending = "{how} at {now}s"
+  @say(now, how)
+  @has_ended = true
   @unsent = unsent
+}
+
+// Tells of the wait that ends now, if there was one, and returns it as a needless pause.
+fn Model.stop_waiting(edit self, now: Int, until: Str, remark: Str = "") -> List<Text>? {
+  rule = try @winner()
+  if @idle == 0 { return none }
+  rivals = @rivals()
+  cause = "{rule.label()} has the rival{if rivals.size > 1 { "s" } else { "" }} {labels(rivals)}"
+  if not @is_trace and @lines.last()?.cause == cause { _ = @lines.pop() }
+  @lines.push(Line {
+    margin: "{now - @idle}s",
+    text: "waits {@idle}s until {until}: {cause}",
+    cause,
+  })
+
+  ["{@idle}s{remark}", rule.label(), labels(rivals)]
+}
+
+// Runs the rule's steps, and returns the number that's left if no line took the call.
+fn Model.run(edit self, rule: Rule, now: Int, rest: Str) -> Text? {
+  @say(now, "{@number} matches {rule.label()}")
+  @say(now, `hears "Hello"`)
+  var number = copy @number
+  for step in rule.steps {
+    changed = step.prefix + number[step.strip..]
+    if step.line is some(line) {
+      status = @world.status(line, now)
+      if status == "up" {
+        @sent = changed
+        @end(now, "committed: sent {shown(changed)} on {line}", rest)
+        return none
+      }
+
+      @say(now, "can't send {shown(changed)} on {line}, which is {status}")
+    } else {
+      number = changed
+      @say(now, "rewritten to {shown(number)}")
+    }
+  }
+
+  number
 }
 
 // Adds the first of the keys to the number, decides, and goes on with the rest.
 fn Model.dial(edit self, keys: Str, now: Int, is_final: Bool, followed: List<Visit>) {
   @idle = 0
   @number += keys.first_bytes(1)
+  if @is_trace and not keys.is_empty() {
+    possible = @rules().filter(rule => rule.matches(@number) or rule.matches_longer(@number))
+    @say(now, "key {keys.first_bytes(1)} leaves {labels(possible)}")
+  }
+
   rest = keys[min(1, keys.size)..]
   if @winner() is some(rule)
       and (@rivals().is_empty() or rule.is_immediate or (is_final and rest.is_empty())) {
@@ -224,120 +285,169 @@ fn Model.dial(edit self, keys: Str, now: Int, is_final: Bool, followed: List<Vis
     if not @stops_loops {
       if followed.size == patience { return @end(now, "endless") }
     } else if refusal(visits) is some(why) {
-      return @end(now, why, rest)
+      return @end(now, "refused: {why.replace("RULE", rule.label())}", rest)
     }
 
-    var number = copy @number
-    for step in rule.steps {
-      changed = step.prefix + number[step.strip..]
-      if step.line is some(line) {
-        if @world.is_up(line, now) { return @end(now, "sent {changed} on {line}", rest) }
-      } else {
-        number = changed
-      }
-    }
-
+    number = @run(rule, now, rest) else return
     has_tried = rule.steps.any(step => step.line is not none)
-    @context =
-      rule.goto else return @end(now, if has_tried { "no_line" } else { "announced" }, rest)
+    how = if has_tried { ", but no line could take it" } else { ": an announcement only" }
+    @context = rule.goto else return @end(now, "committed{how}", rest)
+    @say(now, "goes to c{@context} with {shown(number)}")
     @number = ""
     @dial(number + rest, now, is_final, visits)
   } else if @rivals().is_empty() {
-    @end(now, "no_match {@number}", rest)
+    @end(now, "refused: no pattern fits {shown(@number)}", rest)
   } else if not rest.is_empty() {
     @dial(rest, now, is_final, followed)
   }
 }
 
-fn expected(world: World, stops_loops: Bool = true) -> Text {
-  var model = Model { world, stops_loops, context: world.context }
+fn Model.check_timer(edit self, now: Int) {
+  if @has_ended or @number.is_empty() or @idle != @timer() { return }
+  if @stop_waiting(now, "the timer expires") is some(pause) {
+    @dial("", now, is_final: true, followed: [])
+    was_slow = @has_ended and @world.presses.any(((at, _)) => at >= now)
+    if not was_slow { @pauses.push(pause) }
+  } else {
+    @end(now, "refused: the timer expired with {@number} too short for {labels(@rivals())}")
+  }
+}
+
+fn Model.press(edit self, key: Str, now: Int) {
+  @dialled += key
+  if @has_ended { return @unsent.add(key) }
+  _ = @stop_waiting(now, "the next key")
+  @dial(key, now, is_final: false, followed: [])
+}
+
+fn Model.hang_up(edit self, now: Int) {
+  if @has_ended { return }
+  if @stop_waiting(now, "hanging up", ", gave up") is some(pause) { @pauses.push(pause) }
+  @end(now, "hangs up before the call is committed")
+}
+
+fn Model.story(self) -> Text {
+  var lines = copy @lines
+  if not @has_ended {
+    lines.push(Line { margin: "", text: "left with a dial tone" })
+  }
+
+  if not @unsent.is_empty() {
+    lines.push(Line { margin: "", text: "too late to count: {@unsent}" })
+  }
+
+  "ann lifts in c{@world.context} at 0s and dials {shown(@dialled)}\n"
+    + lines.map(line => "{line.margin.pad_start(8)}  {line.text}\n").join("")
+}
+
+fn section(title: Str, headings: [Text], rows: [List<Text>]) -> Text {
+  if rows.is_empty() { return "" }
+  who: List<Text> = ["caller", "lifted", "dialled"]
+  table = [who + headings] + rows
+  widths = List.filled_by(table[0].size, at => table.map(row => row[at].size).max() else 0)
+  var text = "\n{title}\n"
+  for row in table {
+    text += List.filled_by(row.size, at => row[at].pad_end(widths[at])).join("  ").trim_end()
+    text += "\n"
+  }
+
+  text
+}
+
+fn summary(models: [Model]) -> Text {
+  var pauses = List<List<Text>>(), cut_off = List<List<Text>>()
+  for model in models {
+    who: List<Text> = ["ann", "0s", shown(model.dialled)]
+    for pause in model.pauses { pauses.push(who + pause) }
+    if model.sent is some(sent) and not model.unsent.is_empty() {
+      cut_off.push(who + [shown(sent), model.unsent])
+    }
+  }
+
+  connected = models.count(model => model.sent is not none)
+  "{models.size.with_noun("call", "calls")}, {connected} connected, "
+    + "{pauses.size.with_noun("needless pause", "needless pauses")}\n"
+    + section("Needless pauses", ["pause", "matched", "rivals"], pauses)
+    + section("Cut off while still dialling", ["sent", "too late"], cut_off)
+}
+
+fn expected(world: World, is_trace: Bool, stops_loops: Bool = true) -> Text {
+  var model = Model { world, stops_loops, is_trace, context: world.context }
   for now in 0..40 {
-    if model.ending is none and not model.number.is_empty() and model.idle == model.timer() {
-      if model.pause() is some(pause) {
-        model.dial("", now, is_final: true, followed: [])
-        was_slow = model.ending is not none and world.presses.any(((at, _)) => at >= now)
-        if not was_slow { model.pauses.push(pause) }
-      } else {
-        model.end(now, "incomplete {model.number}")
-      }
-    }
-
-    for (_, key) in world.presses.filter(((at, _)) => at == now) {
-      if model.ending is none {
-        model.dial(key, now, is_final: false, followed: [])
-      } else {
-        model.unsent += key
-      }
-    }
-
-    if world.hang_up == now and model.ending is none {
-      if model.idle > 0 and model.pause() is some(pause) { model.pauses.push(pause) }
-      model.end(now, "hung_up")
-    }
-
+    model.check_timer(now)
+    for (_, key) in world.presses.filter(((at, _)) => at == now) { model.press(key, now) }
+    if world.hang_up == now { model.hang_up(now) }
     model.idle += 1
   }
 
-  "{model.ending else "dial_tone"}, paused {model.pauses}, unsent {model.unsent}"
+  "{model.story()}\n{summary([model])}"
 }
 
-fn actual(world: World) -> Text {
+fn actual(world: World, is_trace: Bool) -> Text {
   plan = plan_parser.parse(world.plan_text())
   given = events.parse(world.events_text(), plan)
-  call = calls.play(plan, given.lines, given.sessions[0])
-  ending = call.ending.map(end => {
-    how = match end.outcome {
-      :connected(line, number) => "sent {keys.spell(number)} on {plan.lines[line]}"
-      :no_match(number) => "no_match {keys.spell(number)}"
-      :incomplete(number, _) => "incomplete {keys.spell(number)}"
-      :looped(_) => "loop"
-      :too_many_returns(_) => "too_many"
-      :announced => "announced"
-      :no_line => "no_line"
-      :hung_up => "hung_up"
-    }
+  var text = "", totals = report.Summary()
+  for session in given.sessions {
+    call = calls.play(plan, given.lines, session)
+    text += report.story(plan, session, call, is_trace) + "\n"
+    totals.add(session, call)
+  }
 
-    "{how} at {end.at.float_seconds()}s"
-  })
-
-  pauses = call.needless_pauses.map(wait => {
-    "{wait.length} at {wait.rule.line_number} for {wait.rivals.map(rival => rival.line_number)}"
-  })
-
-  "{ending else "dial_tone"}, paused {pauses}, unsent {keys.spell(call.unsent)}"
+  text + totals.text()
 }
 
 // The plan and the events, for a failure to show.
 fn World.input(self) -> Text { "{@plan_text()}\n{@events_text()}\n" }
 
-fn how_it_ended(story: Str) -> Text { story.cut(',').0.cut(' ').0 }
-
-// Returns how the call ended.
-fn compare(world: World) -> Text {
-  story = expected(world)
-  expect world.input() + actual(world) == world.input() + story
-  how_it_ended(story)
+// Returns the report.
+fn compare(world: World, is_trace: Bool) -> Text {
+  text = expected(world, is_trace)
+  expect world.input() + actual(world, is_trace) == world.input() + text
+  text
 }
 
-test "a call agrees with the model" (seed: u64) {
-  _ = compare(random_world(seed))
-  _ = compare(forwarding_world(seed))
+test "a report agrees with the model's" (seed: u64) {
+  for is_trace in [false, true] {
+    _ = compare(random_world(seed), is_trace)
+    _ = compare(forwarding_world(seed), is_trace)
+  }
 }
 
-test "the random worlds reach every way for a call to end" {
-  var endings = Set<Text>()
-  for seed in 0..3000 { endings.add(compare(random_world(u64(seed)))) }
-  expect endings.keys().sorted() == [
-    "announced", "dial_tone", "hung_up", "incomplete", "loop", "no_line", "no_match", "sent",
-    "too_many",
+test "the random worlds reach every way for a call or a wait to end" {
+  var missing: List<Str> = [
+    "an announcement only",
+    "left with a dial tone",
+    "hangs up before",
+    "too short for",
+    "loops back",
+    "no line could",
+    "no pattern fits",
+    "committed: sent",
+    "10 times",
+    "until the next key",
+    "until the timer",
+    "until hanging up",
+    "has the rivals",
+    "which is busy",
+    "which is down",
+    "Cut off",
   ]
+  for seed in 0..3000 {
+    text = compare(random_world(u64(seed)), is_trace: seed % 2 == 0)
+    missing.retain(words => not text.contains(words))
+  }
+
+  expect missing == []
 }
 
 // This knows no rule about loops. It lets the call run, and sees whether it ends.
 test "the plan is said to loop only if the call really goes on and on" (seed: u64) {
   for world in [random_world(seed), forwarding_world(seed)] {
-    when = actual(world).cut(',').0.strip_prefix("loop") else continue
-    expect world.input() + expected(world, stops_loops: false).cut(',').0
-      == world.input() + "endless{when}"
+    (story, some(_)) =
+      actual(world, is_trace: false).cut_text("refused: the plan loops") else continue
+    when = story[story.find_last('\n') else 0..]
+    unstopped = expected(world, is_trace: false, stops_loops: false)
+    expect world.input() + unstopped.first_bytes(story.size) == world.input() + story
+    expect unstopped.contains("{when}endless")
   }
 }
