@@ -1,5 +1,5 @@
 // Compares whole reports with those of a slow, plain model, on random plans and events. The model
-// works on text, moves a second at a time, and finds rivals by trying longer numbers.
+// works on text, plays all the callers on one clock, and finds rivals by trying longer numbers.
 import random { Rng }
 import ./calls
 import ./events
@@ -22,14 +22,11 @@ type Rule {
   goto: Int?,
 }
 
-type World {
-  rules: List<Rule>,
-  timers: List<Int?>,
-  context: Int,
-  presses: List<(Int, Text)>,
-  hang_up: Int?,
-  changes: List<(Int, Text, Text)>,
-}
+// A statement of the events, about a caller or a line.
+type Order { at: Duration, name: Text, deed: Deed }
+type Deed = lifts(context: Int) | presses(Text, gap: Duration) | hangs_up | becomes(status: Text)
+
+type World { rules: List<Rule>, timers: List<Duration?>, script: List<Order> }
 
 fn pick(edit rng: Rng, choices: [Str]) -> Text { choices[rng.below(choices.size)] }
 
@@ -55,26 +52,79 @@ fn random_rule(edit rng: Rng, name: Int, context: Int) -> Rule {
   Rule { name, context, places, repeats, is_immediate: rng.below(5) == 0, steps, goto }
 }
 
+fn line_change(edit rng: Rng, at: Duration) -> Order {
+  Order {
+    at,
+    name: pick(edit rng, ["a", "b"]),
+    deed: :becomes(pick(edit rng, ["up", "busy", "down"])),
+  }
+}
+
+fn press_by_ann(edit rng: Rng, at: Duration) -> Order {
+  Order { at, name: "ann", deed: :presses(pick(edit rng, ["0", "1"]), 0s) }
+}
+
+// One call in whole seconds, so that keys, timers and line changes often tie.
 fn random_world(seed: u64) -> World {
-  var rng = random.new(seed), rules = List<Rule>(), timers = List<Int?>()
+  var rng = random.new(seed), rules = List<Rule>(), timers = List<Duration?>()
   for context in 0..3 {
-    timers.push(if rng.below(3) > 0 { 1 + rng.below(3) } else { none })
+    timers.push(if rng.below(3) > 0 { 1s * (1 + rng.below(3)) } else { none })
     for _ in 0..rng.below(5) { rules.push(random_rule(edit rng, rules.size + 2, context)) }
   }
 
-  var presses = List<(Int, Text)>(), now = 0
+  var script: List<Order> = [Order { at: 0s, name: "ann", deed: :lifts(rng.below(3)) }], now = 0s
   for _ in 0..rng.below(6) {
-    now += if rng.below(5) == 0 { rng.below(6) } else { rng.below(2) }
-    presses.push((now, pick(edit rng, ["0", "1"])))
+    now += 1s * if rng.below(5) == 0 { rng.below(6) } else { rng.below(2) }
+    script.push(press_by_ann(edit rng, now))
   }
 
-  var changes = List<(Int, Text, Text)>()
-  for _ in 0..rng.below(6) {
-    changes.push((rng.below(7), pick(edit rng, ["a", "b"]), pick(edit rng, ["up", "busy", "down"])))
+  if rng.below(3) == 0 {
+    script.push(Order { at: now + 1s * rng.below(5), name: "ann", deed: :hangs_up })
   }
 
-  hang_up: Int? = if rng.below(3) == 0 { now + rng.below(5) } else { none }
-  World { rules, timers, context: rng.below(3), presses, hang_up, changes }
+  for _ in 0..rng.below(6) { script.push(line_change(edit rng, 1s * rng.below(7))) }
+  World { rules, timers, script }
+}
+
+// A multiple of half a second, or now and then a microsecond either side of one.
+fn random_time(edit rng: Rng, halves: Int) -> Duration {
+  error = if rng.below(4) == 0 { 1us * (rng.below(3) - 1) } else { 0s }
+  max(500ms * rng.below(halves) + error, 0s)
+}
+
+// Up to three callers, who each make a few calls. The statements are often out of order, which may
+// put a key before its lift. Some worlds are set thousands of years on.
+fn crowded_world(seed: u64) -> World {
+  var rng = random.new(~seed), script = List<Order>()
+  start = if rng.below(8) == 0 { 24h * 365 * 9_999 } else { 0s }
+  for name in ["ann", "bo", "charlotte"][..1 + rng.below(3)] {
+    var now = start
+    for _ in 0..1 + rng.below(3) {
+      now += random_time(edit rng, 8)
+      script.push(Order { at: now, name, deed: :lifts(rng.below(3)) })
+      for _ in 0..rng.below(4) {
+        keys = random_text(edit rng, 1 + rng.below(2), ["0", "1"])
+        gap = random_time(edit rng, 3)
+        now += random_time(edit rng, 7)
+        script.push(Order { at: now, name, deed: :presses(keys, gap) })
+        now += gap * (keys.size - 1)
+      }
+
+      now += random_time(edit rng, 10)
+      if rng.below(2) == 0 { script.push(Order { at: now, name, deed: :hangs_up }) }
+    }
+  }
+
+  for _ in 0..rng.below(10) {
+    script.push(line_change(edit rng, start + random_time(edit rng, 30)))
+  }
+
+  if rng.below(3) == 0 { rng.shuffle(edit script) }
+  timers = List.filled_by(3, _ => {
+    if rng.below(3) > 0 { some(max(random_time(edit rng, 6), 1us)) } else { none }
+  })
+
+  World { ..random_world(seed), timers, script }
 }
 
 // A rule that replaces `strip` keys and nearly always sends the call on.
@@ -98,8 +148,16 @@ fn forwarding_world(seed: u64) -> World {
     rules.push(forwarding_rule(edit rng, rules.size + 2, 2, number.to_radix(2, 3), strip: 3))
   }
 
-  presses = List.filled_by(3 + rng.below(3), at => (at, pick(edit rng, ["0", "1"])))
-  World { ..random_world(seed), rules, presses, hang_up: none }
+  world = random_world(seed)
+  script = world.script.filter(order => order.deed is :lifts(_) | :becomes(_))
+    + List.filled_by(3 + rng.below(3), at => press_by_ann(edit rng, 1s * at))
+  World { ..world, rules, script }
+}
+
+fn seconds(time: Duration) -> Text {
+  var text = "{time / 1s}.{(time % 1s).micros().zero_pad(6)}"
+  while text.ends_with("0") { _ = text.pop() }
+  "{text.trim_suffix(".")}s"
 }
 
 fn Rule.pattern(self) -> Text { "{@places}{if @repeats { "+" } else { "" }}" }
@@ -120,7 +178,7 @@ fn Rule.text(self) -> Text {
 fn World.plan_text(self) -> Text {
   var text = "line a; line b"
   for context, opening in [`; context c0 {`, `; context c1 {`, `} }; context c2 {`] {
-    text += "{opening} {@timers[context].map(timer => "timer {timer}s;") else ""}"
+    text += "{opening} {@timers[context].map(timer => "timer {seconds(timer)};") else ""}"
     for rule in @rules.filter(rule => rule.context == context) { text += "\n{rule.text()}" }
   }
 
@@ -128,11 +186,18 @@ fn World.plan_text(self) -> Text {
 }
 
 fn World.events_text(self) -> Text {
-  var text = "0s ann lifts in c{@context}"
-  for (at, key) in @presses { text += "\n{at}s ann presses {key}" }
-  if @hang_up is some(at) { text += "\n{at}s ann hangs up" }
-  for (at, line, status) in @changes { text += "\n{at}s {line} is {status}" }
-  text
+  @script
+    .map(order => {
+      deed = match order.deed {
+        :lifts(context) => "lifts in c{context}"
+        :presses(keys, gap) => "presses {keys}{if gap > 0s { " every {seconds(gap)}" } else { "" }}"
+        :hangs_up => "hangs up"
+        :becomes(status) => "is {status}"
+      }
+
+      "{seconds(order.at)} {order.name} {deed}\n"
+    })
+    .join("")
 }
 
 fn Rule.matches(self, number: Str) -> Bool {
@@ -154,15 +219,45 @@ fn Rule.matches_longer(self, number: Str, more: Int = 3) -> Bool {
     )
 }
 
-fn World.status(self, line: Str, now: Int) -> Text {
-  var latest = "up"
-  for second in 0..=now {
-    for (at, name, status) in @changes {
-      if at == second and name == line { latest = status }
+fn World.status(self, line: Str, now: Duration) -> Text {
+  var latest = "up", since = 0s
+  for order in @script {
+    if order.deed is :becomes(status) and order.name == line and since <= order.at <= now {
+      (latest, since) = (status, order.at)
     }
   }
 
   latest
+}
+
+fn Order.keys_at(self, now: Duration) -> List<Text> {
+  :presses(keys, gap) = @deed else return []
+  var due = List<Text>()
+  for index in 0..keys.size {
+    if @at + gap * index == now { due.push(keys[index..index + 1]) }
+  }
+
+  due
+}
+
+// Every instant at which anything could happen: a move, or one or two timers after it.
+fn World.instants(self) -> List<Duration> {
+  var found = Set<Duration>()
+  delays = Set.of([0s, 4s] + @timers.filter_map(timer => timer))
+  for order in @script {
+    times: List<Duration> = match order.deed {
+      :presses(keys, gap) => List.filled_by(keys.size, index => order.at + gap * index)
+      else => [order.at]
+    }
+
+    for at in times {
+      for first in delays {
+        for second in delays { found.add(at + first + second) }
+      }
+    }
+  }
+
+  found.keys().sorted()
 }
 
 type Visit { rule: Int, number: Text, rest: Text }
@@ -198,12 +293,14 @@ type Model {
   world: World,
   stops_loops: Bool,
   is_trace: Bool,
+  lift: Order,
   context: Int,
   dialled: Text = "",
   number: Text = "",
-  idle: Int = 0,
+  since: Duration = 0s,
   lines: List<Line> = [],
   has_ended: Bool = false,
+  has_just_sat_through: Bool = false,  // The last pause ended the call, and no key has come since.
   sent: Text? = none,
   pauses: List<List<Text>> = [],
   unsent: Text = "",
@@ -216,36 +313,38 @@ fn Model.rules(self) -> List<Rule> {
 fn Model.winner(self) -> Rule? { @rules().first_where(rule => rule.matches(@number)) }
 fn Model.rivals(self) -> List<Rule> { @rules().filter(rule => rule.matches_longer(@number)) }
 
-fn Model.timer(self) -> Int {
-  reach[@context].filter_map(context => @world.timers[context]).first() else 4
+fn Model.timer(self) -> Duration {
+  reach[@context].filter_map(context => @world.timers[context]).first() else 4s
 }
 
-fn Model.say(edit self, now: Int, text: Str) { @lines.push(Line { margin: "{now}s", text }) }
+fn Model.say(edit self, now: Duration, text: Str) {
+  @lines.push(Line { margin: seconds(now), text })
+}
 
-fn Model.end(edit self, now: Int, how: Str, unsent: Str = "") {
+fn Model.end(edit self, now: Duration, how: Str, unsent: Str = "") {
   @say(now, how)
   @has_ended = true
   @unsent = unsent
 }
 
 // Tells of the wait that ends now, if there was one, and returns it as a needless pause.
-fn Model.stop_waiting(edit self, now: Int, until: Str, remark: Str = "") -> List<Text>? {
+fn Model.stop_waiting(edit self, now: Duration, until: Str, remark: Str = "") -> List<Text>? {
   rule = try @winner()
-  if @idle == 0 { return none }
+  if now == @since { return none }
   rivals = @rivals()
   cause = "{rule.label()} has the rival{if rivals.size > 1 { "s" } else { "" }} {labels(rivals)}"
   if not @is_trace and @lines.last()?.cause == cause { _ = @lines.pop() }
   @lines.push(Line {
-    margin: "{now - @idle}s",
-    text: "waits {@idle}s until {until}: {cause}",
+    margin: seconds(@since),
+    text: "waits {seconds(now - @since)} until {until}: {cause}",
     cause,
   })
 
-  ["{@idle}s{remark}", rule.label(), labels(rivals)]
+  ["{seconds(now - @since)}{remark}", rule.label(), labels(rivals)]
 }
 
 // Runs the rule's steps, and returns the number that's left if no line took the call.
-fn Model.run(edit self, rule: Rule, now: Int, rest: Str) -> Text? {
+fn Model.run(edit self, rule: Rule, now: Duration, rest: Str) -> Text? {
   @say(now, "{@number} matches {rule.label()}")
   @say(now, `hears "Hello"`)
   var number = copy @number
@@ -270,8 +369,8 @@ fn Model.run(edit self, rule: Rule, now: Int, rest: Str) -> Text? {
 }
 
 // Adds the first of the keys to the number, decides, and goes on with the rest.
-fn Model.dial(edit self, keys: Str, now: Int, is_final: Bool, followed: List<Visit>) {
-  @idle = 0
+fn Model.dial(edit self, keys: Str, now: Duration, is_final: Bool, followed: List<Visit>) {
+  @since = now
   @number += keys.first_bytes(1)
   if @is_trace and not keys.is_empty() {
     possible = @rules().filter(rule => rule.matches(@number) or rule.matches_longer(@number))
@@ -302,25 +401,26 @@ fn Model.dial(edit self, keys: Str, now: Int, is_final: Bool, followed: List<Vis
   }
 }
 
-fn Model.check_timer(edit self, now: Int) {
-  if @has_ended or @number.is_empty() or @idle != @timer() { return }
+fn Model.check_timer(edit self, now: Duration) {
+  if @has_ended or @number.is_empty() or now - @since != @timer() { return }
   if @stop_waiting(now, "the timer expires") is some(pause) {
     @dial("", now, is_final: true, followed: [])
-    was_slow = @has_ended and @world.presses.any(((at, _)) => at >= now)
-    if not was_slow { @pauses.push(pause) }
+    @pauses.push(pause)
+    @has_just_sat_through = @has_ended
   } else {
     @end(now, "refused: the timer expired with {@number} too short for {labels(@rivals())}")
   }
 }
 
-fn Model.press(edit self, key: Str, now: Int) {
+fn Model.press(edit self, key: Str, now: Duration) {
   @dialled += key
+  if replace(edit @has_just_sat_through, false) { _ = @pauses.pop() }  // The caller was only slow.
   if @has_ended { return @unsent.add(key) }
   _ = @stop_waiting(now, "the next key")
   @dial(key, now, is_final: false, followed: [])
 }
 
-fn Model.hang_up(edit self, now: Int) {
+fn Model.hang_up(edit self, now: Duration) {
   if @has_ended { return }
   if @stop_waiting(now, "hanging up", ", gave up") is some(pause) { @pauses.push(pause) }
   @end(now, "hangs up before the call is committed")
@@ -336,7 +436,8 @@ fn Model.story(self) -> Text {
     lines.push(Line { margin: "", text: "too late to count: {@unsent}" })
   }
 
-  "ann lifts in c{@world.context} at 0s and dials {shown(@dialled)}\n"
+  :lifts(context) = @lift.deed else panic("a call begins with a lift")
+  "{@lift.name} lifts in c{context} at {seconds(@lift.at)} and dials {shown(@dialled)}\n"
     + lines.map(line => "{line.margin.pad_start(8)}  {line.text}\n").join("")
 }
 
@@ -357,7 +458,7 @@ fn section(title: Str, headings: [Text], rows: [List<Text>]) -> Text {
 fn summary(models: [Model]) -> Text {
   var pauses = List<List<Text>>(), cut_off = List<List<Text>>()
   for model in models {
-    who: List<Text> = ["ann", "0s", shown(model.dialled)]
+    who: List<Text> = [model.lift.name, seconds(model.lift.at), shown(model.dialled)]
     for pause in model.pauses { pauses.push(who + pause) }
     if model.sent is some(sent) and not model.unsent.is_empty() {
       cut_off.push(who + [shown(sent), model.unsent])
@@ -372,20 +473,36 @@ fn summary(models: [Model]) -> Text {
 }
 
 fn expected(world: World, is_trace: Bool, stops_loops: Bool = true) -> Text {
-  var model = Model { world, stops_loops, is_trace, context: world.context }
-  for now in 0..40 {
-    model.check_timer(now)
-    for (_, key) in world.presses.filter(((at, _)) => at == now) { model.press(key, now) }
-    if world.hang_up == now { model.hang_up(now) }
-    model.idle += 1
+  var models = List<Model>(), off_hook = Set<Text>()
+  for now in world.instants() {
+    for edit model in models { model.check_timer(now) }
+    for index, order in world.script {
+      keys = order.keys_at(now)
+      if order.deed is :becomes(_) or (order.at != now and keys.is_empty()) { continue }
+      if off_hook.has(order.name) {
+        edit model = models.last_where(each => each.lift.name == order.name) else panic("it lifted")
+        for key in keys { model.press(key, now) }
+        if keys.is_empty() {
+          model.hang_up(now)
+          _ = off_hook.swap_remove(order.name)
+        }
+      } else if order.deed is not :lifts(_) {
+        return "{index + 1}: {order.name}'s receiver is down at {now}"
+      }
+
+      if order.deed is :lifts(context) {
+        models.push(Model { world, stops_loops, is_trace, lift: order, context })
+        off_hook.add(order.name)
+      }
+    }
   }
 
-  "{model.story()}\n{summary([model])}"
+  models.map(model => "{model.story()}\n").join("") + summary(models)
 }
 
 fn actual(world: World, is_trace: Bool) -> Text {
   plan = plan_parser.parse(world.plan_text())
-  given = events.parse(world.events_text(), plan)
+  given = events.parse(world.events_text(), plan) catch e { return "{e.line_number}: {e.message}" }
   var text = "", totals = report.Summary()
   for session in given.sessions {
     call = calls.play(plan, given.lines, session)
@@ -410,6 +527,7 @@ test "a report agrees with the model's" (seed: u64) {
   for is_trace in [false, true] {
     _ = compare(random_world(seed), is_trace)
     _ = compare(forwarding_world(seed), is_trace)
+    _ = compare(crowded_world(seed), is_trace)
   }
 }
 
@@ -438,6 +556,12 @@ test "the random worlds reach every way for a call or a wait to end" {
   }
 
   expect missing == []
+}
+
+test "most crowded worlds are played, and some have a mistake" {
+  reports = List.filled_by(500, seed => compare(crowded_world(u64(seed)), is_trace: seed % 2 == 0))
+  expect 0 < reports.count(text => text.contains("receiver is down")) < 150
+  expect reports.count(text => text.contains("until the next key")) > 50
 }
 
 // This knows no rule about loops. It lets the call run, and sees whether it ends.
