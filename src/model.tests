@@ -6,8 +6,40 @@ import ./events
 import ./plan_parser
 import ./report
 
-// Context 1 is inside 0, and 2 stands alone. Keys are 0 and 1, so that patterns often overlap.
-const reach: List<List<Int>> = [[0], [1, 0], [2]]
+// A way to nest three contexts: what opens each, what closes the last, and which each can reach.
+type Layout { openings: List<Text>, closing: Text, reach: List<List<Int>> }
+
+const layouts: List<Layout> = [
+  Layout { openings: ["", "", "} }"], closing: "}", reach: [[0], [1, 0], [2]] },
+  Layout { openings: ["", "", "}"], closing: "} }", reach: [[0], [1, 0], [2, 0]] },
+  Layout { openings: ["", "", ""], closing: "} } }", reach: [[0], [1, 0], [2, 1, 0]] },
+  Layout { openings: ["", "}", ""], closing: "} }", reach: [[0], [1], [2, 1]] },
+]
+
+// The places of a pattern that allow several keys, and those keys.
+const wildcards = Map<Text, Text>.of_pairs([
+  ("X", "0123456789"),
+  ("Z", "123456789"),
+  ("N", "23456789"),
+  ("[02-5#]", "02345#"),
+  ("[*#]", "*#"),
+  ("[7-91]", "1789"),
+  ("[0-14-4*6-8]", "014678*"),
+])
+
+fn keys_for(place: Str) -> Text { wildcards.get(place) else place }
+
+// A world uses only a few keys, so that its patterns often overlap.
+type Alphabet { keys: List<Text>, places: List<Text> }
+
+const binary = Alphabet { keys: ["0", "1"], places: ["0", "1", "X"] }
+
+fn random_alphabet(edit rng: Rng) -> Alphabet {
+  var keys: List<Text> = ["0", "1", "2", "3", "4", "5", "6", "7", "8", "9", "*", "#"]
+  rng.shuffle(edit keys)
+  keys.truncate(2 + rng.below(2))
+  Alphabet { keys, places: keys + List.filled_by(3, _ => pick(edit rng, wildcards.keys())) }
+}
 
 // A step with no line is a rewrite for the rest of the rule.
 type Step { line: Text?, strip: Int, prefix: Text }
@@ -15,7 +47,7 @@ type Step { line: Text?, strip: Int, prefix: Text }
 type Rule {
   name: Int,  // This is also its line in the plan.
   context: Int,
-  places: Text,
+  places: List<Text>,
   repeats: Bool,
   is_immediate: Bool,
   steps: List<Step>,
@@ -26,23 +58,27 @@ type Rule {
 type Order { at: Duration, name: Text, deed: Deed }
 type Deed = lifts(context: Int) | presses(Text, gap: Duration) | hangs_up | becomes(status: Text)
 
-type World { rules: List<Rule>, timers: List<Duration?>, script: List<Order> }
+type World { layout: Layout, rules: List<Rule>, timers: List<Duration?>, script: List<Order> }
 
-fn pick(edit rng: Rng, choices: [Str]) -> Text { choices[rng.below(choices.size)] }
+fn pick(edit rng: Rng, choices: [Text]) -> Text { choices[rng.below(choices.size)] }
 
-fn random_text(edit rng: Rng, size: Int, symbols: [Str]) -> Text {
+fn random_text(edit rng: Rng, size: Int, symbols: [Text]) -> Text {
   var text = ""
   for _ in 0..size { text += pick(edit rng, symbols) }
   text
 }
 
-fn random_rule(edit rng: Rng, name: Int, context: Int) -> Rule {
-  places = random_text(edit rng, 1 + rng.below(3), ["0", "1", "X"])
+fn random_places(edit rng: Rng, alphabet: Alphabet) -> List<Text> {
+  List.filled_by(1 + rng.below(3), _ => pick(edit rng, alphabet.places))
+}
+
+fn random_rule(edit rng: Rng, alphabet: Alphabet, name: Int, context: Int) -> Rule {
+  places = random_places(edit rng, alphabet)
   var steps = List<Step>(), shortest = places.size
   for _ in 0..rng.below(4) {
     line: Text? = if rng.below(3) > 0 { pick(edit rng, ["a", "b"]) } else { none }
     strip = rng.below(shortest + 1)
-    prefix = random_text(edit rng, rng.below(3), ["0", "1"])
+    prefix = random_text(edit rng, rng.below(3), alphabet.keys)
     if line is none { shortest += prefix.size - strip }
     steps.push(Step { line, strip, prefix })
   }
@@ -50,6 +86,17 @@ fn random_rule(edit rng: Rng, name: Int, context: Int) -> Rule {
   goto: Int? = if rng.below(2) == 0 { rng.below(3) } else { none }
   repeats = rng.below(6) == 0
   Rule { name, context, places, repeats, is_immediate: rng.below(5) == 0, steps, goto }
+}
+
+fn random_rules(edit rng: Rng, alphabet: Alphabet) -> List<Rule> {
+  var rules = List<Rule>()
+  for context in 0..3 {
+    for _ in 0..rng.below(5) {
+      rules.push(random_rule(edit rng, alphabet, rules.size + 2, context))
+    }
+  }
+
+  rules
 }
 
 fn line_change(edit rng: Rng, at: Duration) -> Order {
@@ -66,10 +113,9 @@ fn press_by_ann(edit rng: Rng, at: Duration) -> Order {
 
 // One call in whole seconds, so that keys, timers and line changes often tie.
 fn random_world(seed: u64) -> World {
-  var rng = random.new(seed), rules = List<Rule>(), timers = List<Duration?>()
-  for context in 0..3 {
+  var rng = random.new(seed), timers = List<Duration?>()
+  for _ in 0..3 {
     timers.push(if rng.below(3) > 0 { 1s * (1 + rng.below(3)) } else { none })
-    for _ in 0..rng.below(5) { rules.push(random_rule(edit rng, rules.size + 2, context)) }
   }
 
   var script: List<Order> = [Order { at: 0s, name: "ann", deed: :lifts(rng.below(3)) }], now = 0s
@@ -83,7 +129,7 @@ fn random_world(seed: u64) -> World {
   }
 
   for _ in 0..rng.below(6) { script.push(line_change(edit rng, 1s * rng.below(7))) }
-  World { rules, timers, script }
+  World { layout: layouts[0], rules: random_rules(edit rng, binary), timers, script }
 }
 
 // A multiple of half a second, or now and then a microsecond either side of one.
@@ -95,7 +141,8 @@ fn random_time(edit rng: Rng, halves: Int) -> Duration {
 // Up to three callers, who each make a few calls. The statements are often out of order, which may
 // put a key before its lift. Some worlds are set thousands of years on.
 fn crowded_world(seed: u64) -> World {
-  var rng = random.new(~seed), script = List<Order>()
+  var rng = random.new(seed), script = List<Order>()
+  alphabet = random_alphabet(edit rng)
   start = if rng.below(8) == 0 { 24h * 365 * 9_999 } else { 0s }
   for name in ["ann", "bo", "charlotte"][..1 + rng.below(3)] {
     var now = start
@@ -103,7 +150,7 @@ fn crowded_world(seed: u64) -> World {
       now += random_time(edit rng, 8)
       script.push(Order { at: now, name, deed: :lifts(rng.below(3)) })
       for _ in 0..rng.below(4) {
-        keys = random_text(edit rng, 1 + rng.below(2), ["0", "1"])
+        keys = random_text(edit rng, 1 + rng.below(2), alphabet.keys)
         gap = random_time(edit rng, 3)
         now += random_time(edit rng, 7)
         script.push(Order { at: now, name, deed: :presses(keys, gap) })
@@ -124,11 +171,12 @@ fn crowded_world(seed: u64) -> World {
     if rng.below(3) > 0 { some(max(random_time(edit rng, 6), 1us)) } else { none }
   })
 
-  World { ..random_world(seed), timers, script }
+  rules = random_rules(edit rng, alphabet)
+  World { layout: layouts[rng.below(layouts.size)], rules, timers, script }
 }
 
 // A rule that replaces `strip` keys and nearly always sends the call on.
-fn forwarding_rule(edit rng: Rng, name: Int, context: Int, places: Str, strip: Int) -> Rule {
+fn forwarding_rule(edit rng: Rng, name: Int, context: Int, places: [Text], strip: Int) -> Rule {
   size = if rng.below(4) == 0 { rng.below(strip + 3) } else { strip }
   line: Text? = if rng.below(8) == 0 { "a" } else { none }
   steps: List<Step> = [Step { line, strip, prefix: random_text(edit rng, size, ["0", "1"]) }]
@@ -140,12 +188,13 @@ fn forwarding_rule(edit rng: Rng, name: Int, context: Int, places: Str, strip: I
 // keys match, and context 2 forwards each of those numbers to another.
 fn forwarding_world(seed: u64) -> World {
   var rng = random.new(seed), rules = List<Rule>()
-  for context, places in ["XXX", random_text(edit rng, 1 + rng.below(3), ["0", "1", "X"])] {
+  for context, places in [List.filled(3, Text("X")), random_places(edit rng, binary)] {
     rules.push(forwarding_rule(edit rng, rules.size + 2, context, places, strip: rng.below(2)))
   }
 
   for number in 0..8 {
-    rules.push(forwarding_rule(edit rng, rules.size + 2, 2, number.to_radix(2, 3), strip: 3))
+    places = number.to_radix(2, 3).char_list().map(digit => "{digit}")
+    rules.push(forwarding_rule(edit rng, rules.size + 2, 2, places, strip: 3))
   }
 
   world = random_world(seed)
@@ -160,7 +209,7 @@ fn seconds(time: Duration) -> Text {
   "{text.trim_suffix(".")}s"
 }
 
-fn Rule.pattern(self) -> Text { "{@places}{if @repeats { "+" } else { "" }}" }
+fn Rule.pattern(self) -> Text { "{@places.join("")}{if @repeats { "+" } else { "" }}" }
 fn Rule.label(self) -> Text { "{@pattern()} (plan:{@name})" }
 
 fn Rule.text(self) -> Text {
@@ -177,12 +226,12 @@ fn Rule.text(self) -> Text {
 
 fn World.plan_text(self) -> Text {
   var text = "line a; line b"
-  for context, opening in [`; context c0 {`, `; context c1 {`, `} }; context c2 {`] {
-    text += "{opening} {@timers[context].map(timer => "timer {seconds(timer)};") else ""}"
+  for context, opening in @layout.openings {
+    text += "{opening}; context c{context} \{ {@timers[context].map(timer => "timer {seconds(timer)};") else ""}"
     for rule in @rules.filter(rule => rule.context == context) { text += "\n{rule.text()}" }
   }
 
-  text + "}"
+  text + @layout.closing
 }
 
 fn World.events_text(self) -> Text {
@@ -202,21 +251,19 @@ fn World.events_text(self) -> Text {
 
 fn Rule.matches(self, number: Str) -> Bool {
   var places = copy @places
-  while @repeats and places.size < number.size { places += @places.last_bytes(1) }
+  while @repeats and places.size < number.size { places.push(places[places.size - 1]) }
   if places.size != number.size { return false }
-  for at, place in places.bytes {
-    if place != 'X' and place != number[at] { return false }
+  for at, place in places {
+    if not keys_for(place).contains(number[at..at + 1]) { return false }
   }
 
   true
 }
 
-// No pattern has more than three places, so three more keys are enough to try.
+// Adds a key that suits the next place, and tries again. No pattern has more than three places.
 fn Rule.matches_longer(self, number: Str, more: Int = 3) -> Bool {
-  more > 0
-    and ["{number}0", "{number}1"].any(
-      longer => @matches(longer) or @matches_longer(longer, more - 1)
-    )
+  longer = "{number}{keys_for(@places[min(number.size, @places.size - 1)]).first_bytes(1)}"
+  more > 0 and (@matches(longer) or @matches_longer(longer, more - 1))
 }
 
 fn World.status(self, line: Str, now: Duration) -> Text {
@@ -307,14 +354,16 @@ type Model {
 }
 
 fn Model.rules(self) -> List<Rule> {
-  reach[@context].flat_map(context => @world.rules.filter(rule => rule.context == context))
+  @world.layout.reach[@context].flat_map(
+    context => @world.rules.filter(rule => rule.context == context)
+  )
 }
 
 fn Model.winner(self) -> Rule? { @rules().first_where(rule => rule.matches(@number)) }
 fn Model.rivals(self) -> List<Rule> { @rules().filter(rule => rule.matches_longer(@number)) }
 
 fn Model.timer(self) -> Duration {
-  reach[@context].filter_map(context => @world.timers[context]).first() else 4s
+  @world.layout.reach[@context].filter_map(context => @world.timers[context]).first() else 4s
 }
 
 fn Model.say(edit self, now: Duration, text: Str) {
@@ -558,10 +607,13 @@ test "the random worlds reach every way for a call or a wait to end" {
   expect missing == []
 }
 
-test "most crowded worlds are played, and some have a mistake" {
+test "the crowded worlds reach mistakes, waits and every kind of place" {
   reports = List.filled_by(500, seed => compare(crowded_world(u64(seed)), is_trace: seed % 2 == 0))
   expect 0 < reports.count(text => text.contains("receiver is down")) < 150
   expect reports.count(text => text.contains("until the next key")) > 50
+  for place in wildcards.keys() + ["* (", "# ("] {
+    expect reports.any(text => text.contains("matches {place}"))
+  }
 }
 
 // This knows no rule about loops. It lets the call run, and sees whether it ends.
