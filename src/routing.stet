@@ -21,7 +21,25 @@ spec fn number_after(steps: [Step], dialled: [Key]) -> [Key] {
 }
 
 spec fn connects(step: Step, lines: Availability, now: Duration) -> Bool {
-  step is :attempt(line, _) and lines.status(line, now) is :up
+  step is :attempt(line, _) and lines.given_status(line, now) is :up
+}
+
+// Whether the action tells truly of a step that began with `number`.
+spec fn tells_of(
+  action: Action,
+  step: Step,
+  number: [Key],
+  lines: Availability,
+  now: Duration,
+) -> Bool {
+  match step {
+    :rewrite(rewrite) => action is :rewrote(after) and after == rewritten(number, rewrite)
+    :announce(text) => action == :announced(text)
+    :attempt(line, rewrite) => action is :failed(tried, status, offered)
+      and tried == line
+      and status == lines.given_status(line, now)
+      and offered == rewritten(number, rewrite)
+  }
 }
 
 spec fn strips(step: Step) -> Bool {
@@ -41,13 +59,30 @@ pub fn route(steps: [Step], dialled: [Key], lines: Availability, now: Duration) 
     none => result.line is none and result.number == number_after(steps, dialled)
   }
 
-  // No call is sent into a dead line, and no key is lost unless the rule strips some.
-  claim if result.line is some(line) { lines.status(line, now) is :up }
+  // Each step before that has its action, such as the number that a failed line was offered.
+  claim result.actions.size
+    == (steps.find_where(step => connects(step, lines, now)) else steps.size)
+  claim every at, action in result.actions {
+    tells_of(action, steps[at], number_after(steps[..at], dialled), lines, now)
+  }
+
+  // No call is sent into a dead line, no line is passed over that's up, and no key is lost unless
+  // the rule strips some.
+  claim if result.line is some(line) { lines.given_status(line, now) is :up }
+  claim every action in result.actions {
+    if action is :failed(line, _, _) { lines.given_status(line, now) is not :up }
+  }
+
   claim if not steps.any(step => strips(step)) { ends_with(result.number, dialled) }
 
   var number: Number = copy dialled, actions = List<Action>()
   for at, step in steps {
     invariant number == number_after(steps[..at], dialled)
+    invariant actions.size == at
+    invariant every done, action in actions {
+      tells_of(action, steps[done], number_after(steps[..done], dialled), lines, now)
+    }
+
     invariant if not steps.any(other => strips(other)) { ends_with(number, dialled) }
 
     match step {
