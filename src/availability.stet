@@ -73,7 +73,8 @@ pub fn Availability.status(self, line: LineId, at: Duration) -> Status {
 }
 
 test "a line has the status of its latest change, whatever order they're given in" {
-  plan = plans.Plan { lines: ["cable", "radio"] }
+  var plan = plans.Plan()
+  for name in ["cable", "radio"] { plan.add_line(name) }
   cable = LineId.at(plan.lines, 0)
   availability = Availability([
     Change { at: 5s, line: cable, status: :up },

@@ -1,6 +1,6 @@
 // Reads the text of a plan, and refuses one that a call couldn't safely follow.
 import ./patterns
-import ./plans { Context, ContextId, Plan, Rewrite, RuleBody, RuleId, Step }
+import ./plans { ContextId, Plan, Rewrite, RuleBody, RuleId, Step }
 import ./source { Statement }
 
 // A rule whose `}` hasn't come yet. `shortest` is the fewest keys that its number can have after
@@ -16,7 +16,7 @@ pub fn parse(text: Str) -> Plan {
   for position, statement in statements {
     if edit open_rule is some(open) {
       if statement.words is ["}"] {
-        add_rule(edit plan.contexts[contexts[contexts.size - 1].id], open.rule)
+        add_rule(edit plan, contexts[contexts.size - 1].id, open.rule)
         open_rule = none
       } else {
         open.add_step(plan, statement)
@@ -35,20 +35,20 @@ pub fn parse(text: Str) -> Plan {
 
 // Names are collected first, so that a rule can use a line or a context that's declared below it.
 fn declare_names(statements: [Statement]) -> Plan {
-  var plan = Plan {}
+  var plan = Plan()
   for statement in statements {
     if statement.words is ["line", name] {
       if plan.find_line(name) is not none {
         fail statement.mistake("line {name} is declared twice")
       }
 
-      plan.lines.push(statement.read_name(name))
+      plan.add_line(statement.read_name(name))
     } else if statement.words is ["context", name, "\{"] {
       if plan.find_context(name) is not none {
         fail statement.mistake("context {name} is declared twice")
       }
 
-      plan.contexts.push(Context { name: statement.read_name(name) })
+      plan.add_context(statement.read_name(name))
     }
   }
 
@@ -67,12 +67,12 @@ fn parse_outside_rule(
     (["line", _], none) => {}
     (["context", name, "\{"], _) => {
       id = plan.read_context(statement, name)
-      plan.contexts[id].parent = inside
+      if inside is some(outer) { plan.nest(id, outer) }
       contexts.push(OpenContext { id, line_number: statement.line_number })
     }
     (_, none) => fail statement.mistake(`expected line NAME or context NAME {`)
     (["}"], _) => { _ = contexts.pop() }
-    (["timer", word], some(id)) => set_timer(edit plan.contexts[id], statement, word)
+    (["timer", word], some(id)) => set_timer(edit plan, id, statement, word)
     ([pattern, "\{"], _) => return begin_rule(position, statement, pattern, is_immediate: false)
     ([pattern, "immediate", "\{"], _) =>
       return begin_rule(position, statement, pattern, is_immediate: true)
@@ -84,14 +84,15 @@ fn parse_outside_rule(
   none
 }
 
-fn set_timer(edit context: Context, statement: Statement, word: Str) {
+fn set_timer(edit plan: Plan, id: ContextId, statement: Statement, word: Str) {
+  context = plan.contexts[id]
   if context.timer is not none { fail statement.mistake("{context.name} already has a timer") }
   timer = statement.read_time(word)
   if timer == 0s {
     fail statement.mistake("a timer of 0s leaves no time for a second key")
   }
 
-  context.timer = timer
+  plan.set_timer(id, timer)
 }
 
 fn begin_rule(id: RuleId, statement: Statement, word: Str, is_immediate: Bool) -> OpenRule {
@@ -103,13 +104,13 @@ fn begin_rule(id: RuleId, statement: Statement, word: Str, is_immediate: Bool) -
   }
 }
 
-fn add_rule(edit context: Context, take rule: RuleBody) {
+fn add_rule(edit plan: Plan, context: ContextId, take rule: RuleBody) {
   if rule.goto is none and rule.steps.all(step => step is :rewrite(_)) {
     message = "this rule needs a try, an announce or a goto"
     fail source.Mistake { line_number: rule.line_number, message }
   }
 
-  context.rules.push(Frozen.of(rule))
+  plan.add_rule(context, rule)
 }
 
 fn OpenRule.add_step(edit self, plan: Plan, statement: Statement) {

@@ -1,5 +1,5 @@
 // A dial plan: lines to send calls on, and nested contexts of rules.
-import ./keys { Number }
+import ./keys { Key, Number }
 import ./patterns { Pattern }
 import ./source { Statement }
 
@@ -8,7 +8,11 @@ const default_timer = 4s
 pub type LineId = index of Plan.lines
 pub type ContextId = index of Plan.contexts
 
-pub data Plan { lines: List<Text> = [], contexts: List<Context> = [] }
+pub type Plan { pub readonly lines: List<Text> = [], pub readonly contexts: List<Context> = [] }
+  // A context begins after the one around it, so none are nested in a circle.
+  claim every at, context in @contexts {
+    if context.parent is some(parent) { Int(parent) < at }
+  }
 
 pub data Context {
   name: Text,
@@ -40,6 +44,25 @@ pub type Step =
 // Takes `strip` keys off the front of a number, and then puts `prefix` there.
 pub data Rewrite { strip: Size = 0, prefix: Number = [] }
 
+pub fn Plan.new() -> Plan { Plan {} }
+
+pub fn Plan.add_line(edit self, take name: Text) { @lines.push(name) }
+pub fn Plan.add_context(edit self, take name: Text) { @contexts.push(Context { name }) }
+
+pub fn Plan.nest(edit self, inner: ContextId, outer: ContextId) {
+  require outer < inner
+
+  @contexts[inner].parent = outer
+}
+
+pub fn Plan.set_timer(edit self, context: ContextId, timer: Duration) {
+  @contexts[context].timer = timer
+}
+
+pub fn Plan.add_rule(edit self, context: ContextId, take rule: RuleBody) {
+  @contexts[context].rules.push(Frozen.of(rule))
+}
+
 pub fn Plan.find_line(self, name: Str) -> LineId? {
   LineId.at(@lines, try @lines.find_where(line => line == name))
 }
@@ -56,28 +79,61 @@ pub fn Plan.read_context(self, statement: Statement, name: Str) -> ContextId {
   @find_context(name) else fail statement.mistake("the plan has no context {name}")
 }
 
-// The context itself, and then those around it, from the inside out.
-fn Plan.enclosing(self, context: ContextId) -> List<ContextId> {
-  var chain: List<ContextId> = [context]
-  while @contexts[chain[chain.size - 1]].parent is some(parent) {
-    decreases Int(chain[chain.size - 1])
+pub spec fn Plan.all_rules(self) -> [Rule] { @contexts.flat_map(context => context.rules) }
 
-    if parent >= chain[chain.size - 1] { panic("a context begins after the one around it") }
-    chain.push(parent)
-  }
+// A context has its own rules, and then those of the context around it.
+pub spec fn Plan.reach(self, id: ContextId) -> [Rule] {
+  decreases Int(id)
+  claim every rule in result { @all_rules().has(rule) }
 
-  chain
+  context = @contexts.get(Int(id)) else return []
+  context.rules + if context.parent is some(parent) { @reach(parent) } else { [] }
 }
 
-pub spec fn Plan.all_rules(self) -> [Rule] { @contexts.flat_map(context => context.rules) }
+// A context has its own timer, or else that of the context around it, or else 4s.
+pub spec fn Plan.nearest_timer(self, id: ContextId) -> Duration {
+  decreases Int(id)
+
+  context = @contexts.get(Int(id)) else return 4s
+  context.timer else if context.parent is some(parent) { @nearest_timer(parent) } else { 4s }
+}
 
 // The rules that a caller in this context can reach. Where several match, the first one wins.
 pub fn Plan.rules_in(self, context: ContextId) -> List<Rule> {
-  claim every rule in result { @all_rules().has(rule) }
+  claim result == @reach(context)
 
-  @enclosing(context).flat_map(id => copy @contexts[id].rules)
+  var rules = copy @contexts[context].rules, inner = context
+  while @contexts[inner].parent is some(outer) {
+    decreases Int(inner)
+    invariant rules + (if @contexts[inner].parent is some(next) { @reach(next) } else { [] })
+      == @reach(context)
+
+    rules.extend(@contexts[outer].rules)
+    inner = outer
+  }
+
+  rules
 }
 
 pub fn Plan.timer_in(self, context: ContextId) -> Duration {
-  @enclosing(context).filter_map(id => @contexts[id].timer).first() else default_timer
+  claim result == @nearest_timer(context)
+
+  var inner = context
+  loop {
+    decreases Int(inner)
+    invariant @nearest_timer(inner) == @nearest_timer(context)
+
+    if @contexts[inner].timer is some(timer) { return timer }
+    inner = @contexts[inner].parent else return default_timer
+  }
+}
+
+// No outer rule takes a number that one of the caller's own context matches.
+pub proof fn own_rules_come_first(plan: Plan, context: ContextId, number: [Key]) {
+  require Int(context) < plan.contexts.size
+
+  spec own = plan.contexts[context].rules
+  claim if own.first_where(rule => rule.pattern.matches(number)) is some(first) {
+    plan.reach(context).first_where(rule => rule.pattern.matches(number)) == first
+  }
 }
