@@ -1,6 +1,6 @@
 // Reads the text of a plan, and refuses one that a call couldn't safely follow.
 import ./patterns
-import ./plans { ContextId, Plan, Rewrite, RuleBody, RuleId, Step }
+import ./plans { ContextId, Plan, Rewrite, RuleBody, Step }
 import ./source { Statement }
 
 // A rule whose `}` hasn't come yet. `shortest` is the fewest keys that its number can have after
@@ -13,7 +13,7 @@ type OpenContext { id: ContextId, line_number: Int }
 pub fn parse(text: Str) -> Plan {
   statements = source.statements(text)
   var plan = declare_names(statements), contexts = List<OpenContext>(), open_rule: OpenRule? = none
-  for position, statement in statements {
+  for statement in statements {
     if edit open_rule is some(open) {
       if statement.words is ["}"] {
         add_rule(edit plan, contexts[contexts.size - 1].id, open.rule)
@@ -22,7 +22,7 @@ pub fn parse(text: Str) -> Plan {
         open.add_step(plan, statement)
       }
     } else {
-      open_rule = parse_outside_rule(edit plan, edit contexts, statement, position)
+      open_rule = parse_outside_rule(edit plan, edit contexts, statement)
     }
   }
 
@@ -60,7 +60,6 @@ fn parse_outside_rule(
   edit plan: Plan,
   edit contexts: List<OpenContext>,
   statement: Statement,
-  position: Size,
 ) -> OpenRule? {
   inside = contexts.last()?.id
   match (statement.words, inside) {
@@ -73,9 +72,8 @@ fn parse_outside_rule(
     (_, none) => fail statement.mistake(`expected line NAME or context NAME {`)
     (["}"], _) => { _ = contexts.pop() }
     (["timer", word], some(id)) => set_timer(edit plan, id, statement, word)
-    ([pattern, "\{"], _) => return begin_rule(position, statement, pattern, is_immediate: false)
-    ([pattern, "immediate", "\{"], _) =>
-      return begin_rule(position, statement, pattern, is_immediate: true)
+    ([pattern, "\{"], _) => return begin_rule(statement, pattern, is_immediate: false)
+    ([pattern, "immediate", "\{"], _) => return begin_rule(statement, pattern, is_immediate: true)
     else => fail statement.mistake(
       `expected PATTERN {, PATTERN immediate {, timer TIME, context NAME { or }`
     )
@@ -95,11 +93,11 @@ fn set_timer(edit plan: Plan, id: ContextId, statement: Statement, word: Str) {
   plan.set_timer(id, timer)
 }
 
-fn begin_rule(id: RuleId, statement: Statement, word: Str, is_immediate: Bool) -> OpenRule {
+fn begin_rule(statement: Statement, word: Str, is_immediate: Bool) -> OpenRule {
   pattern = patterns.parse(word) catch e { fail statement.mistake("{word}: {e.message}") }
   shortest = pattern.min_size()
   OpenRule {
-    rule: RuleBody { id, pattern, is_immediate, line_number: statement.line_number },
+    rule: RuleBody { pattern, is_immediate, line_number: statement.line_number },
     shortest,
   }
 }

@@ -9,6 +9,10 @@ pub type LineId = index of Plan.lines
 pub type ContextId = index of Plan.contexts
 
 pub type Plan { pub readonly lines: List<Text> = [], pub readonly contexts: List<Context> = [] }
+  // A rule's id says where it is, so no two rules share one.
+  claim every at, context in @contexts {
+    every position, rule in context.rules { rule.id == RuleId { context: at, position } }
+  }
   // A context begins after the one around it, so none are nested in a circle.
   claim every at, context in @contexts {
     if context.parent is some(parent) { Int(parent) < at }
@@ -24,11 +28,11 @@ pub data Context {
 // Every call holds lists of rules, so they're shared and not copied.
 pub type Rule = Frozen<RuleBody>
 
-// Where a rule begins among the plan's statements. This tells apart rules that are written alike.
-pub type RuleId = Size
+// Where a rule is in the plan. This tells apart rules that are written alike.
+pub data RuleId { context: Size, position: Size }
 
 pub data RuleBody {
-  id: RuleId,
+  id: RuleId = RuleId { context: 0, position: 0 },  // Plan.add_rule sets this.
   pattern: Pattern,
   is_immediate: Bool,
   line_number: Int,
@@ -60,6 +64,7 @@ pub fn Plan.set_timer(edit self, context: ContextId, timer: Duration) {
 }
 
 pub fn Plan.add_rule(edit self, context: ContextId, take rule: RuleBody) {
+  rule.id = RuleId { context: Int(context), position: @contexts[context].rules.size }
   @contexts[context].rules.push(Frozen.of(rule))
 }
 
@@ -136,4 +141,9 @@ pub proof fn own_rules_come_first(plan: Plan, context: ContextId, number: [Key])
   claim if own.first_where(rule => rule.pattern.matches(number)) is some(first) {
     plan.reach(context).first_where(rule => rule.pattern.matches(number)) == first
   }
+}
+
+// One rule's visits are never taken for another's.
+pub proof fn ids_tell_rules_apart(plan: Plan, a: Rule, b: Rule) {
+  claim if plan.all_rules().has(a) and plan.all_rules().has(b) and a.id == b.id { a == b }
 }
