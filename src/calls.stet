@@ -164,10 +164,11 @@ fn Exchange.advance(edit self, keys: [Key], now: Duration, has_timer_expired: Bo
 
 // Runs a rule, and either ends the call or returns the number to dial in its new context.
 fn Exchange.follow(edit self, rule: Rule, now: Duration) -> Number? {
+  proved require rule.pattern.matches(@dialling.number)
   claim identical(@plan, old @plan)
 
   @log(now, :matched(rule, @dialling.number))
-  route = routing.route(rule.steps, @dialling.number, @lines, now)
+  route = routing.route(rule, @dialling.number, @lines, now)
   for action in route.actions { @log(now, :acted(action)) }
   if route.line is some(line) {
     @end(now, :connected(line, route.number))

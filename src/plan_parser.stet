@@ -6,6 +6,7 @@ import ./source { Statement }
 // A rule whose `}` hasn't come yet. `shortest` is the fewest keys that its number can have after
 // the steps so far.
 type OpenRule { rule: RuleBody, shortest: Int }
+  claim @shortest == plans.size_after(@rule.steps, @rule.pattern.min_size())
 
 // A context whose `}` hasn't come yet, and the line of its `{`.
 type OpenContext { id: ContextId, line_number: Int }
@@ -96,10 +97,7 @@ fn set_timer(edit plan: Plan, id: ContextId, statement: Statement, word: Str) {
 fn begin_rule(statement: Statement, word: Str, is_immediate: Bool) -> OpenRule {
   pattern = patterns.parse(word) catch e { fail statement.mistake("{word}: {e.message}") }
   shortest = pattern.min_size()
-  OpenRule {
-    rule: RuleBody { pattern, is_immediate, line_number: statement.line_number },
-    shortest,
-  }
+  OpenRule { rule: RuleBody(pattern, is_immediate, statement.line_number), shortest }
 }
 
 fn add_rule(edit plan: Plan, context: ContextId, take rule: RuleBody) {
@@ -120,14 +118,14 @@ fn OpenRule.add_step(edit self, plan: Plan, statement: Statement) {
     ["strip" | "prefix", ..] => {
       rewrite = parse_rewrite(statement, statement.words, @shortest)
       @shortest += rewrite.prefix.size - rewrite.strip
-      @rule.steps.push(:rewrite(rewrite))
+      @rule.add_step(:rewrite(rewrite))
     }
     ["try", name, ..] => {
       line = plan.read_line(statement, name)
-      @rule.steps.push(:attempt(line, parse_rewrite(statement, statement.words[2..], @shortest)))
+      @rule.add_step(:attempt(line, parse_rewrite(statement, statement.words[2..], @shortest)))
     }
     ["announce", word] if word.starts_with("\"") => {
-      @rule.steps.push(:announce(word.trim_chars("\"")))
+      @rule.add_step(:announce(word.trim_chars("\"")))
     }
     ["goto", name] => @rule.goto = plan.read_context(statement, name)
     else => fail statement.mistake(

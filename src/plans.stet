@@ -31,14 +31,18 @@ pub type Rule = Frozen<RuleBody>
 // Where a rule is in the plan. This tells apart rules that are written alike.
 pub data RuleId { context: Size, position: Size }
 
-pub data RuleBody {
-  id: RuleId = RuleId { context: 0, position: 0 },  // Plan.add_rule sets this.
-  pattern: Pattern,
-  is_immediate: Bool,
-  line_number: Int,
-  steps: List<Step> = [],
-  goto: ContextId? = none,  // Where the call goes on if no step connects it.
+pub type RuleBody {
+  pub readonly id: RuleId = RuleId { context: 0, position: 0 },  // Plan.add_rule sets this.
+  pub readonly pattern: Pattern,
+  pub is_immediate: Bool,
+  pub line_number: Int,
+  pub readonly steps: List<Step> = [],
+  pub goto: ContextId? = none,  // Where the call goes on if no step connects it.
 }
+  // No step strips more keys than it will find, even if the shortest number was dialled.
+  claim every at, step in @steps {
+    step.stripped() <= size_after(@steps[..at], @pattern.min_size())
+  }
 
 pub type Step =
   | rewrite(Rewrite)          // This changes the number for all the later steps.
@@ -47,6 +51,29 @@ pub type Step =
 
 // Takes `strip` keys off the front of a number, and then puts `prefix` there.
 pub data Rewrite { strip: Size = 0, prefix: Number = [] }
+
+pub spec fn Step.stripped(self) -> Int {
+  if self is :rewrite(rewrite) | :attempt(_, rewrite) { rewrite.strip } else { 0 }
+}
+
+// How many keys a number of this size has after the steps.
+pub spec fn size_after(steps: [Step], size: Int) -> Int {
+  size + steps.sum(step => if step is :rewrite(rewrite) {
+    rewrite.prefix.size - rewrite.strip
+  } else {
+    0
+  })
+}
+
+pub fn RuleBody.new(take pattern: Pattern, is_immediate: Bool, line_number: Int) -> RuleBody {
+  RuleBody { pattern, is_immediate, line_number }
+}
+
+pub fn RuleBody.add_step(edit self, take step: Step) {
+  proved require step.stripped() <= size_after(@steps, @pattern.min_size())
+
+  @steps.push(step)
+}
 
 pub fn Plan.new() -> Plan { Plan {} }
 

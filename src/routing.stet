@@ -1,7 +1,7 @@
 // Runs the steps of a rule: its rewrites, its announcements and its attempts on lines.
 import ./availability { Availability, Status }
 import ./keys { Key, Number }
-import ./plans { LineId, Rewrite, Step }
+import ./plans { LineId, Rewrite, Rule, Step }
 
 // What happened on the way to a line.
 pub type Action = rewrote(Number) | announced(Text) | failed(LineId, Status, offered: Number)
@@ -42,15 +42,16 @@ spec fn tells_of(
   }
 }
 
-spec fn strips(step: Step) -> Bool {
-  step is :rewrite(rewrite) | :attempt(_, rewrite) and rewrite.strip > 0
-}
+spec fn strips(step: Step) -> Bool { step.stripped() > 0 }
 
 spec fn ends_with(number: [Key], tail: [Key]) -> Bool {
   number.size >= tail.size and number[number.size - tail.size..] == tail
 }
 
-pub fn route(steps: [Step], dialled: [Key], lines: Availability, now: Duration) -> Route {
+pub fn route(rule: Rule, dialled: [Key], lines: Availability, now: Duration) -> Route {
+  proved require rule.pattern.matches(dialled)
+  spec steps = rule.steps
+
   // The first line that's up takes the call, and of all the attempts only its own rewrite counts.
   claim match steps.find_where(step => connects(step, lines, now)) {
     some(at) => steps[at] is :attempt(line, rewrite)
@@ -76,7 +77,8 @@ pub fn route(steps: [Step], dialled: [Key], lines: Availability, now: Duration) 
   claim if not steps.any(step => strips(step)) { ends_with(result.number, dialled) }
 
   var number: Number = copy dialled, actions = List<Action>()
-  for at, step in steps {
+  for at, step in rule.steps {
+    invariant number.size == plans.size_after(steps[..at], dialled.size)
     invariant number == number_after(steps[..at], dialled)
     invariant actions.size == at
     invariant every done, action in actions {
@@ -104,7 +106,7 @@ pub fn route(steps: [Step], dialled: [Key], lines: Availability, now: Duration) 
 }
 
 fn apply(rewrite: Rewrite, number: [Key]) -> Number {
-  require rewrite.strip <= number.size  // A plan that could break this is refused when it's read.
+  proved require rewrite.strip <= number.size
   claim result == rewritten(number, rewrite)
 
   rewrite.prefix + number[rewrite.strip..]

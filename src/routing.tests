@@ -9,7 +9,7 @@ fn run(steps: Str, down: [Str] = []) -> Text {
   })
 
   dialled = keys.read_number("00440") else panic("that's a number")
-  found = route(plan.contexts[0].rules[0].steps, dialled, Availability(changes), 1s)
+  found = route(plan.contexts[0].rules[0], dialled, Availability(changes), 1s)
   actions = found.actions.map(action => match action {
     :rewrote(number) => "now {keys.spell(number)}, "
     :announced(text) => "{text}, "
