@@ -84,7 +84,7 @@ fn Exchange.run_timer(edit self, until: Duration?, has_more_keys: Bool) {
 
     wait = @end_wait(now, :timer)
       else return @end(now, :incomplete(@dialling.number, @dialling.possible))
-    @advance([], now, has_timer_expired: true)
+    @advance(now, has_timer_expired: true)
 
     // A caller who goes on dialling after the call has gone hadn't finished, and was only slow.
     if @call.ending is none or not has_more_keys { @call.needless_pauses.push(wait) }
@@ -94,7 +94,13 @@ fn Exchange.run_timer(edit self, until: Duration?, has_more_keys: Bool) {
 fn Exchange.press(edit self, key: Key, now: Duration) {
   if @call.ending is not none { return @call.unsent.push(key) }
   _ = @end_wait(now, :next_key)
-  @advance([key], now, has_timer_expired: false)
+  @take_key(key, now)
+  @advance(now, has_timer_expired: false)
+}
+
+fn Exchange.take_key(edit self, key: Key, now: Duration) {
+  @dialling.press(key)
+  @log(now, :took_key(key, @dialling.possible))
 }
 
 fn Exchange.hang_up(edit self, now: Duration) {
@@ -112,12 +118,12 @@ fn Exchange.end_wait(edit self, now: Duration, end: WaitEnd) -> Wait? {
   wait
 }
 
-// Takes in the keys, and follows rules until the call ends or has to wait. A goto puts its number
-// back in the queue, so that the new context sees it just as if it were being dialled.
-fn Exchange.advance(edit self, keys: [Key], now: Duration, has_timer_expired: Bool) {
+// Follows rules until the call ends or has to wait. A goto puts its number in a queue, so that the
+// new context sees it just as if it were being dialled.
+fn Exchange.advance(edit self, now: Duration, has_timer_expired: Bool) {
   claim if has_timer_expired { not @is_held_back() }
 
-  var queue = Queue(keys), visited = Map<RuleId, Visits>()
+  var queue = Queue([]), visited = Map<RuleId, Visits>()
   @since = now
   while @call.ending is none {
     // Each turn ends the call, meets a rule for the first time, uses up a return or takes a key.
@@ -128,11 +134,6 @@ fn Exchange.advance(edit self, keys: [Key], now: Duration, has_timer_expired: Bo
       visits.returns_left(visited),
       queue.size,
     )
-
-    if queue.pop() is some(key) {
-      @dialling.press(key)
-      @log(now, :took_key(key, @dialling.possible))
-    }
 
     match @dialling.verdict(has_timer_expired and queue.is_empty()) {
       :pause(_, _) | :incomplete => if queue.is_empty() { return }
@@ -157,6 +158,8 @@ fn Exchange.advance(edit self, keys: [Key], now: Duration, has_timer_expired: Bo
         }
       }
     }
+
+    if @call.ending is none and queue.pop() is some(key) { @take_key(key, now) }
   }
 
   @call.unsent = queue.list()

@@ -48,24 +48,42 @@ spec fn ends_with(number: [Key], tail: [Key]) -> Bool {
   number.size >= tail.size and number[number.size - tail.size..] == tail
 }
 
+// Where the first attempt is whose line is up, or else the number of steps.
+spec fn steps_passed(steps: [Step], lines: Availability, now: Duration) -> Int {
+  steps.find_where(step => connects(step, lines, now)) else steps.size
+}
+
+// The first line that's up takes the call.
+pub spec fn line_taken(steps: [Step], lines: Availability, now: Duration) -> LineId? {
+  if steps.get(steps_passed(steps, lines, now)) is some(:attempt(line, _)) { line } else { none }
+}
+
+// Of all the attempts, only the rewrite of the one that takes the call counts.
+pub spec fn number_out(steps: [Step], dialled: [Key], lines: Availability, now: Duration) -> [Key] {
+  at = steps_passed(steps, lines, now)
+  number = number_after(steps[..at], dialled)
+  if steps.get(at) is some(:attempt(_, rewrite)) { rewritten(number, rewrite) } else { number }
+}
+
+// Each step before that one has its action, such as the number that a failed line was offered.
+pub spec fn are_actions(
+  actions: [Action],
+  steps: [Step],
+  dialled: [Key],
+  lines: Availability,
+  now: Duration,
+) -> Bool {
+  actions.size == steps_passed(steps, lines, now) and every at, action in actions {
+    tells_of(action, steps[at], number_after(steps[..at], dialled), lines, now)
+  }
+}
+
 pub fn route(rule: Rule, dialled: [Key], lines: Availability, now: Duration) -> Route {
   proved require rule.pattern.matches(dialled)
   spec steps = rule.steps
-
-  // The first line that's up takes the call, and of all the attempts only its own rewrite counts.
-  claim match steps.find_where(step => connects(step, lines, now)) {
-    some(at) => steps[at] is :attempt(line, rewrite)
-      and result.line == line
-      and result.number == rewritten(number_after(steps[..at], dialled), rewrite)
-    none => result.line is none and result.number == number_after(steps, dialled)
-  }
-
-  // Each step before that has its action, such as the number that a failed line was offered.
-  claim result.actions.size
-    == (steps.find_where(step => connects(step, lines, now)) else steps.size)
-  claim every at, action in result.actions {
-    tells_of(action, steps[at], number_after(steps[..at], dialled), lines, now)
-  }
+  claim result.line == line_taken(steps, lines, now)
+  claim result.number == number_out(steps, dialled, lines, now)
+  claim are_actions(result.actions, steps, dialled, lines, now)
 
   // No call is sent into a dead line, no line is passed over that's up, and no key is lost unless
   // the rule strips some.
