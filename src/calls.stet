@@ -1,7 +1,8 @@
 // Plays one call against the plan, a key at a time, and keeps a log of what was decided.
+import ./audit { Audit }
 import ./availability { Availability }
 import ./dialling { Dialling }
-import ./events { Session }
+import ./events { Press, Session }
 import ./keys { Key, Number }
 import ./plans { ContextId, LineId, Plan, Rule, RuleId }
 import ./queues { Queue }
@@ -48,16 +49,57 @@ type Exchange {
   dialling: Dialling,
   since: Duration,
   call: Call = Call {},
+  start: ProofOnly<Audit>,
+  audit: ProofOnly<Audit>,  // Where the log so far leaves the call.
+  to_come: ProofOnly<List<Press>>,
 }
   claim every rule in @dialling.rules { @plan.all_rules().has(rule) }
+  claim @start.allows_all(@call.log) and identical(@audit, @start.after_all(@call.log))
+  claim identical(@audit.plan, @plan) and identical(@audit.lines, @lines)
+  claim every method {
+    identical(@start, old @start) and identical(@plan, old @plan) and identical(@lines, old @lines)
+  }
+
+// The call is where its log says, with these keys in its queue.
+spec fn Exchange.is_at(self, queued: [Key]) -> Bool {
+  match @call.ending {
+    some(ending) => @audit.allows_ending(ending)
+      and @call.unsent + queued + audit.keys_of(@to_come) == @audit.keys_left()
+    none => @is_dialling() and @audit.pending == queued and @audit.presses == @to_come
+  }
+}
+
+spec fn Exchange.is_dialling(self) -> Bool {
+  @call.ending is none
+    and @call.unsent.is_empty()
+    and @audit.running is none
+    and @audit.context == @context
+    and @audit.number == @dialling.number
+    and identical(@audit.rules(), @dialling.rules)
+}
 
 pub fn play(plan: Plan, lines: Availability, session: Session) -> Call {
   claim terminates  // No plan can hold a call for ever.
+  claim audit.start(plan, lines, session).passes(result)
 
   context = session.context
   dialling = Dialling(plan.rules_in(context))
-  var exchange = Exchange { plan, lines, context, dialling, since: session.lifted_at }
-  for press in session.presses {
+  spec start = audit.start(plan, lines, session)
+  var exchange = Exchange {
+    plan,
+    lines,
+    context,
+    dialling,
+    since: session.lifted_at,
+    start: proof_only(start),
+    audit: proof_only(start),
+    to_come: proof_only(session.presses),
+  }
+
+  for done, press in session.presses {
+    invariant identical(exchange.start, start)
+    invariant exchange.is_at([]) and exchange.to_come == session.presses[done..]
+
     exchange.run_timer(until: press.at, has_more_keys: true)
     exchange.press(press.key, press.at)
   }
@@ -79,8 +121,12 @@ spec fn Exchange.is_held_back(self) -> Bool {
 
 // Lets time pass. A timer that's due at the same instant as a key or a hang-up comes first.
 fn Exchange.run_timer(edit self, until: Duration?, has_more_keys: Bool) {
+  proved require @is_at([])
+  claim @is_at([]) and @to_come == old @to_come
+
   while @deadline() is some(now) and now <= (until else now) {
     decreases if @is_held_back() { 1 } else { 0 }
+    invariant @is_at([]) and @to_come == old @to_come and identical(@start, old @start)
 
     wait = @end_wait(now, :timer)
       else return @end(now, :incomplete(@dialling.number, @dialling.possible))
@@ -92,6 +138,10 @@ fn Exchange.run_timer(edit self, until: Duration?, has_more_keys: Bool) {
 }
 
 fn Exchange.press(edit self, key: Key, now: Duration) {
+  proved require @is_at([]) and @to_come.first() == Press { at: now, key }
+  claim @is_at([]) and @to_come == (old @to_come)[1..]
+
+  @to_come = proof_only(@to_come[1..])
   if @call.ending is not none { return @call.unsent.push(key) }
   _ = @end_wait(now, :next_key)
   @take_key(key, now)
@@ -99,11 +149,27 @@ fn Exchange.press(edit self, key: Key, now: Duration) {
 }
 
 fn Exchange.take_key(edit self, key: Key, now: Duration) {
+  proved require @is_dialling()
+  proved require match @audit.pending.first() {
+    some(next) => key == next and now == @audit.now
+    none => @audit.presses.first() == Press { at: now, key }
+  }
+
+  claim @is_dialling() and @audit.now == now
+  claim if (old @audit).pending.is_empty() {
+    @audit.pending.is_empty() and @audit.presses == (old @audit).presses[1..]
+  } else {
+    @audit.pending == (old @audit).pending[1..] and @audit.presses == old @audit.presses
+  }
+
   @dialling.press(key)
   @log(now, :took_key(key, @dialling.possible))
 }
 
 fn Exchange.hang_up(edit self, now: Duration) {
+  proved require @is_at([])
+  claim @is_at([]) and @to_come == old @to_come
+
   if @call.ending is not none { return }
   if @end_wait(now, :hang_up) is some(wait) { @call.needless_pauses.push(wait) }
   @end(now, :hung_up)
@@ -111,6 +177,9 @@ fn Exchange.hang_up(edit self, now: Duration) {
 
 // Logs and returns the wait that has just ended, if a whole number was held back for any time.
 fn Exchange.end_wait(edit self, now: Duration, end: WaitEnd) -> Wait? {
+  proved require @is_dialling()
+  claim identical(@audit, old @audit)
+
   :pause(rule, rivals) = @dialling.verdict(has_timer_expired: false) else return none
   if now == @since { return none }
   wait = Wait { rule, rivals, length: now - @since, end }
@@ -121,6 +190,8 @@ fn Exchange.end_wait(edit self, now: Duration, end: WaitEnd) -> Wait? {
 // Follows rules until the call ends or has to wait. A goto puts its number in a queue, so that the
 // new context sees it just as if it were being dialled.
 fn Exchange.advance(edit self, now: Duration, has_timer_expired: Bool) {
+  proved require @is_at([]) and @call.ending is none
+  claim @is_at([]) and @to_come == old @to_come
   claim if has_timer_expired { not @is_held_back() }
 
   var queue = Queue([]), visited = Map<RuleId, Visits>()
@@ -128,6 +199,9 @@ fn Exchange.advance(edit self, now: Duration, has_timer_expired: Bool) {
   while @call.ending is none {
     // Each turn ends the call, meets a rule for the first time, uses up a return or takes a key.
     invariant every _, each in visited { each.has_any() }
+    invariant @is_at(queue.keys()) and @call.unsent.is_empty()
+    invariant @to_come == old @to_come and identical(@start, old @start)
+    invariant if not queue.is_empty() { @audit.now == now }
     decreases (
       if @call.ending is none { 1 } else { 0 },
       visits.unvisited(@plan.all_rules(), visited),
@@ -138,25 +212,7 @@ fn Exchange.advance(edit self, now: Duration, has_timer_expired: Bool) {
     match @dialling.verdict(has_timer_expired and queue.is_empty()) {
       :pause(_, _) | :incomplete => if queue.is_empty() { return }
       :no_match => @end(now, :no_match(@dialling.number))
-      :commit(rule) if rule.goto is none => { _ = @follow(rule, now) }  // There's no coming back.
-      :commit(rule) => {
-        visit = Visit { number: @dialling.number, queue }
-        spec before = visited
-        prove @plan.all_rules().has(rule)
-        admission = visited.get_or_insert(rule.id, Visits()).admit(visit)
-        proof visits.first_visit_leaves_fewer(@plan.all_rules(), rule, before, visited)
-
-        // A later visit that's followed uses up one of its rule's returns.
-        prove if admission is :admitted and before.has(rule.id) {
-          visits.returns_left(visited) < visits.returns_left(before)
-        }
-
-        match admission {
-          :admitted => if @follow(rule, now) is some(number) { queue.put_in_front(number) }
-          :repeated => @end(now, :looped(rule))
-          :too_many_returns => @end(now, :too_many_returns(rule))
-        }
-      }
+      :commit(rule) => @commit(rule, edit queue, edit visited, now)
     }
 
     if @call.ending is none and queue.pop() is some(key) { @take_key(key, now) }
@@ -165,14 +221,66 @@ fn Exchange.advance(edit self, now: Duration, has_timer_expired: Bool) {
   @call.unsent = queue.list()
 }
 
+// Gives the number to a rule, unless the call has come back to it and is refused.
+fn Exchange.commit(
+  edit self,
+  rule: Rule,
+  edit queue: Queue,
+  edit visited: Map<RuleId, Visits>,
+  now: Duration,
+) {
+  proved require @is_at(queue.keys()) and @call.ending is none and @audit.winner() == rule
+  proved require every _, each in visited { each.has_any() }
+  claim @is_at(queue.keys()) and @call.unsent.is_empty() and @to_come == old @to_come
+  claim if @call.ending is none { @audit.now == now }
+  claim every _, each in visited { each.has_any() }
+
+  // A call that goes on has met a rule for the first time, or has used up a return.
+  spec rules = (old @plan).all_rules()
+  claim visits.unvisited(rules, visited) <= visits.unvisited(rules, old visited)
+  claim @call.ending is not none
+    or visits.unvisited(rules, visited) < visits.unvisited(rules, old visited)
+    or visits.returns_left(visited) < visits.returns_left(old visited)
+
+  if rule.goto is not none {  // Otherwise there's no coming back.
+    visit = Visit { number: @dialling.number, queue }
+    admission = visited.get_or_insert(rule.id, Visits()).admit(visit)
+    proof visits.first_visit_leaves_fewer(rules, rule, old visited, visited)
+    prove rules.has(rule)
+    prove if admission is :admitted and (old visited).has(rule.id) {
+      visits.returns_left(visited) < visits.returns_left(old visited)
+    }
+
+    match admission {
+      :admitted => {}
+      :repeated => return @end(now, :looped(rule))
+      :too_many_returns => return @end(now, :too_many_returns(rule))
+    }
+  }
+
+  if @follow(rule, now) is some(number) { queue.put_in_front(number) }
+}
+
 // Runs a rule, and either ends the call or returns the number to dial in its new context.
 fn Exchange.follow(edit self, rule: Rule, now: Duration) -> Number? {
-  proved require rule.pattern.matches(@dialling.number)
-  claim identical(@plan, old @plan)
+  proved require @is_dialling() and @audit.winner() == rule
+  claim @audit.presses == old @audit.presses and @audit.now == now
+  claim match result {
+    some(number) => @is_dialling() and @audit.pending == number + old @audit.pending
+    none => @call.ending is some(ending)
+      and @audit.allows_ending(ending)
+      and @audit.pending == old @audit.pending
+  }
 
   @log(now, :matched(rule, @dialling.number))
   route = routing.route(rule, @dialling.number, @lines, now)
-  for action in route.actions { @log(now, :acted(action)) }
+  spec matched = @audit
+  for done, action in route.actions {
+    invariant identical(@audit, Audit { ..matched, actions: route.actions[..done] })
+
+    @log(now, :acted(action))
+  }
+
   if route.line is some(line) {
     @end(now, :connected(line, route.number))
   } else if rule.goto is some(context) {
@@ -188,7 +296,13 @@ fn Exchange.follow(edit self, rule: Rule, now: Duration) -> Number? {
   none
 }
 
-fn Exchange.log(edit self, at: Duration, take event: Event) { @call.log.push(Entry { at, event }) }
+fn Exchange.log(edit self, at: Duration, take event: Event) {
+  proved require @audit.allows(Entry { at, event })
+  claim identical(@audit, (old @audit).after(Entry { at, event: old event }))
+
+  @audit = proof_only(@audit.after(Entry { at, event }))
+  @call.log.push(Entry { at, event })
+}
 
 fn Exchange.end(edit self, at: Duration, take outcome: Outcome) {
   @call.ending = Ending { at, outcome }
