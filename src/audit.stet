@@ -2,18 +2,21 @@
 // the lines and what the caller did, and each entry has to be one that they allow.
 // calls.play is proved to pass it, so none of this runs.
 import ./availability { Availability }
-import ./calls { Call, Ending, Entry }
+import ./calls { Call, Ending, Entry, WaitEnd }
 import ./events { Press, Session }
 import ./keys { Key }
 import ./plans { ContextId, Plan, Rule }
 import ./routing { Action }
+import ./source { Time }
 
 // Where a call stands, going by its log so far.
 pub spec data Audit {
   plan: Plan,
   lines: Availability,
   presses: List<Press>,  // The caller's keys that haven't been taken yet.
-  now: Duration,
+  hung_up_at: Time?,
+  now: Duration,              // The time of the last press, or the end of the last wait.
+  has_expired: Bool = false,  // Whether the timer expired at that time.
   context: ContextId,
   number: List<Key> = [],      // The keys that this context has taken.
   pending: List<Key> = [],     // The keys that a goto put back, which come before any press.
@@ -22,7 +25,14 @@ pub spec data Audit {
 }
 
 pub spec fn start(plan: Plan, lines: Availability, session: Session) -> Audit {
-  Audit { plan, lines, presses: session.presses, now: session.lifted_at, context: session.context }
+  Audit {
+    plan,
+    lines,
+    presses: session.presses,
+    hung_up_at: session.hung_up_at,
+    now: session.lifted_at,
+    context: session.context,
+  }
 }
 
 pub spec fn Audit.rules(self) -> [Rule] { @plan.reach(@context) }
@@ -35,6 +45,51 @@ pub spec fn Audit.rivals(self) -> [Rule] {
   @rules().filter(rule => rule.pattern.matches_longer(@number))
 }
 
+// A whole number goes if no longer one could match, its rule is immediate or the timer has expired.
+pub spec fn Audit.is_due(self) -> Bool {
+  @winner() is some(rule)
+    and (@rivals().is_empty() or rule.is_immediate or (@has_expired and @pending.is_empty()))
+}
+
+// Whether the call needs another key.
+pub spec fn Audit.is_open(self) -> Bool {
+  @running is none and not @is_due() and (@number.is_empty() or not @rivals().is_empty())
+}
+
+// Time passes only when the call needs a key, and has none left from a goto.
+pub spec fn Audit.is_idle(self) -> Bool { @is_open() and @pending.is_empty() }
+
+pub spec fn Audit.next_move(self) -> Duration? { @presses.first()?.at else @hung_up_at }
+
+// When the timer expires, unless the caller moves before that. It doesn't run for a dial tone.
+pub spec fn Audit.expiry(self) -> Duration? {
+  deadline = @now + @plan.nearest_timer(@context)
+  if @number.is_empty() or (@next_move() is some(at) and at < deadline) { none } else { deadline }
+}
+
+// Whether the call is idle until exactly this time, and for this reason.
+pub spec fn Audit.idles_until(self, at: Duration, end: WaitEnd) -> Bool {
+  @is_idle() and match end {
+    :timer => @expiry() == at
+    :next_key => @expiry() is none and not @presses.is_empty() and @next_move() == at
+    :hang_up => @expiry() is none and @presses.is_empty() and @next_move() == at
+  }
+}
+
+// Whether the log can go on to this time without leaving out a wait. It has to show all the time
+// for which a whole number is held back.
+pub spec fn Audit.skips_to(self, at: Duration, end: WaitEnd) -> Bool {
+  @idles_until(at, end) and (@winner() is none or at == @now)
+}
+
+// Keys are taken in order, and each at its own time.
+pub spec fn Audit.may_take(self, key: Key, at: Duration) -> Bool {
+  match @pending.first() {
+    some(next) => key == next and at == @now and @is_open()
+    none => @presses.first()?.key == key and @skips_to(at, :next_key)
+  }
+}
+
 // Whether the running rule has done all that it should, and leaves the call with this number.
 spec fn Audit.has_run(self, rule: Rule, number: [Key]) -> Bool {
   routing.are_actions(@actions, rule.steps, @number, @lines, @now)
@@ -43,14 +98,18 @@ spec fn Audit.has_run(self, rule: Rule, number: [Key]) -> Bool {
 
 pub spec fn Audit.allows(self, entry: Entry) -> Bool {
   match entry.event {
-    :took_key(key, possible) => @running is none
+    :took_key(key, possible) => @may_take(key, entry.at)
       and possible == @rules().filter(rule => rule.pattern.is_possible(@number + [key]))
-      and match @pending.first() {
-        some(next) => key == next and entry.at == @now
-        none => @presses.first() is some(press) and key == press.key and entry.at == press.at
-      }
-    :waited(wait) => @running is none and @winner() == wait.rule and wait.rivals == @rivals()
-    :matched(rule, number) => @running is none and @winner() == rule and number == @number
+    :waited(wait) => entry.at == @now
+      and wait.length != 0s
+      and @idles_until(@now + wait.length, wait.end)
+      and @winner() == wait.rule
+      and wait.rivals == @rivals()
+    :matched(rule, number) => entry.at == @now
+      and @running is none
+      and @is_due()
+      and @winner() == rule
+      and number == @number
     :acted(_) => @running is not none and entry.at == @now
     :entered(context, number) => @running is some(rule)
       and entry.at == @now
@@ -64,12 +123,12 @@ pub spec fn Audit.after(self, entry: Entry) -> Audit {
   match entry.event {
     :took_key(key, _) => if @pending.is_empty() {
       presses = @presses[min(1, @presses.size)..]
-      Audit { ..self, number: @number + [key], presses, now: entry.at }
+      Audit { ..self, number: @number + [key], presses, now: entry.at, has_expired: false }
     } else {
       Audit { ..self, number: @number + [key], pending: @pending[1..] }
     }
-    :waited(_) => self
-    :matched(rule, _) => Audit { ..self, running: rule, actions: [], now: entry.at }
+    :waited(wait) => Audit { ..self, now: @now + wait.length, has_expired: wait.end is :timer }
+    :matched(rule, _) => Audit { ..self, running: rule, actions: [] }
     :acted(action) => Audit { ..self, actions: @actions + [action] }
     :entered(context, number) => Audit {
       ..self,
@@ -107,10 +166,13 @@ pub spec fn Audit.allows_ending(self, ending: Ending) -> Bool {
   }
 
   match ending.outcome {
-    :no_match(number) => number == @number and @winner() is none and @rivals().is_empty()
-    :incomplete(number, _) => number == @number
-    :looped(rule) | :too_many_returns(rule) => @winner() == rule
-    :hung_up => true
+    :no_match(number) =>
+      ending.at == @now and number == @number and @winner() is none and @rivals().is_empty()
+    :incomplete(number, possible) => @skips_to(ending.at, :timer)
+      and number == @number
+      and possible == @rules().filter(rule => rule.pattern.is_possible(@number))
+    :looped(rule) | :too_many_returns(rule) => ending.at == @now and @is_due() and @winner() == rule
+    :hung_up => @skips_to(ending.at, :hang_up)
     :connected(_, _) | :announced | :no_line => false
   }
 }
@@ -125,6 +187,6 @@ pub spec fn Audit.passes(self, call: Call) -> Bool {
   last = @after_all(call.log)
   @allows_all(call.log) and call.unsent == last.keys_left() and match call.ending {
     some(ending) => last.allows_ending(ending)
-    none => last.running is none and call.unsent.is_empty()
+    none => last.is_idle() and last.expiry() is none and last.next_move() is none
   }
 }

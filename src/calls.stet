@@ -7,6 +7,7 @@ import ./keys { Key, Number }
 import ./plans { ContextId, LineId, Plan, Rule, RuleId }
 import ./queues { Queue }
 import ./routing { Action }
+import ./source { max_time }
 import ./visits { Visit, Visits }
 
 pub data Call {
@@ -56,6 +57,7 @@ type Exchange {
   claim every rule in @dialling.rules { @plan.all_rules().has(rule) }
   claim @start.allows_all(@call.log) and identical(@audit, @start.after_all(@call.log))
   claim identical(@audit.plan, @plan) and identical(@audit.lines, @lines)
+  claim @audit.hung_up_at == @start.hung_up_at
   claim every method {
     identical(@start, old @start) and identical(@plan, old @plan) and identical(@lines, old @lines)
   }
@@ -67,6 +69,19 @@ spec fn Exchange.is_at(self, queued: [Key]) -> Bool {
       and @call.unsent + queued + audit.keys_of(@to_come) == @audit.keys_left()
     none => @is_dialling() and @audit.pending == queued and @audit.presses == @to_come
   }
+}
+
+// The call has done all that it can until the caller moves or the timer expires.
+spec fn Exchange.is_settled(self) -> Bool {
+  @is_at([])
+    and if @call.ending is none {
+      @audit.is_idle() and @since == @audit.now and is_in_range(@audit)
+    }
+}
+
+// The timer expires at most once before the next key, so no sum of times is ever clamped.
+spec fn is_in_range(audit: Audit) -> Bool {
+  0s <= audit.now <= if audit.has_expired { max_time * 2 } else { max_time }
 }
 
 spec fn Exchange.is_dialling(self) -> Bool {
@@ -98,7 +113,7 @@ pub fn play(plan: Plan, lines: Availability, session: Session) -> Call {
 
   for done, press in session.presses {
     invariant identical(exchange.start, start)
-    invariant exchange.is_at([]) and exchange.to_come == session.presses[done..]
+    invariant exchange.is_settled() and exchange.to_come == session.presses[done..]
 
     exchange.run_timer(until: press.at, has_more_keys: true)
     exchange.press(press.key, press.at)
@@ -121,12 +136,13 @@ spec fn Exchange.is_held_back(self) -> Bool {
 
 // Lets time pass. A timer that's due at the same instant as a key or a hang-up comes first.
 fn Exchange.run_timer(edit self, until: Duration?, has_more_keys: Bool) {
-  proved require @is_at([])
-  claim @is_at([]) and @to_come == old @to_come
+  proved require @is_settled() and until == (@to_come.first()?.at else @start.hung_up_at)
+  claim @is_settled() and @to_come == old @to_come
+  claim if @call.ending is none { @audit.expiry() is none }
 
   while @deadline() is some(now) and now <= (until else now) {
     decreases if @is_held_back() { 1 } else { 0 }
-    invariant @is_at([]) and @to_come == old @to_come and identical(@start, old @start)
+    invariant @is_settled() and @to_come == old @to_come and identical(@start, old @start)
 
     wait = @end_wait(now, :timer)
       else return @end(now, :incomplete(@dialling.number, @dialling.possible))
@@ -138,8 +154,12 @@ fn Exchange.run_timer(edit self, until: Duration?, has_more_keys: Bool) {
 }
 
 fn Exchange.press(edit self, key: Key, now: Duration) {
-  proved require @is_at([]) and @to_come.first() == Press { at: now, key }
-  claim @is_at([]) and @to_come == (old @to_come)[1..]
+  proved require @is_settled()
+    and @to_come.first() is some(press)
+    and press.key == key
+    and press.at == now
+  proved require if @call.ending is none { @audit.expiry() is none }
+  claim @is_settled() and @to_come == (old @to_come)[1..]
 
   @to_come = proof_only(@to_come[1..])
   if @call.ending is not none { return @call.unsent.push(key) }
@@ -149,17 +169,17 @@ fn Exchange.press(edit self, key: Key, now: Duration) {
 }
 
 fn Exchange.take_key(edit self, key: Key, now: Duration) {
-  proved require @is_dialling()
-  proved require match @audit.pending.first() {
-    some(next) => key == next and now == @audit.now
-    none => @audit.presses.first() == Press { at: now, key }
-  }
+  proved require @is_dialling() and @audit.may_take(key, now)
 
   claim @is_dialling() and @audit.now == now
   claim if (old @audit).pending.is_empty() {
-    @audit.pending.is_empty() and @audit.presses == (old @audit).presses[1..]
+    @audit.pending.is_empty()
+      and @audit.presses == (old @audit).presses[1..]
+      and not @audit.has_expired
   } else {
-    @audit.pending == (old @audit).pending[1..] and @audit.presses == old @audit.presses
+    @audit.pending == (old @audit).pending[1..]
+      and @audit.presses == old @audit.presses
+      and @audit.has_expired == old @audit.has_expired
   }
 
   @dialling.press(key)
@@ -167,8 +187,9 @@ fn Exchange.take_key(edit self, key: Key, now: Duration) {
 }
 
 fn Exchange.hang_up(edit self, now: Duration) {
-  proved require @is_at([])
-  claim @is_at([]) and @to_come == old @to_come
+  proved require @is_settled() and @to_come.is_empty() and @start.hung_up_at == now
+  proved require if @call.ending is none { @audit.expiry() is none }
+  claim @is_settled() and @call.ending is not none
 
   if @call.ending is not none { return }
   if @end_wait(now, :hang_up) is some(wait) { @call.needless_pauses.push(wait) }
@@ -177,8 +198,17 @@ fn Exchange.hang_up(edit self, now: Duration) {
 
 // Logs and returns the wait that has just ended, if a whole number was held back for any time.
 fn Exchange.end_wait(edit self, now: Duration, end: WaitEnd) -> Wait? {
-  proved require @is_dialling()
-  claim identical(@audit, old @audit)
+  proved require @is_dialling() and @audit.idles_until(now, end)
+  proved require @since == @audit.now and is_in_range(@audit)
+  claim (result is none) == ((old @audit).winner() is none or now == @since)
+  claim identical(
+    @audit,
+    if result is none {
+      old @audit
+    } else {
+      Audit { ..old @audit, now, has_expired: end is :timer }
+    },
+  )
 
   :pause(rule, rivals) = @dialling.verdict(has_timer_expired: false) else return none
   if now == @since { return none }
@@ -190,8 +220,9 @@ fn Exchange.end_wait(edit self, now: Duration, end: WaitEnd) -> Wait? {
 // Follows rules until the call ends or has to wait. A goto puts its number in a queue, so that the
 // new context sees it just as if it were being dialled.
 fn Exchange.advance(edit self, now: Duration, has_timer_expired: Bool) {
-  proved require @is_at([]) and @call.ending is none
-  claim @is_at([]) and @to_come == old @to_come
+  proved require @is_at([]) and @call.ending is none and is_in_range(@audit)
+  proved require now == @audit.now and has_timer_expired == @audit.has_expired
+  claim @is_settled() and @to_come == old @to_come
   claim if has_timer_expired { not @is_held_back() }
 
   var queue = Queue([]), visited = Map<RuleId, Visits>()
@@ -201,7 +232,7 @@ fn Exchange.advance(edit self, now: Duration, has_timer_expired: Bool) {
     invariant every _, each in visited { each.has_any() }
     invariant @is_at(queue.keys()) and @call.unsent.is_empty()
     invariant @to_come == old @to_come and identical(@start, old @start)
-    invariant if not queue.is_empty() { @audit.now == now }
+    invariant @audit.now == now and @audit.has_expired == has_timer_expired
     decreases (
       if @call.ending is none { 1 } else { 0 },
       visits.unvisited(@plan.all_rules(), visited),
@@ -229,10 +260,12 @@ fn Exchange.commit(
   edit visited: Map<RuleId, Visits>,
   now: Duration,
 ) {
-  proved require @is_at(queue.keys()) and @call.ending is none and @audit.winner() == rule
+  proved require @is_at(queue.keys()) and @call.ending is none
+  proved require @audit.is_due() and @audit.winner() == rule and @audit.now == now
   proved require every _, each in visited { each.has_any() }
   claim @is_at(queue.keys()) and @call.unsent.is_empty() and @to_come == old @to_come
-  claim if @call.ending is none { @audit.now == now }
+  claim @audit.now == now and @audit.has_expired == old @audit.has_expired
+  claim if @call.ending is none { @audit.is_open() }
   claim every _, each in visited { each.has_any() }
 
   // A call that goes on has met a rule for the first time, or has used up a return.
@@ -263,10 +296,16 @@ fn Exchange.commit(
 
 // Runs a rule, and either ends the call or returns the number to dial in its new context.
 fn Exchange.follow(edit self, rule: Rule, now: Duration) -> Number? {
-  proved require @is_dialling() and @audit.winner() == rule
-  claim @audit.presses == old @audit.presses and @audit.now == now
+  proved require @is_dialling()
+    and @audit.is_due()
+    and @audit.winner() == rule
+    and @audit.now == now
+  claim @audit.presses == old @audit.presses
+    and @audit.now == now
+    and @audit.has_expired == old @audit.has_expired
   claim match result {
-    some(number) => @is_dialling() and @audit.pending == number + old @audit.pending
+    some(number) =>
+      @is_dialling() and @audit.number.is_empty() and @audit.pending == number + old @audit.pending
     none => @call.ending is some(ending)
       and @audit.allows_ending(ending)
       and @audit.pending == old @audit.pending

@@ -2,7 +2,7 @@
 import ./availability { Availability, Change, Status }
 import ./keys { Key }
 import ./plans { ContextId, Plan }
-import ./source { Statement }
+import ./source { Statement, Time }
 
 // The sessions are in the order in which they began.
 pub data Events { sessions: List<Session>, lines: Availability }
@@ -11,15 +11,15 @@ pub data Events { sessions: List<Session>, lines: Availability }
 pub data Session {
   caller: Text,
   context: ContextId,
-  lifted_at: Duration,
+  lifted_at: Time,
   presses: List<Press> = [],
-  hung_up_at: Duration? = none,
+  hung_up_at: Time? = none,
 }
 
-pub data Press { at: Duration, key: Key }
+pub data Press { at: Time, key: Key }
 
 type Move = lift(ContextId) | press(Key) | hang_up
-type CallerEvent { at: Duration, caller: Str, move: Move, line_number: Int }
+type CallerEvent { at: Time, caller: Str, move: Move, line_number: Int }
 
 const usage = "expected a time, and then CALLER lifts in CONTEXT, CALLER presses KEYS [every TIME], CALLER hangs up, or LINE is up, busy or down"
 

@@ -1,9 +1,11 @@
 // A dial plan: lines to send calls on, and nested contexts of rules.
 import ./keys { Key, Number }
 import ./patterns { Pattern }
-import ./source { Statement }
+import ./source { Statement, Time }
 
 const default_timer = 4s
+
+pub type Timer = Time where it > 0s
 
 pub type LineId = index of Plan.lines
 pub type ContextId = index of Plan.contexts
@@ -21,7 +23,7 @@ pub type Plan { pub readonly lines: List<Text> = [], pub readonly contexts: List
 pub data Context {
   name: Text,
   parent: ContextId? = none,
-  timer: Duration? = none,
+  timer: Timer? = none,
   rules: List<Rule> = [],
 }
 
@@ -86,7 +88,7 @@ pub fn Plan.nest(edit self, inner: ContextId, outer: ContextId) {
   @contexts[inner].parent = outer
 }
 
-pub fn Plan.set_timer(edit self, context: ContextId, timer: Duration) {
+pub fn Plan.set_timer(edit self, context: ContextId, timer: Timer) {
   @contexts[context].timer = timer
 }
 
@@ -123,7 +125,7 @@ pub spec fn Plan.reach(self, id: ContextId) -> [Rule] {
 }
 
 // A context has its own timer, or else that of the context around it, or else 4s.
-pub spec fn Plan.nearest_timer(self, id: ContextId) -> Duration {
+pub spec fn Plan.nearest_timer(self, id: ContextId) -> Timer {
   decreases Int(id)
 
   context = @contexts.get(Int(id)) else return 4s
@@ -147,7 +149,7 @@ pub fn Plan.rules_in(self, context: ContextId) -> List<Rule> {
   rules
 }
 
-pub fn Plan.timer_in(self, context: ContextId) -> Duration {
+pub fn Plan.timer_in(self, context: ContextId) -> Timer {
   claim result == @nearest_timer(context)
 
   var inner = context

@@ -13,6 +13,8 @@ pub data Mistake { line_number: Int, message: Text }
 // A Duration stops at about 36,000 years. With this limit a time plus two timers is still exact.
 pub const max_time = 24h * 365 * 10_000
 
+pub type Time = Duration where 0s <= it <= max_time
+
 const blanks = ascii_set(" \t")
 const word_ends = ascii_set(" \t;\{}\"/")
 
@@ -67,7 +69,7 @@ pub fn Statement.read_number(self, word: Str) -> Number {
   keys.read_number(word) else fail @mistake("expected keys (0-9, * and #), but found {word}")
 }
 
-pub fn Statement.read_time(self, word: Str) -> Duration {
+pub fn Statement.read_time(self, word: Str) -> Time {
   parsed = time.parse_duration(word)
     else fail @mistake("expected a time such as 1.5s or 300ms, but found {word}")
   if not 0s <= parsed <= max_time { fail @mistake("a time has to be from 0s to 10,000 years") }
