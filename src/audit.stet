@@ -5,9 +5,10 @@ import ./availability { Availability }
 import ./calls { Call, Ending, Entry, WaitEnd }
 import ./events { Press, Session }
 import ./keys { Key }
-import ./plans { ContextId, Plan, Rule }
+import ./plans { ContextId, Plan, Rule, RuleId }
 import ./routing { Action }
 import ./source { Time }
+import ./visits { Admission, Arrival }
 
 // Where a call stands, going by its log so far.
 pub spec data Audit {
@@ -22,7 +23,10 @@ pub spec data Audit {
   pending: List<Key> = [],     // The keys that a goto put back, which come before any press.
   running: Rule? = none,       // The rule that has taken the number,
   actions: List<Action> = [],  // and what it has done so far.
+  visits: List<Visit> = [],    // The rules that sent the call on since the last press or wait.
 }
+
+pub spec data Visit { rule: Rule, arrival: Arrival }
 
 pub spec fn start(plan: Plan, lines: Availability, session: Session) -> Audit {
   Audit {
@@ -90,6 +94,26 @@ pub spec fn Audit.may_take(self, key: Key, at: Duration) -> Bool {
   }
 }
 
+pub spec fn Audit.arrival(self) -> Arrival { Arrival { number: @number, pending: @pending } }
+
+pub spec fn Audit.arrivals_at(self, id: RuleId) -> [Arrival] {
+  @visits.filter(visit => visit.rule.id == id).map(visit => visit.arrival)
+}
+
+// Whether the number is due to go to this rule, and is admitted or refused as given. A call can't
+// come back to a rule that has no goto.
+pub spec fn Audit.is_due_at(self, rule: Rule, admission: Admission) -> Bool {
+  @running is none
+    and @is_due()
+    and @winner() == rule
+    and admission
+      == if rule.goto is none {
+        :admitted
+      } else {
+        visits.admission(@arrival(), @arrivals_at(rule.id))
+      }
+}
+
 // Whether the running rule has done all that it should, and leaves the call with this number.
 spec fn Audit.has_run(self, rule: Rule, number: [Key]) -> Bool {
   routing.are_actions(@actions, rule.steps, @number, @lines, @now)
@@ -105,11 +129,7 @@ pub spec fn Audit.allows(self, entry: Entry) -> Bool {
       and @idles_until(@now + wait.length, wait.end)
       and @winner() == wait.rule
       and wait.rivals == @rivals()
-    :matched(rule, number) => entry.at == @now
-      and @running is none
-      and @is_due()
-      and @winner() == rule
-      and number == @number
+    :matched(rule, number) => entry.at == @now and @is_due_at(rule, :admitted) and number == @number
     :acted(_) => @running is not none and entry.at == @now
     :entered(context, number) => @running is some(rule)
       and entry.at == @now
@@ -123,19 +143,29 @@ pub spec fn Audit.after(self, entry: Entry) -> Audit {
   match entry.event {
     :took_key(key, _) => if @pending.is_empty() {
       presses = @presses[min(1, @presses.size)..]
-      Audit { ..self, number: @number + [key], presses, now: entry.at, has_expired: false }
+      Audit {
+        ..self,
+        number: @number + [key],
+        presses,
+        now: entry.at,
+        has_expired: false,
+        visits: [],
+      }
     } else {
       Audit { ..self, number: @number + [key], pending: @pending[1..] }
     }
-    :waited(wait) => Audit { ..self, now: @now + wait.length, has_expired: wait.end is :timer }
+    :waited(wait) => Audit {
+      ..self,
+      now: @now + wait.length,
+      has_expired: wait.end is :timer,
+      visits: [],
+    }
     :matched(rule, _) => Audit { ..self, running: rule, actions: [] }
     :acted(action) => Audit { ..self, actions: @actions + [action] }
-    :entered(context, number) => Audit {
-      ..self,
-      context,
-      number: [],
-      pending: number + @pending,
-      running: none,
+    :entered(context, number) => {
+      rule = @running else return self
+      visits = @visits + [Visit { rule, arrival: @arrival() }]
+      Audit { ..self, context, number: [], pending: number + @pending, running: none, visits }
     }
   }
 }
@@ -171,7 +201,8 @@ pub spec fn Audit.allows_ending(self, ending: Ending) -> Bool {
     :incomplete(number, possible) => @skips_to(ending.at, :timer)
       and number == @number
       and possible == @rules().filter(rule => rule.pattern.is_possible(@number))
-    :looped(rule) | :too_many_returns(rule) => ending.at == @now and @is_due() and @winner() == rule
+    :looped(rule) => ending.at == @now and @is_due_at(rule, :repeated)
+    :too_many_returns(rule) => ending.at == @now and @is_due_at(rule, :too_many_returns)
     :hung_up => @skips_to(ending.at, :hang_up)
     :connected(_, _) | :announced | :no_line => false
   }

@@ -79,6 +79,13 @@ spec fn Exchange.is_settled(self) -> Bool {
     }
 }
 
+// Each rule's visits are those that the log shows.
+spec fn has_visits(audit: Audit, visited: Map<RuleId, Visits>) -> Bool {
+  every id: RuleId {
+    audit.arrivals_at(id) == if visited.get(id) is some(each) { each.arrivals() } else { [] }
+  }
+}
+
 // The timer expires at most once before the next key, so no sum of times is ever clamped.
 spec fn is_in_range(audit: Audit) -> Bool {
   0s <= audit.now <= if audit.has_expired { max_time * 2 } else { max_time }
@@ -176,10 +183,12 @@ fn Exchange.take_key(edit self, key: Key, now: Duration) {
     @audit.pending.is_empty()
       and @audit.presses == (old @audit).presses[1..]
       and not @audit.has_expired
+      and @audit.visits.is_empty()
   } else {
     @audit.pending == (old @audit).pending[1..]
       and @audit.presses == old @audit.presses
       and @audit.has_expired == old @audit.has_expired
+      and identical(@audit.visits, old @audit.visits)
   }
 
   @dialling.press(key)
@@ -206,7 +215,7 @@ fn Exchange.end_wait(edit self, now: Duration, end: WaitEnd) -> Wait? {
     if result is none {
       old @audit
     } else {
-      Audit { ..old @audit, now, has_expired: end is :timer }
+      Audit { ..old @audit, now, has_expired: end is :timer, visits: [] }
     },
   )
 
@@ -221,7 +230,9 @@ fn Exchange.end_wait(edit self, now: Duration, end: WaitEnd) -> Wait? {
 // new context sees it just as if it were being dialled.
 fn Exchange.advance(edit self, now: Duration, has_timer_expired: Bool) {
   proved require @is_at([]) and @call.ending is none and is_in_range(@audit)
-  proved require now == @audit.now and has_timer_expired == @audit.has_expired
+  proved require now == @audit.now
+    and has_timer_expired == @audit.has_expired
+    and @audit.visits.is_empty()
   claim @is_settled() and @to_come == old @to_come
   claim if has_timer_expired { not @is_held_back() }
 
@@ -232,6 +243,7 @@ fn Exchange.advance(edit self, now: Duration, has_timer_expired: Bool) {
     invariant every _, each in visited { each.has_any() }
     invariant @is_at(queue.keys()) and @call.unsent.is_empty()
     invariant @to_come == old @to_come and identical(@start, old @start)
+    invariant if @call.ending is none { has_visits(@audit, visited) }
     invariant @audit.now == now and @audit.has_expired == has_timer_expired
     decreases (
       if @call.ending is none { 1 } else { 0 },
@@ -262,10 +274,11 @@ fn Exchange.commit(
 ) {
   proved require @is_at(queue.keys()) and @call.ending is none
   proved require @audit.is_due() and @audit.winner() == rule and @audit.now == now
+  proved require has_visits(@audit, visited)
   proved require every _, each in visited { each.has_any() }
   claim @is_at(queue.keys()) and @call.unsent.is_empty() and @to_come == old @to_come
   claim @audit.now == now and @audit.has_expired == old @audit.has_expired
-  claim if @call.ending is none { @audit.is_open() }
+  claim if @call.ending is none { @audit.is_open() and has_visits(@audit, visited) }
   claim every _, each in visited { each.has_any() }
 
   // A call that goes on has met a rule for the first time, or has used up a return.
@@ -296,16 +309,19 @@ fn Exchange.commit(
 
 // Runs a rule, and either ends the call or returns the number to dial in its new context.
 fn Exchange.follow(edit self, rule: Rule, now: Duration) -> Number? {
-  proved require @is_dialling()
-    and @audit.is_due()
-    and @audit.winner() == rule
-    and @audit.now == now
+  proved require @is_dialling() and @audit.is_due_at(rule, :admitted) and @audit.now == now
   claim @audit.presses == old @audit.presses
     and @audit.now == now
     and @audit.has_expired == old @audit.has_expired
   claim match result {
-    some(number) =>
-      @is_dialling() and @audit.number.is_empty() and @audit.pending == number + old @audit.pending
+    some(number) => @is_dialling()
+      and rule.goto is not none
+      and @audit.number.is_empty()
+      and identical(
+        @audit.visits,
+        old @audit.visits + [audit.Visit { rule, arrival: (old @audit).arrival() }],
+      )
+      and @audit.pending == number + old @audit.pending
     none => @call.ending is some(ending)
       and @audit.allows_ending(ending)
       and @audit.pending == old @audit.pending

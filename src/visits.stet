@@ -19,29 +19,34 @@ fn Visit.repeats(self, earlier: Visit) -> Bool {
 // The visits to one rule that were followed, the size of the shortest, and the returns that count.
 pub type Visits { followed: List<Visit> = [], shortest: Int? = none, returns: Int = 0 }
   claim match @shortest {
-    some(size) => @followed.any(visit => visit.keys().size == size)
-      and @followed.all(visit => visit.keys().size >= size)
+    some(size) => @followed.any(visit => visit.arrival().size() == size)
+      and @followed.all(visit => visit.arrival().size() >= size)
     none => @followed.is_empty()
   }
-  claim @returns == counted_returns(@followed) and @returns < 10
+  claim @returns == counted_returns(@followed.map(visit => visit.arrival())) and @returns < 10
 
-spec fn Visit.keys(self) -> [Key] { @number + @queue.keys() }
+// A visit as the claims see it, with its queue written out.
+pub spec data Arrival { number: List<Key>, pending: List<Key> }
 
-spec fn is_repeat(visit: Visit, before: [Visit]) -> Bool {
-  any earlier in before {
-    earlier.number == visit.number and earlier.queue.keys() == visit.queue.keys()
-  }
-}
+spec fn Arrival.size(self) -> Int { @number.size + @pending.size }
+pub spec fn Visit.arrival(self) -> Arrival { Arrival { number: @number, pending: @queue.keys() } }
+pub spec fn Visits.arrivals(self) -> [Arrival] { @followed.map(visit => visit.arrival()) }
 
 // Whether a return counts toward the limit.
-spec fn counts(visit: Visit, before: [Visit]) -> Bool {
-  any earlier in before { visit.keys().size >= earlier.keys().size }
+spec fn counts(arrival: Arrival, before: [Arrival]) -> Bool {
+  any earlier in before { arrival.size() >= earlier.size() }
 }
 
-spec fn counted_returns(visits: [Visit]) -> Int {
-  last = visits.last() else return 0
-  before = visits[..visits.size - 1]
+spec fn counted_returns(arrivals: [Arrival]) -> Int {
+  last = arrivals.last() else return 0
+  before = arrivals[..arrivals.size - 1]
   counted_returns(before) + if counts(last, before) { 1 } else { 0 }
+}
+
+// A repeat is refused as a loop, and otherwise the tenth return that counts is refused.
+pub spec fn admission(arrival: Arrival, before: [Arrival]) -> Admission {
+  if before.has(arrival) { return :repeated }
+  if counted_returns(before + [arrival]) == 10 { :too_many_returns } else { :admitted }
 }
 
 pub spec fn Visits.has_any(self) -> Bool { @shortest is not none }
@@ -58,12 +63,10 @@ pub type Admission = admitted | repeated | too_many_returns
 pub fn Visits.new() -> Visits { Visits {} }
 
 pub fn Visits.admit(edit self, take visit: Visit) -> Admission {
-  claim (result is :repeated) == is_repeat(old visit, old @followed)
-  claim if result is not :repeated {
-    (result is :too_many_returns) == (counted_returns(old @followed + [old visit]) == 10)
-  }
-
-  claim @followed == if result is :admitted { old @followed + [old visit] } else { old @followed }
+  spec arrival = (old visit).arrival()
+  spec before = (old self).arrivals()
+  claim result == admission(arrival, before)
+  claim @arrivals() == if result is :admitted { before + [arrival] } else { before }
 
   // No rule can be followed for ever.
   claim @has_any()
