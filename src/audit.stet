@@ -2,7 +2,7 @@
 // the lines and what the caller did, and each entry has to be one that they allow.
 // calls.play is proved to pass it, so none of this runs.
 import ./availability { Availability }
-import ./calls { Call, Ending, Entry, WaitEnd }
+import ./calls { Call, Ending, Entry, Wait, WaitEnd }
 import ./events { Press, Session }
 import ./keys { Key }
 import ./plans { ContextId, Plan, Rule, RuleId }
@@ -19,11 +19,12 @@ pub spec data Audit {
   now: Duration,              // The time of the last press, or the end of the last wait.
   has_expired: Bool = false,  // Whether the timer expired at that time.
   context: ContextId,
-  number: List<Key> = [],      // The keys that this context has taken.
-  pending: List<Key> = [],     // The keys that a goto put back, which come before any press.
-  running: Rule? = none,       // The rule that has taken the number,
-  actions: List<Action> = [],  // and what it has done so far.
-  visits: List<Visit> = [],    // The rules that sent the call on since the last press or wait.
+  number: List<Key> = [],        // The keys that this context has taken.
+  pending: List<Key> = [],       // The keys that a goto put back, which come before any press.
+  running: Rule? = none,         // The rule that has taken the number,
+  actions: List<Action> = [],    // and what it has done so far.
+  visits: List<Visit> = [],      // The rules that sent the call on since the last press or wait.
+  sat_through: List<Wait> = [],  // The waits that no key ended.
 }
 
 pub spec data Visit { rule: Rule, arrival: Arrival }
@@ -159,6 +160,7 @@ pub spec fn Audit.after(self, entry: Entry) -> Audit {
       now: @now + wait.length,
       has_expired: wait.end is :timer,
       visits: [],
+      sat_through: if wait.end is :next_key { @sat_through } else { @sat_through + [wait] },
     }
     :matched(rule, _) => Audit { ..self, running: rule, actions: [] }
     :acted(action) => Audit { ..self, actions: @actions + [action] }
@@ -213,11 +215,21 @@ pub spec fn keys_of(presses: [Press]) -> [Key] { presses.map(press => press.key)
 // The keys that the call hasn't taken.
 pub spec fn Audit.keys_left(self) -> [Key] { @pending + keys_of(@presses) }
 
+// A caller who goes on dialling after the timer has ended the call's wait, and the call with it,
+// was only slow. Any other wait that no key ended was needless.
+pub spec fn Audit.needless_pauses(self, ending: Ending?) -> [Wait] {
+  was_slow = @has_expired and ending?.at == @now and not @presses.is_empty()
+  if was_slow { @sat_through[..max(@sat_through.size - 1, 0)] } else { @sat_through }
+}
+
 // Every entry is allowed, and so is the ending. The keys that are left are shown as too late.
 pub spec fn Audit.passes(self, call: Call) -> Bool {
   last = @after_all(call.log)
-  @allows_all(call.log) and call.unsent == last.keys_left() and match call.ending {
-    some(ending) => last.allows_ending(ending)
-    none => last.is_idle() and last.expiry() is none and last.next_move() is none
-  }
+  @allows_all(call.log)
+    and call.unsent == last.keys_left()
+    and call.needless_pauses == last.needless_pauses(call.ending)
+    and match call.ending {
+      some(ending) => last.allows_ending(ending)
+      none => last.is_idle() and last.expiry() is none and last.next_move() is none
+    }
 }

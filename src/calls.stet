@@ -79,6 +79,18 @@ spec fn Exchange.is_settled(self) -> Bool {
     }
 }
 
+spec fn Exchange.has_listed_pauses(self) -> Bool {
+  @call.needless_pauses == @audit.needless_pauses(@call.ending)
+}
+
+// No time has passed between these, and no key has been pressed.
+spec fn is_same_instant(audit: Audit, earlier: Audit) -> Bool {
+  audit.now == earlier.now
+    and audit.has_expired == earlier.has_expired
+    and audit.presses == earlier.presses
+    and audit.sat_through == earlier.sat_through
+}
+
 // Each rule's visits are those that the log shows.
 spec fn has_visits(audit: Audit, visited: Map<RuleId, Visits>) -> Bool {
   every id: RuleId {
@@ -120,7 +132,8 @@ pub fn play(plan: Plan, lines: Availability, session: Session) -> Call {
 
   for done, press in session.presses {
     invariant identical(exchange.start, start)
-    invariant exchange.is_settled() and exchange.to_come == session.presses[done..]
+    invariant exchange.is_settled() and exchange.has_listed_pauses()
+    invariant exchange.to_come == session.presses[done..]
 
     exchange.run_timer(until: press.at, has_more_keys: true)
     exchange.press(press.key, press.at)
@@ -144,12 +157,14 @@ spec fn Exchange.is_held_back(self) -> Bool {
 // Lets time pass. A timer that's due at the same instant as a key or a hang-up comes first.
 fn Exchange.run_timer(edit self, until: Duration?, has_more_keys: Bool) {
   proved require @is_settled() and until == (@to_come.first()?.at else @start.hung_up_at)
-  claim @is_settled() and @to_come == old @to_come
+  proved require @has_listed_pauses() and has_more_keys == not @to_come.is_empty()
+  claim @is_settled() and @has_listed_pauses() and @to_come == old @to_come
   claim if @call.ending is none { @audit.expiry() is none }
 
   while @deadline() is some(now) and now <= (until else now) {
     decreases if @is_held_back() { 1 } else { 0 }
-    invariant @is_settled() and @to_come == old @to_come and identical(@start, old @start)
+    invariant @is_settled() and @has_listed_pauses()
+    invariant @to_come == old @to_come and identical(@start, old @start)
 
     wait = @end_wait(now, :timer)
       else return @end(now, :incomplete(@dialling.number, @dialling.possible))
@@ -161,12 +176,10 @@ fn Exchange.run_timer(edit self, until: Duration?, has_more_keys: Bool) {
 }
 
 fn Exchange.press(edit self, key: Key, now: Duration) {
-  proved require @is_settled()
-    and @to_come.first() is some(press)
-    and press.key == key
-    and press.at == now
+  proved require @is_settled() and @has_listed_pauses()
+  proved require @to_come.first() is some(press) and press.key == key and press.at == now
   proved require if @call.ending is none { @audit.expiry() is none }
-  claim @is_settled() and @to_come == (old @to_come)[1..]
+  claim @is_settled() and @has_listed_pauses() and @to_come == (old @to_come)[1..]
 
   @to_come = proof_only(@to_come[1..])
   if @call.ending is not none { return @call.unsent.push(key) }
@@ -184,10 +197,10 @@ fn Exchange.take_key(edit self, key: Key, now: Duration) {
       and @audit.presses == (old @audit).presses[1..]
       and not @audit.has_expired
       and @audit.visits.is_empty()
+      and @audit.sat_through == old @audit.sat_through
   } else {
     @audit.pending == (old @audit).pending[1..]
-      and @audit.presses == old @audit.presses
-      and @audit.has_expired == old @audit.has_expired
+      and is_same_instant(@audit, old @audit)
       and identical(@audit.visits, old @audit.visits)
   }
 
@@ -196,9 +209,10 @@ fn Exchange.take_key(edit self, key: Key, now: Duration) {
 }
 
 fn Exchange.hang_up(edit self, now: Duration) {
-  proved require @is_settled() and @to_come.is_empty() and @start.hung_up_at == now
+  proved require @is_settled() and @has_listed_pauses()
+  proved require @to_come.is_empty() and @start.hung_up_at == now
   proved require if @call.ending is none { @audit.expiry() is none }
-  claim @is_settled() and @call.ending is not none
+  claim @is_settled() and @has_listed_pauses() and @call.ending is not none
 
   if @call.ending is not none { return }
   if @end_wait(now, :hang_up) is some(wait) { @call.needless_pauses.push(wait) }
@@ -210,14 +224,12 @@ fn Exchange.end_wait(edit self, now: Duration, end: WaitEnd) -> Wait? {
   proved require @is_dialling() and @audit.idles_until(now, end)
   proved require @since == @audit.now and is_in_range(@audit)
   claim (result is none) == ((old @audit).winner() is none or now == @since)
-  claim identical(
-    @audit,
-    if result is none {
-      old @audit
-    } else {
-      Audit { ..old @audit, now, has_expired: end is :timer, visits: [] }
-    },
-  )
+  claim match result {
+    some(wait) => wait.end == end
+      and @since + wait.length == now
+      and identical(@audit, (old @audit).after(Entry { at: @since, event: :waited(wait) }))
+    none => identical(@audit, old @audit)
+  }
 
   :pause(rule, rivals) = @dialling.verdict(has_timer_expired: false) else return none
   if now == @since { return none }
@@ -234,6 +246,7 @@ fn Exchange.advance(edit self, now: Duration, has_timer_expired: Bool) {
     and has_timer_expired == @audit.has_expired
     and @audit.visits.is_empty()
   claim @is_settled() and @to_come == old @to_come
+  claim is_same_instant(@audit, old @audit) and if @call.ending is some(ending) { ending.at == now }
   claim if has_timer_expired { not @is_held_back() }
 
   var queue = Queue([]), visited = Map<RuleId, Visits>()
@@ -244,7 +257,8 @@ fn Exchange.advance(edit self, now: Duration, has_timer_expired: Bool) {
     invariant @is_at(queue.keys()) and @call.unsent.is_empty()
     invariant @to_come == old @to_come and identical(@start, old @start)
     invariant if @call.ending is none { has_visits(@audit, visited) }
-    invariant @audit.now == now and @audit.has_expired == has_timer_expired
+    invariant is_same_instant(@audit, old @audit)
+    invariant if @call.ending is some(ending) { ending.at == now }
     decreases (
       if @call.ending is none { 1 } else { 0 },
       visits.unvisited(@plan.all_rules(), visited),
@@ -277,7 +291,7 @@ fn Exchange.commit(
   proved require has_visits(@audit, visited)
   proved require every _, each in visited { each.has_any() }
   claim @is_at(queue.keys()) and @call.unsent.is_empty() and @to_come == old @to_come
-  claim @audit.now == now and @audit.has_expired == old @audit.has_expired
+  claim is_same_instant(@audit, old @audit) and if @call.ending is some(ending) { ending.at == now }
   claim if @call.ending is none { @audit.is_open() and has_visits(@audit, visited) }
   claim every _, each in visited { each.has_any() }
 
@@ -310,17 +324,16 @@ fn Exchange.commit(
 // Runs a rule, and either ends the call or returns the number to dial in its new context.
 fn Exchange.follow(edit self, rule: Rule, now: Duration) -> Number? {
   proved require @is_dialling() and @audit.is_due_at(rule, :admitted) and @audit.now == now
-  claim @audit.presses == old @audit.presses
-    and @audit.now == now
-    and @audit.has_expired == old @audit.has_expired
+  claim is_same_instant(@audit, old @audit)
   claim match result {
     some(number) => @is_dialling()
       and rule.goto is not none
       and @audit.number.is_empty()
-      and identical(
-        @audit.visits,
-        old @audit.visits + [audit.Visit { rule, arrival: (old @audit).arrival() }],
-      )
+      and (every id: RuleId {
+        @audit.arrivals_at(id)
+          == (old @audit).arrivals_at(id)
+            + if id == rule.id { [(old @audit).arrival()] } else { [] }
+      })
       and @audit.pending == number + old @audit.pending
     none => @call.ending is some(ending)
       and @audit.allows_ending(ending)
