@@ -1,0 +1,136 @@
+// Proves that a call which is refused as a loop really would go round for ever. It plays the call
+// on with no rule about loops, and none of this runs.
+import ./audit { Audit, Visit }
+import ./availability { Availability }
+import ./calls { Call, Entry }
+import ./events { Session }
+import ./keys { Key }
+import ./plans { ContextId, Plan }
+import ./routing
+import ./visits { Arrival }
+
+// A call at one instant, with all that settles what it does next.
+spec data Spot {
+  plan: Plan,
+  lines: Availability,
+  now: Duration,
+  has_expired: Bool,
+  context: ContextId,
+  number: List<Key>,
+  pending: List<Key>,
+}
+
+spec fn spot_of(audit: Audit) -> Spot {
+  Audit { plan, lines, now, has_expired, context, number, pending, .. } = audit
+  Spot { plan, lines, now, has_expired, context, number, pending }
+}
+
+// Where the visit's rule sends the call, unless it ends there.
+spec fn Spot.sent_on(self, visit: Visit) -> Spot? {
+  steps = visit.rule.steps
+  context = visit.rule.goto else return none
+  if routing.line_taken(steps, @lines, @now) is not none { return none }
+  pending = routing.number_out(steps, visit.arrival.number, @lines, @now) + visit.arrival.pending
+  Spot { ..self, context, number: [], pending }
+}
+
+// The call follows a rule or takes a key. This is none if it ends, or waits for the caller.
+spec fn Spot.next(self) -> Spot? {
+  rules = @plan.reach(@context)
+  could_grow = not rules.filter(rule => rule.pattern.matches_longer(@number)).is_empty()
+  if rules.first_where(rule => rule.pattern.matches(@number)) is some(rule)
+      and (not could_grow or rule.is_immediate or (@has_expired and @pending.is_empty())) {
+    return @sent_on(Visit { rule, arrival: Arrival { number: @number, pending: @pending } })
+  }
+
+  if @pending.is_empty() or not (could_grow or @number.is_empty()) { return none }
+  Spot { ..self, number: @number + [@pending[0]], pending: @pending[1..] }
+}
+
+spec fn Spot.lasts(self, turns: Int) -> Bool {
+  decreases max(turns, 0)
+
+  turns <= 0 or (@next() is some(next) and next.lasts(turns - 1))
+}
+
+// A count with no upper limit.
+pub spec data Turns { count: Int }
+
+// However many turns the call is given from where it was refused, it neither ends nor waits.
+pub proof fn a_loop_never_ends(plan: Plan, lines: Availability, session: Session, turns: Turns) {
+  claim if calls.play(plan, lines, session) returns call {
+    if call.ending?.outcome is some(:looped(_)) {
+      spot_of(audit.start(plan, lines, session).after_all(call.log)).lasts(turns.count)
+    }
+  }
+
+  if calls.play(plan, lines, session) returns call {
+    if call.ending?.outcome is some(:looped(rule)) {
+      a_repeat_lasts(audit.start(plan, lines, session), call.log, rule, turns.count)
+    }
+  }
+}
+
+proof fn a_repeat_lasts(start: Audit, log: [Entry], rule: plans.Rule, turns: Int) {
+  require start.visits.is_empty() and start.running is none and start.allows_all(log)
+  require start.after_all(log).is_due_at(rule, :repeated)
+  decreases max(turns, 0)
+  claim spot_of(start.after_all(log)).lasts(turns)
+
+  last = start.after_all(log)
+  if turns > 0 {
+    a_repeat_lasts(start, log, rule, turns - 1)
+    visits_lead_here(start, log, turns - 1)
+    prove last.arrivals_at(rule.id).has(last.arrival())
+    prove any visit in last.visits { visit.rule.id == rule.id and visit.arrival == last.arrival() }
+    if last.visits.first_where(
+      visit => visit.rule.id == rule.id and visit.arrival == last.arrival()
+    ) is some(visit) {
+      plans.ids_tell_rules_apart(last.plan, rule, visit.rule)
+      prove visit.rule == rule
+      prove identical(spot_of(last).next(), spot_of(last).sent_on(visit))
+    }
+  }
+}
+
+// Each visit led to where the call is now, so the call lasts from there if it does from here.
+spec fn leads_here(audit: Audit, turns: Int) -> Bool {
+  every visit in audit.visits {
+    audit.plan.all_rules().has(visit.rule)
+      and spot_of(audit).sent_on(visit) is some(sent)
+      and if spot_of(audit).lasts(turns) { sent.lasts(turns) }
+  }
+}
+
+spec fn runs_what_is_due(audit: Audit) -> Bool {
+  if audit.running is some(rule) { audit.is_due() and audit.winner() == rule }
+}
+
+proof fn visits_lead_here(start: Audit, log: [Entry], turns: Int) {
+  require start.visits.is_empty() and start.running is none and start.allows_all(log)
+  claim leads_here(start.after_all(log), turns) and runs_what_is_due(start.after_all(log))
+
+  if log.last() is some(entry) {
+    visits_lead_here(start, log[..log.size - 1], turns)
+    an_entry_leads_on(start.after_all(log[..log.size - 1]), entry, turns)
+  }
+}
+
+proof fn an_entry_leads_on(audit: Audit, entry: Entry, turns: Int) {
+  require audit.allows(entry) and leads_here(audit, turns) and runs_what_is_due(audit)
+  claim leads_here(audit.after(entry), turns) and runs_what_is_due(audit.after(entry))
+
+  lasts_for_fewer(spot_of(audit.after(entry)), turns)
+  if entry.event is :entered(_, _)
+      or (entry.event is :took_key(_, _) and not audit.pending.is_empty()) {
+    prove identical(spot_of(audit).next(), some(spot_of(audit.after(entry))))
+    prove if spot_of(audit.after(entry)).lasts(turns) { spot_of(audit).lasts(turns) }
+  }
+}
+
+proof fn lasts_for_fewer(spot: Spot, turns: Int) {
+  decreases max(turns, 0)
+  claim if spot.lasts(turns) { spot.lasts(turns - 1) }
+
+  if turns > 0 and spot.next() is some(next) { lasts_for_fewer(next, turns - 1) }
+}
