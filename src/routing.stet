@@ -42,9 +42,9 @@ spec fn tells_of(
   }
 }
 
-spec fn strips(step: Step) -> Bool { step.stripped() > 0 }
+pub spec fn strips(step: Step) -> Bool { step.stripped() > 0 }
 
-spec fn ends_with(number: [Key], tail: [Key]) -> Bool {
+pub spec fn ends_with(number: [Key], tail: [Key]) -> Bool {
   number.size >= tail.size and number[number.size - tail.size..] == tail
 }
 
@@ -128,4 +128,11 @@ fn apply(rewrite: Rewrite, number: [Key]) -> Number {
   claim result == rewritten(number, rewrite)
 
   rewrite.prefix + number[rewrite.strip..]
+}
+
+pub proof fn keeps_keys(steps: [Step], dialled: [Key], lines: Availability, now: Duration) {
+  require not steps.any(step => strips(step))
+  claim ends_with(number_out(steps, dialled, lines, now), dialled)
+
+  prove every at in 0..=steps.size { ends_with(number_after(steps[..at], dialled), dialled) }
 }

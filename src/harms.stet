@@ -1,0 +1,163 @@
+// Proves that the worst things never happen to a caller. The claims here are worded without the
+// audit's rules, so they'd catch a mistake that it shared with the code. None of this runs.
+import ./audit { Audit, keys_of }
+import ./availability { Availability }
+import ./calls { Entry }
+import ./events { Press, Session }
+import ./keys { Key }
+import ./plans { ContextId, Plan }
+import ./routing { ends_with }
+
+spec fn never_strips(plan: Plan) -> Bool {
+  every rule in plan.all_rules() { not rule.steps.any(step => routing.strips(step)) }
+}
+
+// If the plan strips nothing, every key that was pressed is sent or shown as too late, in order.
+pub proof fn no_key_is_lost(plan: Plan, lines: Availability, session: Session) {
+  claim if calls.play(plan, lines, session) returns call {
+    if never_strips(plan) and call.ending?.outcome is some(:connected(_, sent)) {
+      ends_with(sent + call.unsent, keys_of(session.presses))
+    }
+  }
+
+  if calls.play(plan, lines, session) returns call {
+    if never_strips(plan) and call.ending?.outcome is some(:connected(_, sent)) {
+      start = audit.start(plan, lines, session)
+      last = start.after_all(call.log)
+      a_log_keeps_keys(start, call.log)
+      if last.running is some(rule) {
+        routing.keeps_keys(rule.steps, last.number, last.lines, last.now)
+        joined_ends_with(sent, last.number, last.keys_left(), keys_of(session.presses))
+      }
+    }
+  }
+}
+
+spec fn has_keys(audit: Audit, pressed: [Key]) -> Bool {
+  never_strips(audit.plan)
+    and ends_with(audit.number + audit.keys_left(), pressed)
+    and if audit.running is some(rule) { audit.plan.all_rules().has(rule) }
+}
+
+proof fn a_log_keeps_keys(start: Audit, log: [Entry]) {
+  require start.allows_all(log) and has_keys(start, keys_of(start.presses))
+  claim has_keys(start.after_all(log), keys_of(start.presses))
+
+  if log.last() is some(entry) {
+    a_log_keeps_keys(start, log[..log.size - 1])
+    an_entry_keeps_keys(start.after_all(log[..log.size - 1]), entry, keys_of(start.presses))
+  }
+}
+
+proof fn an_entry_keeps_keys(audit: Audit, entry: Entry, pressed: [Key]) {
+  require audit.allows(entry) and has_keys(audit, pressed)
+  claim has_keys(audit.after(entry), pressed)
+
+  next = audit.after(entry)
+  if entry.event is :entered(_, number) and audit.running is some(rule) {
+    routing.keeps_keys(rule.steps, audit.number, audit.lines, audit.now)
+    joined_ends_with(number, audit.number, audit.keys_left(), pressed)
+    prove next.number + next.keys_left() == number + audit.keys_left()
+  } else {
+    prove next.number + next.keys_left() == audit.number + audit.keys_left()
+  }
+}
+
+proof fn joined_ends_with(longer: [Key], number: [Key], rest: [Key], tail: [Key]) {
+  require ends_with(longer, number) and ends_with(number + rest, tail)
+  claim ends_with(longer + rest, tail)
+}
+
+// The caller pressed a key one whole timer before `until`, and the next didn't come any sooner.
+spec fn was_silent(plan: Plan, presses: [Press], until: Duration) -> Bool {
+  any at, press in presses {
+    (presses.get(at + 1)?.at else until) >= until
+      and any context: ContextId { press.at + plan.nearest_timer(context) == until }
+  }
+}
+
+// A number that could still grow is given to a rule only if that's immediate, or after a silence.
+pub proof fn nobody_is_cut_short(plan: Plan, lines: Availability, session: Session, at: Size) {
+  spec start = audit.start(plan, lines, session)
+  claim if calls.play(plan, lines, session) returns call {
+    if at < call.log.size and call.log[at].event is :matched(rule, number) {
+      rule.is_immediate
+        or was_silent(plan, session.presses, call.log[at].at)
+        or every other in plan.reach(start.after_all(call.log[..at]).context) {
+          not other.pattern.matches_longer(number)
+        }
+    }
+  }
+
+  if calls.play(plan, lines, session) returns call {
+    if at < call.log.size {
+      a_start_of_a_log_is_allowed(start, call.log, at + 1)
+      prove call.log[..at + 1][..at] == call.log[..at]
+      a_log_keeps_time(start, call.log[..at])
+    }
+  }
+}
+
+proof fn a_start_of_a_log_is_allowed(start: Audit, log: [Entry], size: Int) {
+  require start.allows_all(log) and 0 <= size <= log.size
+  claim start.allows_all(log[..size])
+
+  if size < log.size {
+    a_start_of_a_log_is_allowed(start, log[..log.size - 1], size)
+  }
+}
+
+// The audit's time is that of the last press, or of the caller's next move, or follows a silence.
+spec fn keeps_time(audit: Audit, plan: Plan, presses: [Press]) -> Bool {
+  taken = presses.size - audit.presses.size
+  identical(audit.plan, plan)
+    and taken >= 0
+    and audit.presses == presses[taken..]
+    and if audit.has_expired {
+      was_silent(plan, presses, audit.now)
+    } else if taken == 0 {
+      audit.number.is_empty() and audit.pending.is_empty() and audit.running is none
+    } else {
+      audit.now == presses[taken - 1].at or audit.now == audit.next_move()
+    }
+}
+
+proof fn a_log_keeps_time(start: Audit, log: [Entry]) {
+  require start.allows_all(log) and keeps_time(start, start.plan, start.presses)
+  claim keeps_time(start.after_all(log), start.plan, start.presses)
+
+  if log.last() is some(entry) {
+    a_log_keeps_time(start, log[..log.size - 1])
+    an_entry_keeps_time(start.after_all(log[..log.size - 1]), entry, start.plan, start.presses)
+  }
+}
+
+proof fn an_entry_keeps_time(audit: Audit, entry: Entry, plan: Plan, presses: [Press]) {
+  require audit.allows(entry) and keeps_time(audit, plan, presses)
+  claim keeps_time(audit.after(entry), plan, presses)
+
+  if entry.event is :waited(wait) and wait.end is :timer {
+    taken = presses.size - audit.presses.size
+    until = audit.now + wait.length
+    prove taken > 0 and presses[taken - 1].at + plan.nearest_timer(audit.context) == until
+    prove (presses.get(taken)?.at else until) >= until
+    prove was_silent(plan, presses, until)
+  }
+}
+
+// A call is sent only on a line that's up at that very time.
+pub proof fn no_call_goes_into_a_dead_line(plan: Plan, lines: Availability, session: Session) {
+  claim if calls.play(plan, lines, session) returns call {
+    if call.ending is some(ending) and ending.outcome is :connected(line, _) {
+      lines.given_status(line, ending.at) is :up
+    }
+  }
+
+  if calls.play(plan, lines, session) returns call {
+    a_log_keeps_lines(audit.start(plan, lines, session), call.log)
+  }
+}
+
+proof fn a_log_keeps_lines(start: Audit, log: [Entry]) {
+  claim identical(start.after_all(log).lines, start.lines)
+}
