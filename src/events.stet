@@ -18,12 +18,25 @@ pub data Session {
 
 pub data Press { at: Time, key: Key }
 
+// The lift comes first, then the presses in order, and then any hang-up, all by this time.
+spec fn Session.is_in_order(self, by: Duration) -> Bool {
+  end = @hung_up_at else by
+  @lifted_at <= end <= by
+    and (every press in @presses { @lifted_at <= press.at <= end })
+    and @presses.sorted((a, b) => a.at < b.at)
+}
+
 type Move = lift(ContextId) | press(Key) | hang_up
 type CallerEvent { at: Time, caller: Str, move: Move, line_number: Int }
 
 const usage = "expected a time, and then CALLER lifts in CONTEXT, CALLER presses KEYS [every TIME], CALLER hangs up, or LINE is up, busy or down"
 
 pub fn parse(text: Str, plan: Plan) -> Events {
+  // calls.play takes a session's moves as they're listed, so time would run backward without this.
+  claim if succeeds {
+    every session in result.sessions { session.is_in_order(source.max_time) }
+  }
+
   var events = List<CallerEvent>(), changes = List<Change>()
   for statement in source.statements(text) {
     [time, name, _, _, ..] = statement.words else fail statement.mistake(usage)
@@ -68,8 +81,20 @@ fn parse_moves(statement: Statement, plan: Plan, longest: Duration) -> List<(Dur
 }
 
 fn gather_sessions(events: [CallerEvent]) -> List<Session> {
+  proved require events.sorted((a, b) => a.at < b.at)
+  claim if succeeds {
+    every session in result { session.is_in_order(source.max_time) }
+  }
+
   var sessions = List<Session>(), off_hook = Map<Text, Size>()
-  for event in events {
+  for done, event in events {
+    invariant every session in sessions { done > 0 and session.is_in_order(events[done - 1].at) }
+    invariant every caller, index in off_hook {
+      index < sessions.size
+        and sessions[index].caller == caller
+        and sessions[index].hung_up_at is none
+    }
+
     current = off_hook.get(event.caller)
     match (event.move, current) {
       (:lift(context), _) => {
