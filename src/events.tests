@@ -43,6 +43,13 @@ test "line changes are read" {
   expect [0s, 1s, 2s, 3s].map(at => lines.status(cable, at)) == [:up, :down, :busy, :up]
 }
 
+test "of a line's changes at one instant, the last in the file counts" {
+  plan = island()
+  lines = parse("2s cable is down; 2s cable is up; 2s cable is down; 0s cable is busy", plan).lines
+  cable = try plan.find_line("cable")
+  expect [0s, 1999999us, 2s].map(at => lines.status(cable, at)) == [:busy, :busy, :down]
+}
+
 test "a mistake is reported with its line" {
   expect mistake(each("1s ann presses 1", "1s ann hangs up")) == "1: ann's receiver is down at 1s"
   expect mistake("0s a lifts in hotel\n1s a presses 123 every 1s\n2.5s a hangs up")

@@ -1,6 +1,7 @@
 // These tests run the real main on a simulated machine.
 import tasks
 import server/scenarios { CommandResult, run_command, start_command, write_file }
+import ./model
 
 const island_plan: Str = embed "../examples/island.plan"
 const morning_events: Str = embed "../examples/morning.events"
@@ -221,6 +222,41 @@ test "a key press or the timer lets a call come back afresh" with scenarios {
     rules = `1 { strip 1 prefix 2; goto c }; 2 { strip 1 prefix 1; goto c }; 22 { try a }`
     expect story(rules, "1s ann presses 1").last()
       == "5s  refused: the plan loops back to 2 (plan:1)"
+  })
+}
+
+test "a context with no rules gives a first dial tone, but not a second" with scenarios {
+  with_tool(() => {
+    rules = `1 { strip 1; goto d }; 2 { prefix 0; goto d } }; context d {`
+    expect story(rules, "1s ann presses 1").last() == "1s  refused: no pattern fits nothing"
+    expect story(rules, "1s ann presses 2")[3..]
+      == ["1s  refused: no pattern fits 0", "too late to count: 2"]
+    expect story("", "") == ["left with a dial tone"]
+    expect story("", "1s ann presses 1") == ["1s  refused: no pattern fits 1"]
+  })
+}
+
+test "two of the longest timers after the latest key are still exact" with scenarios {
+  with_tool(() => {
+    rules = `timer 3650000d; 1 { strip 1 prefix 2; goto c }; 11 { try a }; 22 { try a }`
+    lines = story(rules, "3650000d ann presses 1")
+    expect lines[0].starts_with("315360000000s  waits 315360000000s until the timer expires")
+    expect lines.last()
+      == "946080000000s  refused: the timer expired with 2 too short for 22 (plan:1)"
+  })
+}
+
+test "the command prints the model's report" (seed: u64, is_trace: Bool) with scenarios {
+  sample = model.sample(seed, is_trace)
+  with_tool(() => {
+    write_file("plan", sample.plan)
+    result = run_command(if is_trace { "plan - --trace" } else { "plan -" }, input: sample.events)
+    expect result
+      == if sample.report.contains("receiver is down") {
+        CommandResult { exit_code: 1, stderr: "one-digit: -:{sample.report}\n" }
+      } else {
+        CommandResult { stdout: sample.report }
+      }
   })
 }
 

@@ -565,6 +565,14 @@ fn actual(world: World, is_trace: Bool) -> Text {
 // The plan and the events, for a failure to show.
 fn World.input(self) -> Text { "{@plan_text()}\n{@events_text()}\n" }
 
+// A crowded world's two files, and its report or its mistake, for a test of the whole command.
+pub data Sample { plan: Text, events: Text, report: Text }
+
+pub fn sample(seed: u64, is_trace: Bool) -> Sample {
+  world = crowded_world(seed)
+  Sample { plan: world.plan_text(), events: world.events_text(), report: expected(world, is_trace) }
+}
+
 // Returns the report.
 fn compare(world: World, is_trace: Bool) -> Text {
   text = expected(world, is_trace)
