@@ -1,0 +1,57 @@
+// How an Exchange agrees with the audit of its log, for the proof that `play` passes it.
+part of calls
+
+// The call is taking keys, and has the context and the number that its log says.
+spec fn Exchange.is_dialling(self) -> Bool {
+  @call.ending is none
+    and @call.unsent.is_empty()
+    and @audit.running is none
+    and @audit.context == @context
+    and @audit.number == @dialling.number
+    and identical(@audit.rules(), @dialling.rules)
+}
+
+// The call is where its log says, with these keys in its queue.
+spec fn Exchange.is_at(self, queued: [Key]) -> Bool {
+  match @call.ending {
+    some(ending) => @audit.allows_ending(ending)
+      and @call.unsent + queued + audit.keys_of(@to_come) == @audit.keys_left()
+    none => @is_dialling() and @audit.pending == queued and @audit.presses == @to_come
+  }
+}
+
+// The call has done all that it can until the caller moves or the timer expires.
+spec fn Exchange.is_settled(self) -> Bool {
+  @is_at([])
+    and if @call.ending is none {
+      @audit.is_idle() and @since == @audit.now and is_in_range(@audit)
+    }
+}
+
+spec fn Exchange.has_listed_pauses(self) -> Bool {
+  @call.needless_pauses == @audit.needless_pauses(@call.ending)
+}
+
+// No time has passed between these, and no key has been pressed.
+spec fn is_same_instant(audit: Audit, earlier: Audit) -> Bool {
+  audit.now == earlier.now
+    and audit.has_expired == earlier.has_expired
+    and audit.presses == earlier.presses
+    and audit.sat_through == earlier.sat_through
+}
+
+// Each rule's visits are those that the log shows.
+spec fn has_visits(audit: Audit, visited: Map<RuleId, Visits>) -> Bool {
+  every id: RuleId {
+    audit.arrivals_at(id) == if visited.get(id) is some(each) { each.arrivals() } else { [] }
+  }
+}
+
+// The timer expires at most once before the next key, so no sum of times is ever clamped.
+spec fn is_in_range(audit: Audit) -> Bool {
+  0s <= audit.now <= if audit.has_expired { max_time * 2 } else { max_time }
+}
+
+spec fn Exchange.is_held_back(self) -> Bool {
+  @call.ending is none and @dialling.verdict(has_timer_expired: false) is :pause(_, _)
+}
