@@ -87,7 +87,8 @@ proof fn a_repeat_lasts(start: Audit, log: [Entry], rule: plans.Rule, turns: Int
       visit => visit.rule.id == rule.id and visit.arrival == last.arrival()
     ) is some(visit) {
       plans.ids_tell_rules_apart(last.plan, rule, visit.rule)
-      prove visit.rule == rule
+
+      // The next turn takes the call to where the earlier visit did, which leads back here.
       prove identical(spot_of(last).next(), spot_of(last).sent_on(visit))
     }
   }
@@ -124,7 +125,6 @@ proof fn an_entry_leads_on(audit: Audit, entry: Entry, turns: Int) {
   if entry.event is :entered(_, _)
       or (entry.event is :took_key(_, _) and not audit.pending.is_empty()) {
     prove identical(spot_of(audit).next(), some(spot_of(audit.after(entry))))
-    prove if spot_of(audit.after(entry)).lasts(turns) { spot_of(audit).lasts(turns) }
   }
 }
 

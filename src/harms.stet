@@ -27,7 +27,6 @@ pub proof fn no_key_is_lost(plan: Plan, lines: Availability, session: Session) {
       a_log_keeps_keys(start, call.log)
       if last.running is some(rule) {
         routing.keeps_keys(rule.steps, last.number, last.lines, last.now)
-        joined_ends_with(sent, last.number, last.keys_left(), keys_of(session.presses))
       }
     }
   }
@@ -53,19 +52,9 @@ proof fn an_entry_keeps_keys(audit: Audit, entry: Entry, pressed: [Key]) {
   require audit.allows(entry) and has_keys(audit, pressed)
   claim has_keys(audit.after(entry), pressed)
 
-  next = audit.after(entry)
   if entry.event is :entered(_, number) and audit.running is some(rule) {
     routing.keeps_keys(rule.steps, audit.number, audit.lines, audit.now)
-    joined_ends_with(number, audit.number, audit.keys_left(), pressed)
-    prove next.number + next.keys_left() == number + audit.keys_left()
-  } else {
-    prove next.number + next.keys_left() == audit.number + audit.keys_left()
   }
-}
-
-proof fn joined_ends_with(longer: [Key], number: [Key], rest: [Key], tail: [Key]) {
-  require ends_with(longer, number) and ends_with(number + rest, tail)
-  claim ends_with(longer + rest, tail)
 }
 
 // The caller pressed a key one whole timer before `until`, and the next didn't come any sooner.
@@ -135,14 +124,6 @@ proof fn a_log_keeps_time(start: Audit, log: [Entry]) {
 proof fn an_entry_keeps_time(audit: Audit, entry: Entry, plan: Plan, presses: [Press]) {
   require audit.allows(entry) and keeps_time(audit, plan, presses)
   claim keeps_time(audit.after(entry), plan, presses)
-
-  if entry.event is :waited(wait) and wait.end is :timer {
-    taken = presses.size - audit.presses.size
-    until = audit.now + wait.length
-    prove taken > 0 and presses[taken - 1].at + plan.nearest_timer(audit.context) == until
-    prove (presses.get(taken)?.at else until) >= until
-    prove was_silent(plan, presses, until)
-  }
 }
 
 // A call is sent only on a line that's up at that very time.

@@ -155,7 +155,6 @@ pub fn Plan.timer_in(self, context: ContextId) -> Timer {
   var inner = context
   loop {
     decreases Int(inner)
-    invariant @nearest_timer(inner) == @nearest_timer(context)
 
     if @contexts[inner].timer is some(timer) { return timer }
     inner = @contexts[inner].parent else return default_timer

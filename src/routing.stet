@@ -99,11 +99,6 @@ pub fn route(rule: Rule, dialled: [Key], lines: Availability, now: Duration) -> 
     invariant number.size == plans.size_after(steps[..at], dialled.size)
     invariant number == number_after(steps[..at], dialled)
     invariant actions.size == at
-    invariant every done, action in actions {
-      tells_of(action, steps[done], number_after(steps[..done], dialled), lines, now)
-    }
-
-    invariant if not steps.any(other => strips(other)) { ends_with(number, dialled) }
 
     match step {
       :rewrite(rewrite) => {
@@ -133,6 +128,4 @@ fn apply(rewrite: Rewrite, number: [Key]) -> Number {
 pub proof fn keeps_keys(steps: [Step], dialled: [Key], lines: Availability, now: Duration) {
   require not steps.any(step => strips(step))
   claim ends_with(number_out(steps, dialled, lines, now), dialled)
-
-  prove every at in 0..=steps.size { ends_with(number_after(steps[..at], dialled), dialled) }
 }
