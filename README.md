@@ -94,26 +94,45 @@ may be written in any order, and those at the same instant keep the file's.
 
 ## How far it can be trusted
 
-Proved, for any list of rules and any number:
+Most of the proofs begin once both files have been read, and end at the record of a call from which
+its report is printed. [src/audit.stet](src/audit.stet) says what makes that record true.
+
+Proved, for any plan, key presses and line changes:
+- A caller has their own context's rules first and then those around it, and the nearest timer.
 - A pattern stays possible exactly as long as the keys so far can lead to a match.
-- The decision on a number is to commit only to the first rule that matches all of it, and only if
-  no longer number can match, the rule is immediate or the timer has expired. Otherwise a whole
-  number waits, and its rivals are exactly the patterns that match some longer number.
-- A rule sends its call on the first of its lines that is up. That line gets the rule's rewrites so
-  far and its own, and none from a failed attempt. If the rule strips nothing, no key is lost.
+- A number goes only to the first rule that matches all of it. It goes as soon as no longer number
+  can match, the rule is immediate or the timer has expired, and never before.
+- The timer expires exactly one timer after the last key or expiry, and only if the caller hasn't
+  moved before that.
+- Every wait is recorded, with its start, its length and what ended it. Its rivals are exactly the
+  patterns that match some longer number. The needless pauses are those that NOTES.md describes.
+- A line has the status of its latest change, whatever order the changes are given in.
+- A rule sends its call on the first of its lines that is up at that time. Each line that it tries
+  is offered the rule's rewrites so far and its own, and none from a failed attempt.
+- Every key is taken in order, also after a goto, or else is recorded as too late. If the plan
+  strips nothing, a connected call's number and late keys end with all the keys that were pressed.
+- No plan that's accepted can strip more keys than a number has.
 - A number that's read and printed again is unchanged, leading zeros included.
-- Playing a call always comes to an end, whatever the plan. That contexts aren't nested in a circle
-  is checked as it runs.
-- Given the earlier visits to a rule, a return is refused as a loop exactly when it repeats one of
-  them, and is otherwise refused exactly when it's the tenth that counts.
+- Playing a call always comes to an end.
+- A return to a rule is refused as a loop exactly when it repeats a visit since the last key press
+  or timer expiry, and otherwise exactly when it's the tenth that counts. Two rules never share
+  a count.
+- A call that's refused as a loop would go round for ever if it weren't stopped.
+- Each call's lift, keys and hang-up are played in order of time.
 
-Only tested, by examples and against a separate model on random plans: reading the two files, which
-rules a context has and in what order, timers, gotos, which earlier visits a return is compared
-with, that a call said to loop really would go on, finding a line's status at a given time, and
-which pauses count as needless. The report's wording is tested by examples.
+Only tested, by examples and by comparing whole reports with a separate model's on random plans with
+several callers:
+- Reading the plan, such as which keys a place in a pattern allows and which context a rule is in.
+- Reading the events, and giving each key to the right caller's call.
+- Printing the records, which includes leaving out repeated waits, and the summary.
+- That a rule is accepted if its strips do fit.
 
-A plan that could strip more keys than a number has is refused. That's tested, and each strip is
-checked again as it runs.
+Tested by examples alone: the messages for mistakes, the exit codes, and what a context with no
+rules does before its first key.
+
+Checked as it runs: that a context begins after the one around it, that times are within their
+limits, and that the ids of lines and contexts are in range. It isn't proved that the program never
+panics, though that's tested on damaged and on large input.
 
 A call's work grows with the number of rules in its context. 100,000 calls against 10,000 rules
 take about a minute, and a million calls against one rule take 5 seconds and 1 GB.
