@@ -296,6 +296,15 @@ test "the summary leaves out its tables when nobody suffered" with scenarios {
   })
 }
 
+test "a comment ends at a line break that's only a CR" with scenarios {
+  with_tool(() => {
+    expect run_command("island -", input: morning_events.replace("\n", "\r"))
+      == CommandResult { stdout: morning_report }
+    expect story("// Emergencies\r999 immediate \{ try b }\nXXXX \{ try a }", "1s ann presses 999")
+      == ["1s  999 matches 999 (plan:2)", "1s  committed: sent 999 on b"]
+  })
+}
+
 test "control characters don't reach the terminal" with scenarios {
   with_tool(() => {
     expect story("1 \{ announce \"\u{1b}[2J\" }", "1s ann presses 1")[1]
