@@ -1,4 +1,5 @@
 // These tests run the real main on a simulated machine.
+import random { Rng }
 import tasks
 import server/scenarios { CommandResult, run_command, start_command, write_file }
 import ./model
@@ -257,6 +258,32 @@ test "the command prints the model's report" (seed: u64, is_trace: Bool) with sc
       } else {
         CommandResult { stdout: sample.report }
       }
+  })
+}
+
+// Writes a file as another author might, with other blanks and line breaks, and with comments.
+fn restyled(text: Str, edit rng: Rng) -> Text {
+  blanks = [" ", "\t", "  \t"]
+  comments = ["", "// A note", ` // 1s ann hangs up; X { try a } } "`]
+  line_breaks = ["\n", "\r\n", "\r"]
+  var written = ""
+  for line in text.lines() {
+    written += line.replace(" ", blanks[rng.below(blanks.size)])
+    written += comments[rng.below(comments.size)]
+    written += line_breaks[rng.below(line_breaks.size)]
+  }
+
+  written
+}
+
+test "blanks, comments and the kind of line break make no difference" (seed: u64) with scenarios {
+  sample = model.sample(seed, is_trace: false)
+  with_tool(() => {
+    write_file("plan", sample.plan)
+    plain = run_command("plan -", input: sample.events)
+    var rng = random.new(seed)
+    write_file("plan", restyled(sample.plan, edit rng))
+    expect run_command("plan -", input: restyled(sample.events, edit rng)) == plain
   })
 }
 
