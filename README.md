@@ -32,8 +32,8 @@ and 3 if output was lost. A call that fails is part of the report, and not an er
 
 ## Plans
 
-In both files a statement ends at a line break or `;`, and `//` begins a comment. A time has a
-unit, as in `4s`, `300ms` or `1m2.5s`.
+In both files a statement ends at `;` or a line break (LF, CR LF or CR), and `//` begins a comment.
+A time has a unit, as in `4s`, `300ms` or `1m2.5s`.
 
     line town
     line cable

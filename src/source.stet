@@ -20,7 +20,7 @@ const word_ends = ascii_set(" \t;\{}\"/")
 
 pub fn statements(text: Str) -> List<Statement> {
   var found = List<Statement>()
-  for index, line in text.lines() {
+  for index, line in split_lines(text) {
     line_number = index + 1
     var words = List<Str>()
     for word in split_words(line, line_number) + [";"] {
@@ -35,6 +35,9 @@ pub fn statements(text: Str) -> List<Statement> {
 
   found
 }
+
+// A line ends with LF, CR LF or CR. `lines` knows only the first two.
+fn split_lines(text: Str) -> List<Str> { text.lines().flat_map(line => line.split('\r').list()) }
 
 fn split_words(line: Str, line_number: Int) -> List<Str> {
   var scanner = scan.new(line), words = List<Str>()
