@@ -296,6 +296,51 @@ test "every wait names all its rivals, and a repeated one is shown once" with sc
   })
 }
 
+test "no rival is left out of a long list" with scenarios {
+  longer = List.filled_by(100, n => "5{n.zero_pad(2)}")
+  plan = `line a; context c { 5 { try a }` + longer.map(x => "; {x} \{ try a }").join("") + "}"
+  rivals = longer.map(x => "{x} (plan:1)").join(", ")
+  with_tool(() => {
+    lines = report_for(plan, "0s ann lifts in c; 1s ann presses 5").lines()
+    expect lines[1].ends_with("5 (plan:1) has the rivals {rivals}")
+    expect lines[lines.size - 1].ends_with("5 (plan:1)  {rivals}")
+  })
+}
+
+test "names that look alike are different lines, contexts and callers" with scenarios {
+  plan = """
+    line town2; line Town; line town
+    context hotel2 \{ 1 \{ try town2 } }
+    context Hotel \{ 1 \{ try Town } }
+    context hotel \{ 1 \{ try town } }
+    """
+  given = """
+    0s town2 is down; 0s Town is busy
+    0s subscriber-12 lifts in hotel2; 0s Subscriber-1 lifts in Hotel; 0s subscriber-1 lifts in hotel
+    1s subscriber-12 presses 1; 2s Subscriber-1 presses 1; 3s subscriber-1 presses 1
+    """
+  with_tool(() => {
+    expect report_for(plan, given) == """
+      subscriber-12 lifts in hotel2 at 0s and dials 1
+            1s  1 matches 1 (plan:2)
+            1s  can't send 1 on town2, which is down
+            1s  committed, but no line could take it
+
+      Subscriber-1 lifts in Hotel at 0s and dials 1
+            2s  1 matches 1 (plan:3)
+            2s  can't send 1 on Town, which is busy
+            2s  committed, but no line could take it
+
+      subscriber-1 lifts in hotel at 0s and dials 1
+            3s  1 matches 1 (plan:4)
+            3s  committed: sent 1 on town
+
+      3 calls, 1 connected, 0 needless pauses
+
+      """
+  })
+}
+
 test "a trace shows what each key leaves possible, also after a goto" with scenarios {
   with_tool(() => {
     rules = `01 { try a }; 0[12]X { try b }; 5 { strip 1 prefix 0; goto c }`

@@ -39,5 +39,8 @@ expect_text err 'plan:1: expected a time'
 expect_exit 2 "$PROGRAM" plan missing
 expect_text err 'no such file or folder'
 
+expect_exit 3 sh -c '"$PROGRAM" plan events >&-'
+expect_text err 'the output is incomplete'
+
 expect_exit 0 "$PROGRAM" --help
 expect_text out usage
