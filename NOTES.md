@@ -1,7 +1,19 @@
 # Notes
 
 ## Open questions about the spec
-None.
+- **Is a key that's pressed minutes into a call still dialling?** Today it is. A caller who sits
+  through the timer, is connected, and presses 1 at a menu ten minutes later is listed as cut off,
+  and their needless pause isn't counted. Instead, keys could stop counting one timer after the call
+  has gone.
+- **Is a caller cut off if only a rewrite left keys over?** Today they are. With
+  `6 { prefix 999; goto c }` and `999 { try a }`, a caller who dials just 6 is listed under "Cut off
+  while still dialling". Instead, such calls could have a table of their own, as faults in the plan.
+- **May a number that a goto leaves too short wait for a second timer?** Today it does, so that the
+  caller can add to it. One who doesn't sits through the timer twice and is then refused, though a
+  rule below says that nobody sits through it twice. Instead, the call could be refused at once.
+- **How large can a plan be?** Each call goes through all the rules of its context, so a rule for
+  every subscriber makes a long log take minutes (README.md has the times). An index of the rules by
+  their first keys should make that seconds, at the cost of more code and proof.
 
 ## Rules that must always hold
 1. My call isn't put through while I could still be dialling a longer number, unless its rule is

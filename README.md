@@ -90,7 +90,8 @@ keys still to be taken are shown as too late.
     20s ann hangs up
 
 A line is `up`, `busy` or `down`, and starts up. Without `every`, the keys all come at once. Events
-may be written in any order, and those at the same instant keep the file's.
+may be written in any order, and those at the same instant keep the file's, except that a line's
+changes come before any caller's move.
 
 ## How far it can be trusted
 
@@ -102,17 +103,18 @@ Proved, for any plan, key presses and line changes:
 - A pattern stays possible exactly as long as the keys so far can lead to a match.
 - A number goes only to the first rule that matches all of it. It goes as soon as no longer number
   can match, the rule is immediate or the timer has expired, and never before.
-- The timer expires exactly one timer after the last key or expiry, and only if the caller hasn't
-  moved before that.
-- Every wait is recorded, with its start, its length and what ended it. Its rivals are exactly the
-  patterns that match some longer number. The needless pauses are those that NOTES.md describes.
+- The timer starts again at each key or expiry, and doesn't run at a dial tone. It expires exactly
+  when its time is up, unless the caller has pressed a key or hung up before that.
+- Whenever a whole number is kept waiting, the wait is recorded with its start, its length and what
+  ended it. Its rivals are exactly the patterns that match some longer number. The needless pauses
+  are those that NOTES.md describes.
 - A line has the status of its latest change, whatever order the changes are given in.
 - A rule sends its call on the first of its lines that is up at that time. Each line that it tries
   is offered the rule's rewrites so far and its own, and none from a failed attempt.
 - Every key is taken in order, also after a goto, or else is recorded as too late. If the plan
-  strips nothing, a connected call's number and late keys end with all the keys that were pressed.
+  strips nothing, every key of a connected call is either sent or recorded as too late, in order.
 - No plan that's accepted can strip more keys than a number has.
-- A number that's read and printed again is unchanged, leading zeros included.
+- Turning a written number into keys and back leaves it unchanged, leading zeros included.
 - Playing a call always comes to an end.
 - A return to a rule is refused as a loop exactly when it repeats a visit since the last key press
   or timer expiry, and otherwise exactly when it's the tenth that counts. Two rules never share
@@ -122,9 +124,10 @@ Proved, for any plan, key presses and line changes:
 
 Only tested, by examples and by comparing whole reports with a separate model's on random plans with
 several callers:
-- Reading the plan, such as which keys a place in a pattern allows and which context a rule is in.
+- Reading the plan, such as which keys a place in a pattern allows, which context a rule is in, and
+  which line or context a name stands for.
 - Reading the events, and giving each key to the right caller's call.
-- Printing the records, which includes leaving out repeated waits, and the summary.
+- Printing the records with all their keys and rivals, leaving out repeated waits, and the summary.
 - That a rule is accepted if its strips do fit.
 
 Tested by examples alone: the messages for mistakes, the exit codes, and what a context with no
@@ -135,4 +138,6 @@ limits, and that the ids of lines and contexts are in range. It isn't proved tha
 panics, though that's tested on damaged and on large input.
 
 A call's work grows with the number of rules in its context. 100,000 calls against 10,000 rules
-take about a minute, and a million calls against one rule take 5 seconds and 1 GB.
+take about a minute, and a million calls against one rule take 5 seconds and 1 GB. Looking up a name
+is slower the more lines or contexts there are: 200,000 calls take 3 seconds with 10,000 contexts,
+and 20 with 50,000.
