@@ -237,6 +237,133 @@ test "a context with no rules gives a first dial tone, but not a second" with sc
   })
 }
 
+const old_and_new_numbers = """
+  line town
+  context island \{
+    timer 4s
+    52[2-5]XXX \{ try town }
+    [2-5]XXX \{ try town prefix 52 }
+  }
+  """
+
+test "a key pressed at a menu doesn't hide a needless pause" with scenarios {
+  given = """
+    0s cy lifts in island
+    1s cy presses 5234 every 0.5s
+    10m cy presses 1
+    """
+  with_tool(() => {
+    expect report_for(old_and_new_numbers, given) == """
+      cy lifts in island at 0s and dials 5234
+          2.5s  waits 4s until the timer expires: [2-5]XXX (plan:5) has the rival 52[2-5]XXX (plan:4)
+          6.5s  5234 matches [2-5]XXX (plan:5)
+          6.5s  committed: sent 525234 on town
+                pressed afterwards: 1
+
+      1 call, 1 connected, 1 needless pause
+
+      Needless pauses
+      caller  lifted  dialled  pause  matched            rivals
+      cy      0s      5234     4s     [2-5]XXX (plan:5)  52[2-5]XXX (plan:4)
+
+      """
+  })
+}
+
+test "a caller is still dialling until a whole timer passes without a key" with scenarios {
+  given = """
+    0s di lifts in island
+    1s di presses 5234 every 0.5s
+    10.4s di presses 5
+    14.3s di presses 6
+    18.3s di presses 78 every 0.5s
+    20s ed lifts in island
+    21s ed presses 5234 every 0.5s
+    30.5s ed presses 56 every 0.5s
+    """
+  with_tool(() => {
+    expect report_for(old_and_new_numbers, given) == """
+      di lifts in island at 0s and dials 523456
+          2.5s  waits 4s until the timer expires: [2-5]XXX (plan:5) has the rival 52[2-5]XXX (plan:4)
+          6.5s  5234 matches [2-5]XXX (plan:5)
+          6.5s  committed: sent 525234 on town
+                too late to count: 56
+                pressed afterwards: 78
+
+      ed lifts in island at 20s and dials 5234
+         22.5s  waits 4s until the timer expires: [2-5]XXX (plan:5) has the rival 52[2-5]XXX (plan:4)
+         26.5s  5234 matches [2-5]XXX (plan:5)
+         26.5s  committed: sent 525234 on town
+                pressed afterwards: 56
+
+      2 calls, 2 connected, 1 needless pause
+
+      Needless pauses
+      caller  lifted  dialled  pause  matched            rivals
+      ed      20s     5234     4s     [2-5]XXX (plan:5)  52[2-5]XXX (plan:4)
+
+      Cut off while still dialling
+      caller  lifted  dialled  sent    too late
+      di      0s      523456   525234  56
+
+      """
+  })
+}
+
+test "the timer after a call is that of the context it was last in" with scenarios {
+  plan = """
+    line town
+    context island \{
+      timer 4s
+      999 \{ try town }
+      context hotel \{
+        timer 2s
+        8 immediate \{ strip 1; goto island }
+      }
+    }
+    """
+  given = """
+    0s fay lifts in hotel
+    1s fay presses 999
+    4s fay presses 1
+    10s gus lifts in hotel
+    11s gus presses 8999
+    14s gus presses 1
+    20s hal lifts in hotel
+    21s hal presses 7
+    22s hal presses 1
+    24s hal presses 2
+    """
+  with_tool(() => {
+    expect report_for(plan, given) == """
+      fay lifts in hotel at 0s and dials 999
+            1s  999 matches 999 (plan:4)
+            1s  committed: sent 999 on town
+                pressed afterwards: 1
+
+      gus lifts in hotel at 10s and dials 89991
+           11s  8 matches 8 (plan:7)
+           11s  rewritten to nothing
+           11s  goes to island with nothing
+           11s  999 matches 999 (plan:4)
+           11s  committed: sent 999 on town
+                too late to count: 1
+
+      hal lifts in hotel at 20s and dials 71
+           21s  refused: no pattern fits 7
+                too late to count: 1
+                pressed afterwards: 2
+
+      3 calls, 2 connected, 0 needless pauses
+
+      Cut off while still dialling
+      caller  lifted  dialled  sent  too late
+      gus     10s     89991    999   1
+
+      """
+  })
+}
+
 test "two of the longest timers after the latest key are still exact" with scenarios {
   with_tool(() => {
     rules = `timer 3650000d; 1 { strip 1 prefix 2; goto c }; 11 { try a }; 22 { try a }`
