@@ -351,6 +351,7 @@ type Model {
   sent: Text? = none,
   pauses: List<List<Text>> = [],
   unsent: Text = "",
+  afterwards: Text = "",
 }
 
 fn Model.rules(self) -> List<Rule> {
@@ -373,6 +374,7 @@ fn Model.say(edit self, now: Duration, text: Str) {
 fn Model.end(edit self, now: Duration, how: Str, unsent: Str = "") {
   @say(now, how)
   @has_ended = true
+  @since = now
   @unsent = unsent
 }
 
@@ -462,9 +464,15 @@ fn Model.check_timer(edit self, now: Duration) {
 }
 
 fn Model.press(edit self, key: Str, now: Duration) {
+  has_finished = @has_ended and (now - @since >= @timer() or not @afterwards.is_empty())
+  if has_finished { return @afterwards.add(key) }
   @dialled += key
   if replace(edit @has_just_sat_through, false) { _ = @pauses.pop() }  // The caller was only slow.
-  if @has_ended { return @unsent.add(key) }
+  if @has_ended {
+    @since = now
+    return @unsent.add(key)
+  }
+
   _ = @stop_waiting(now, "the next key")
   @dial(key, now, is_final: false, followed: [])
 }
@@ -483,6 +491,10 @@ fn Model.story(self) -> Text {
 
   if not @unsent.is_empty() {
     lines.push(Line { margin: "", text: "too late to count: {@unsent}" })
+  }
+
+  if not @afterwards.is_empty() {
+    lines.push(Line { margin: "", text: "pressed afterwards: {@afterwards}" })
   }
 
   :lifts(context) = @lift.deed else panic("a call begins with a lift")
@@ -606,6 +618,7 @@ test "the random worlds reach every way for a call or a wait to end" {
     "which is busy",
     "which is down",
     "Cut off",
+    "pressed afterwards",
   ]
   for seed in 0..3000 {
     text = compare(random_world(u64(seed)), is_trace: seed % 2 == 0)
@@ -633,5 +646,26 @@ test "the plan is said to loop only if the call really goes on and on" (seed: u6
     unstopped = expected(world, is_trace: false, stops_loops: false)
     expect world.input() + unstopped.first_bytes(story.size) == world.input() + story
     expect unstopped.contains("{when}endless")
+  }
+}
+
+// This doesn't use the model. The last caller stays on the line, and presses keys when all is over.
+test "keys pressed afterwards change only their own line" (seed: u64, is_trace: Bool) {
+  for drawn in [random_world(seed), forwarding_world(seed), crowded_world(seed)] {
+    world = World { ..drawn, script: drawn.script.filter(order => order.deed is not :hangs_up) }
+    stories = actual(world, is_trace).split_text("\n\n").list()
+    last = stories.find_last_where(story => story.contains(" lifts in ")) else continue
+    if stories[last].ends_with("left with a dial tone") { continue }
+
+    var wanted = stories.map(story => Text(story))
+    if not stories[last].contains("pressed afterwards") {
+      wanted[last] += "\n          pressed afterwards: "
+    }
+
+    wanted[last] += "01#"
+    at = (try world.instants().last()) + 4s  // No world has a longer timer.
+    menu = Order { at, name: stories[last].cut(' ').0, deed: :presses("01#", 1s) }
+    longer = World { ..world, script: world.script + [menu] }
+    expect longer.input() + actual(longer, is_trace) == longer.input() + wanted.join("\n\n")
   }
 }
