@@ -1,10 +1,6 @@
 # Notes
 
 ## Open questions about the spec
-- **Is a key that's pressed minutes into a call still dialling?** Today it is. A caller who sits
-  through the timer, is connected, and presses 1 at a menu ten minutes later is listed as cut off,
-  and their needless pause isn't counted. Instead, keys could stop counting one timer after the call
-  has gone.
 - **Is a caller cut off if only a rewrite left keys over?** Today they are. With
   `6 { prefix 999; goto c }` and `999 { try a }`, a caller who dials just 6 is listed under "Cut off
   while still dialling". Instead, such calls could have a table of their own, as faults in the plan.
@@ -26,6 +22,8 @@
 6. No digit of mine is lost or changed, least of all a leading zero, unless a rule strips it.
 7. No plan can hold my call for ever, even one that makes my number longer each time.
 8. The report says that the plan loops only if my call really would go round for ever.
+9. A key that I press afterwards changes nothing in the report but my "pressed afterwards" line.
+10. Every key that I press is shown once, in order, under "dials" or "pressed afterwards".
 
 ## Other rules
 - If several rules match a number, the one in the innermost context wins, and there the one that is
@@ -33,8 +31,8 @@
 - If a waiting caller presses a key that fits nothing, the call is refused. It doesn't go back to
   the shorter number, which the caller didn't mean to dial.
 - A pause is needless if the caller had dialled a whole number, and then sat through the wait until
-  the timer expired or they hung up. A caller who was only slow, and went on dialling after the call
-  had gone, isn't counted. If it was connected, they're listed as cut off.
+  the timer expired or they hung up. A caller who was only slow, and was still dialling after the
+  call had gone, isn't counted. If it was connected, they're listed as cut off.
 - A rewritten number doesn't wait again if the timer has just expired and the number is whole in its
   new context. Nobody sits through the timer twice for one number.
 - Calls don't use up lines. A line is up, busy or down only because the events say so.
@@ -47,7 +45,7 @@
 - Announcements, rewrites and attempts take no time.
 - `#` is an ordinary key, and doesn't end a wait.
 - After a goto the number is taken a key at a time, so a rule may commit partway through it. The
-  keys left over are reported as too late, like those pressed after a call has ended.
+  keys left over are reported as too late, like those of a caller who is still dialling.
 - Lifting again hangs up the caller's last call. Pressing a key or hanging up with the receiver
   down is a mistake in the events.
 - Calls are reported in the order that they began. Of a run of waits with the same rule and rivals,

@@ -93,6 +93,19 @@ A line is `up`, `busy` or `down`, and starts up. Without `every`, the keys all c
 may be written in any order, and those at the same instant keep the file's, except that a line's
 changes come before any caller's move.
 
+## Keys after a call has ended
+
+Once a call is committed or refused, its caller is **still dialling** for as long as each key comes
+less than one timer after the end of the call or the key before, whichever is later. The timer is
+that of the context that the call was last in. Those keys are `too late to count`.
+
+The first key that comes a whole timer later or more, and every key after it, is
+`pressed afterwards`, as at a menu. Such keys get the last line of the call's story, and count for
+nothing else in the report.
+
+This rule is a guess at what the caller meant. A very slow caller looks like one who has finished,
+and a very quick one at a menu looks cut off.
+
 ## How far it can be trusted
 
 Most of the proofs begin once both files have been read, and end at the record of a call from which
@@ -111,8 +124,9 @@ Proved, for any plan, key presses and line changes:
 - A line has the status of its latest change, whatever order the changes are given in.
 - A rule sends its call on the first of its lines that is up at that time. Each line that it tries
   is offered the rule's rewrites so far and its own, and none from a failed attempt.
-- Every key is taken in order, also after a goto, or else is recorded as too late. If the plan
-  strips nothing, every key of a connected call is either sent or recorded as too late, in order.
+- Every key is taken in order, also after a goto, or else is recorded as too late or as pressed
+  afterwards, by the rule above. If the plan strips nothing, every key of a connected call is either
+  sent or recorded in one of those ways, in order.
 - No plan that's accepted can strip more keys than a number has.
 - Turning a written number into keys and back leaves it unchanged, leading zeros included.
 - Playing a call always comes to an end.

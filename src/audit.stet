@@ -215,21 +215,37 @@ pub spec fn keys_of(presses: [Press]) -> [Key] { presses.map(press => press.key)
 // The keys that the call hasn't taken.
 pub spec fn Audit.keys_left(self) -> [Key] { @pending + keys_of(@presses) }
 
+// Whether this press, of those that the call didn't take, comes less than one timer after the end
+// of the call or the key before, whichever is later.
+pub spec fn Audit.comes_soon(self, at: Int, ended_at: Duration) -> Bool {
+  since = max(ended_at, @presses.get(at - 1)?.at else ended_at)
+  @presses.get(at) is some(press) and press.at - since < @plan.nearest_timer(@context)
+}
+
+// The keys that are left are too late, up to the first press that doesn't come soon. That one and
+// all the rest are pressed afterwards.
+pub spec fn Audit.allows_late_keys(self, call: Call, ended_at: Duration) -> Bool {
+  too_late = @presses.size - call.afterwards.size
+  too_late >= 0
+    and (every at in 0..too_late { @comes_soon(at, ended_at) })
+    and not @comes_soon(too_late, ended_at)
+}
+
 // A caller who goes on dialling after the timer has ended the call's wait, and the call with it,
 // was only slow. Any other wait that no key ended was needless.
 pub spec fn Audit.needless_pauses(self, ending: Ending?) -> [Wait] {
-  was_slow = @has_expired and ending?.at == @now and not @presses.is_empty()
+  was_slow = @has_expired and ending?.at == @now and @comes_soon(0, @now)
   if was_slow { @sat_through[..max(@sat_through.size - 1, 0)] } else { @sat_through }
 }
 
-// Every entry is allowed, and so is the ending. The keys that are left are shown as too late.
+// Every entry is allowed, and so is the ending. Each key that's left is shown.
 pub spec fn Audit.passes(self, call: Call) -> Bool {
   last = @after_all(call.log)
   @allows_all(call.log)
-    and call.unsent == last.keys_left()
+    and call.unsent + call.afterwards == last.keys_left()
     and call.needless_pauses == last.needless_pauses(call.ending)
     and match call.ending {
-      some(ending) => last.allows_ending(ending)
+      some(ending) => last.allows_ending(ending) and last.allows_late_keys(call, ending.at)
       none => last.is_idle() and last.expiry() is none and last.next_move() is none
     }
 }

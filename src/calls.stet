@@ -6,7 +6,7 @@ import ./availability { Availability }
 import ./dialling { Dialling }
 import ./events { Press, Session }
 import ./keys { Key, Number }
-import ./plans { ContextId, LineId, Plan, Rule, RuleId }
+import ./plans { ContextId, LineId, Plan, Rule, RuleId, Timer }
 import ./queues { Queue }
 import ./routing { Action }
 import ./source { max_time }
@@ -14,9 +14,14 @@ import ./visits { Visit, Visits }
 
 pub data Call {
   log: List<Entry> = [],
-  ending: Ending? = none,  // This stays none if the caller is left listening to a dial tone.
-  unsent: Number = [],     // The keys that came too late to be part of the number.
+  ending: Ending? = none,   // This stays none if the caller is left listening to a dial tone.
+  unsent: Number = [],      // The keys that came too late to be part of the number.
+  afterwards: Number = [],  // The keys that the caller pressed when they had finished dialling.
   needless_pauses: List<Wait> = [],
+}
+
+pub fn Call.dialled(self, session: Session) -> Number {
+  session.presses[..session.presses.size - @afterwards.size].map(press => press.key)
 }
 
 pub data Entry { at: Duration, event: Event }
@@ -88,6 +93,11 @@ pub fn play(plan: Plan, lines: Availability, session: Session) -> Call {
     invariant exchange.to_come == session.presses[done..]
 
     exchange.run_timer(until: press.at, has_more_keys: true)
+    if exchange.call.ending is some(ending) {
+      exchange.sort_late_keys(session.presses[done..], ending.at)
+      return take exchange.call
+    }
+
     exchange.press(press.key, press.at)
   }
 
@@ -119,18 +129,49 @@ fn Exchange.run_timer(edit self, until: Duration?, has_more_keys: Bool) {
     @advance(now, has_timer_expired: true)
 
     // A caller who goes on dialling after the call has gone hadn't finished, and was only slow.
-    if @call.ending is none or not has_more_keys { @call.needless_pauses.push(wait) }
+    was_slow = @call.ending is not none
+      and has_more_keys
+      and until is some(next_key)
+      and is_still_dialling(next_key, since: now, @plan.timer_in(@context))
+    if not was_slow { @call.needless_pauses.push(wait) }
+  }
+}
+
+// This is a guess at what a caller means by a key that comes after their call has ended.
+fn is_still_dialling(pressed_at: Duration, since: Duration, timer: Timer) -> Bool {
+  pressed_at - since < timer
+}
+
+// The keys that follow the end of the call are too late, until the caller has finished dialling.
+fn Exchange.sort_late_keys(edit self, presses: [Press], ended_at: Duration) {
+  proved require @is_at([]) and presses == @to_come
+  claim @call.unsent + @call.afterwards == @audit.keys_left()
+  claim @audit.allows_late_keys(@call, ended_at)
+
+  timer = @plan.timer_in(@context)
+  var since = ended_at
+  for done, press in presses {
+    invariant @call.unsent == @audit.pending + audit.keys_of(presses[..done])
+    invariant since == max(ended_at, presses.get(done - 1)?.at else ended_at)
+    invariant every at in 0..done { @audit.comes_soon(at, ended_at) }
+
+    if not is_still_dialling(press.at, since, timer) {
+      @call.afterwards = presses[done..].map(each => each.key)
+      return
+    }
+
+    @call.unsent.push(press.key)
+    since = max(ended_at, press.at)
   }
 }
 
 fn Exchange.press(edit self, key: Key, now: Duration) {
   proved require @is_settled() and @has_listed_pauses()
   proved require @to_come.first() is some(press) and press.key == key and press.at == now
-  proved require if @call.ending is none { @audit.expiry() is none }
+  proved require @call.ending is none and @audit.expiry() is none
   claim @is_settled() and @has_listed_pauses() and @to_come == (old @to_come)[1..]
 
   @to_come = proof_only(@to_come[1..])
-  if @call.ending is not none { return @call.unsent.push(key) }
   _ = @end_wait(now, :next_key)
   @take_key(key, now)
   @advance(now, has_timer_expired: false)

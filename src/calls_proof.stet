@@ -13,11 +13,11 @@ spec fn Exchange.is_dialling(self) -> Bool {
 
 // The call is where its log says, with these keys in its queue.
 spec fn Exchange.is_at(self, queued: [Key]) -> Bool {
-  match @call.ending {
-    some(ending) => @audit.allows_ending(ending)
-      and @call.unsent + queued + audit.keys_of(@to_come) == @audit.keys_left()
-    none => @is_dialling() and @audit.pending == queued and @audit.presses == @to_come
-  }
+  @audit.context == @context
+    and @audit.presses == @to_come
+    and @audit.pending == @call.unsent + queued
+    and @call.afterwards.is_empty()
+    and if @call.ending is some(ending) { @audit.allows_ending(ending) } else { @is_dialling() }
 }
 
 // The call has done all that it can until the caller moves or the timer expires.

@@ -12,11 +12,11 @@ spec fn never_strips(plan: Plan) -> Bool {
   every rule in plan.all_rules() { not rule.steps.any(step => routing.strips(step)) }
 }
 
-// If the plan strips nothing, every key that was pressed is sent or shown as too late, in order.
+// If the plan strips nothing, every key that was pressed is sent or shown as unsent, in order.
 pub proof fn no_key_is_lost(plan: Plan, lines: Availability, session: Session) {
   claim if calls.play(plan, lines, session) returns call {
     if never_strips(plan) and call.ending?.outcome is some(:connected(_, sent)) {
-      ends_with(sent + call.unsent, keys_of(session.presses))
+      ends_with(sent + call.unsent + call.afterwards, keys_of(session.presses))
     }
   }
 

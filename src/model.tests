@@ -637,13 +637,17 @@ test "the crowded worlds reach mistakes, waits and every kind of place" {
   }
 }
 
-// This knows no rule about loops. It lets the call run, and sees whether it ends.
+fn from_second_line(text: Str) -> Text { text[text.find_or_end('\n')..] }
+
+// This knows no rule about loops. It lets the call run, and sees whether it ends. What the caller
+// "dials" depends on the context in which the call is stopped, so the first lines aren't compared.
 test "the plan is said to loop only if the call really goes on and on" (seed: u64) {
   for world in [random_world(seed), forwarding_world(seed)] {
-    (story, some(_)) =
-      actual(world, is_trace: false).cut_text("refused: the plan loops") else continue
+    (story, some(_)) = from_second_line(actual(world, is_trace: false))
+        .cut_text("refused: the plan loops")
+      else continue
     when = story[story.find_last('\n') else 0..]
-    unstopped = expected(world, is_trace: false, stops_loops: false)
+    unstopped = from_second_line(expected(world, is_trace: false, stops_loops: false))
     expect world.input() + unstopped.first_bytes(story.size) == world.input() + story
     expect unstopped.contains("{when}endless")
   }

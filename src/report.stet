@@ -13,8 +13,9 @@ type Seconds = Decimal(6)
 // The story of one call, with a line for each decision, or in a trace for each key too.
 pub fn story(plan: Plan, session: Session, call: Call, is_trace: Bool) -> Text {
   context = plan.contexts[session.context].name
+  dialled = digits(call.dialled(session))
   var lines: List<Text> = [
-    "{session.caller} lifts in {context} at {seconds(session.lifted_at)} and dials {dialled(session)}",
+    "{session.caller} lifts in {context} at {seconds(session.lifted_at)} and dials {dialled}",
   ]
   for entry in if is_trace { call.log } else { decisions(call.log) } {
     lines.push(timed(entry.at, describe_event(plan, entry.event)))
@@ -28,6 +29,10 @@ pub fn story(plan: Plan, session: Session, call: Call, is_trace: Bool) -> Text {
 
   if not call.unsent.is_empty() {
     lines.push(indented("", "too late to count: {digits(call.unsent)}"))
+  }
+
+  if not call.afterwards.is_empty() {
+    lines.push(indented("", "pressed afterwards: {digits(call.afterwards)}"))
   }
 
   lines.map(line => printf.replace_control_chars(line)).join("\n") + "\n"
@@ -107,7 +112,7 @@ pub type Summary {
 pub fn Summary.new() -> Summary { Summary {} }
 
 pub fn Summary.add(edit self, session: Session, call: Call) {
-  who: List<Text> = [session.caller, seconds(session.lifted_at), dialled(session)]
+  who: List<Text> = [session.caller, seconds(session.lifted_at), digits(call.dialled(session))]
   @calls += 1
   for wait in call.needless_pauses {
     length = seconds(wait.length) + if wait.end is :hang_up { ", gave up" } else { "" }
@@ -141,8 +146,6 @@ fn indented(margin: Str, text: Str) -> Text { "{margin.pad_start(8)}  {text}" }
 fn seconds(time: Duration) -> Text {
   "{Seconds.units(time.micros()).text().without_trailing_zeros()}s"
 }
-
-fn dialled(session: Session) -> Text { digits(session.presses.map(press => press.key)) }
 
 fn digits(number: [Key]) -> Text {
   if number.is_empty() { "nothing" } else { keys.spell(number) }
