@@ -364,6 +364,91 @@ test "the timer after a call is that of the context it was last in" with scenari
   })
 }
 
+const six_for_emergencies = """
+  line a
+  context c \{
+    6 \{ prefix 999; goto c }
+    999 \{ try a }
+  }
+  """
+
+test "a caller isn't cut off by keys that a goto left over" with scenarios {
+  given = """
+    0s ivy lifts in c
+    1s ivy presses 6
+    """
+  with_tool(() => {
+    expect report_for(six_for_emergencies, given) == """
+      ivy lifts in c at 0s and dials 6
+            1s  6 matches 6 (plan:3)
+            1s  rewritten to 9996
+            1s  goes to c with 9996
+            1s  999 matches 999 (plan:4)
+            1s  committed: sent 999 on a
+                too late to count: 6
+
+      1 call, 1 connected, 0 needless pauses
+
+      Sent with keys left over
+      caller  lifted  dialled  sent  left over
+      ivy     0s      6        999   6
+
+      """
+  })
+}
+
+test "a connected call may be cut off, have keys left over, or both" with scenarios {
+  given = """
+    0s jo lifts in c
+    1s jo presses 6
+    2s jo presses 0
+    1m jo presses #
+    70s kit lifts in c
+    71s kit presses 9991
+    80s a is down
+    80s lee lifts in c
+    81s lee presses 6
+    """
+  with_tool(() => {
+    expect report_for(six_for_emergencies, given) == """
+      jo lifts in c at 0s and dials 60
+            1s  6 matches 6 (plan:3)
+            1s  rewritten to 9996
+            1s  goes to c with 9996
+            1s  999 matches 999 (plan:4)
+            1s  committed: sent 999 on a
+                too late to count: 60
+                pressed afterwards: #
+
+      kit lifts in c at 70s and dials 9991
+           71s  999 matches 999 (plan:4)
+           71s  committed: sent 999 on a
+                too late to count: 1
+
+      lee lifts in c at 80s and dials 6
+           81s  6 matches 6 (plan:3)
+           81s  rewritten to 9996
+           81s  goes to c with 9996
+           81s  999 matches 999 (plan:4)
+           81s  can't send 999 on a, which is down
+           81s  committed, but no line could take it
+                too late to count: 6
+
+      3 calls, 2 connected, 0 needless pauses
+
+      Cut off while still dialling
+      caller  lifted  dialled  sent  too late
+      jo      0s      60       999   0
+      kit     70s     9991     999   1
+
+      Sent with keys left over
+      caller  lifted  dialled  sent  left over
+      jo      0s      60       999   6
+
+      """
+  })
+}
+
 test "two of the longest timers after the latest key are still exact" with scenarios {
   with_tool(() => {
     rules = `timer 3650000d; 1 { strip 1 prefix 2; goto c }; 11 { try a }; 22 { try a }`
