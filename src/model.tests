@@ -350,7 +350,8 @@ type Model {
   has_just_sat_through: Bool = false,  // The last pause ended the call, and no key has come since.
   sent: Text? = none,
   pauses: List<List<Text>> = [],
-  unsent: Text = "",
+  left_over: Text = "",
+  too_late: Text = "",
   afterwards: Text = "",
 }
 
@@ -371,11 +372,11 @@ fn Model.say(edit self, now: Duration, text: Str) {
   @lines.push(Line { margin: seconds(now), text })
 }
 
-fn Model.end(edit self, now: Duration, how: Str, unsent: Str = "") {
+fn Model.end(edit self, now: Duration, how: Str, left_over: Str = "") {
   @say(now, how)
   @has_ended = true
   @since = now
-  @unsent = unsent
+  @left_over = left_over
 }
 
 // Tells of the wait that ends now, if there was one, and returns it as a needless pause.
@@ -470,7 +471,7 @@ fn Model.press(edit self, key: Str, now: Duration) {
   if replace(edit @has_just_sat_through, false) { _ = @pauses.pop() }  // The caller was only slow.
   if @has_ended {
     @since = now
-    return @unsent.add(key)
+    return @too_late.add(key)
   }
 
   _ = @stop_waiting(now, "the next key")
@@ -489,8 +490,8 @@ fn Model.story(self) -> Text {
     lines.push(Line { margin: "", text: "left with a dial tone" })
   }
 
-  if not @unsent.is_empty() {
-    lines.push(Line { margin: "", text: "too late to count: {@unsent}" })
+  if @left_over + @too_late != "" {
+    lines.push(Line { margin: "", text: "too late to count: {@left_over}{@too_late}" })
   }
 
   if not @afterwards.is_empty() {
@@ -517,13 +518,13 @@ fn section(title: Str, headings: [Text], rows: [List<Text>]) -> Text {
 }
 
 fn summary(models: [Model]) -> Text {
-  var pauses = List<List<Text>>(), cut_off = List<List<Text>>()
+  var pauses = List<List<Text>>(), cut_off = List<List<Text>>(), left_over = List<List<Text>>()
   for model in models {
     who: List<Text> = [model.lift.name, seconds(model.lift.at), shown(model.dialled)]
     for pause in model.pauses { pauses.push(who + pause) }
-    if model.sent is some(sent) and not model.unsent.is_empty() {
-      cut_off.push(who + [shown(sent), model.unsent])
-    }
+    sent = model.sent else continue
+    if model.too_late != "" { cut_off.push(who + [shown(sent), model.too_late]) }
+    if model.left_over != "" { left_over.push(who + [shown(sent), model.left_over]) }
   }
 
   connected = models.count(model => model.sent is not none)
@@ -531,6 +532,7 @@ fn summary(models: [Model]) -> Text {
     + "{pauses.size.with_noun("needless pause", "needless pauses")}\n"
     + section("Needless pauses", ["pause", "matched", "rivals"], pauses)
     + section("Cut off while still dialling", ["sent", "too late"], cut_off)
+    + section("Sent with keys left over", ["sent", "left over"], left_over)
 }
 
 fn expected(world: World, is_trace: Bool, stops_loops: Bool = true) -> Text {
@@ -618,6 +620,7 @@ test "the random worlds reach every way for a call or a wait to end" {
     "which is busy",
     "which is down",
     "Cut off",
+    "keys left over",
     "pressed afterwards",
   ]
   for seed in 0..3000 {
@@ -671,5 +674,30 @@ test "keys pressed afterwards change only their own line" (seed: u64, is_trace: 
     menu = Order { at, name: stories[last].cut(' ').0, deed: :presses("01#", 1s) }
     longer = World { ..world, script: world.script + [menu] }
     expect longer.input() + actual(longer, is_trace) == longer.input() + wanted.join("\n\n")
+  }
+}
+
+// The world with only its first few presses.
+fn World.stopping_after(self, presses: Int) -> World {
+  var script = List<Order>(), left = presses
+  for order in @script {
+    if order.deed is :presses(_, _) { left -= 1 }
+    if order.deed is not :presses(_, _) or left >= 0 { script.push(order) }
+  }
+
+  World { ..self, script }
+}
+
+// This doesn't use the model. Without those keys the call goes just the same, and isn't cut off.
+test "a caller is cut off only by keys that they pressed after the call had gone" (seed: u64) {
+  for world in [random_world(seed), forwarding_world(seed)] {
+    (stories, some(rows)) =
+      actual(world, is_trace: false).cut_text("Cut off while still dialling\n") else continue
+    [_, _, dialled, _, too_late] = rows.lines()[1].words().list() else panic("it has five columns")
+    ending = try stories.lines().first_where(line => line.contains("committed: sent"))
+    expect dialled.ends_with(too_late)
+
+    finished = actual(world.stopping_after(dialled.size - too_late.size), is_trace: false)
+    expect finished.contains("{ending}\n") and not finished.contains("Cut off")
   }
 }
