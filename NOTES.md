@@ -1,9 +1,6 @@
 # Notes
 
 ## Open questions about the spec
-- **Is a caller cut off if only a rewrite left keys over?** Today they are. With
-  `6 { prefix 999; goto c }` and `999 { try a }`, a caller who dials just 6 is listed under "Cut off
-  while still dialling". Instead, such calls could have a table of their own, as faults in the plan.
 - **May a number that a goto leaves too short wait for a second timer?** Today it does, so that the
   caller can add to it. One who doesn't sits through the timer twice and is then refused, though a
   rule below says that nobody sits through it twice. Instead, the call could be refused at once.
@@ -24,6 +21,7 @@
 8. The report says that the plan loops only if my call really would go round for ever.
 9. A key that I press afterwards changes nothing in the report but my "pressed afterwards" line.
 10. Every key that I press is shown once, in order, under "dials" or "pressed afterwards".
+11. I'm listed as cut off only if I was still dialling after my call had gone.
 
 ## Other rules
 - If several rules match a number, the one in the innermost context wins, and there the one that is
@@ -45,7 +43,7 @@
 - Announcements, rewrites and attempts take no time.
 - `#` is an ordinary key, and doesn't end a wait.
 - After a goto the number is taken a key at a time, so a rule may commit partway through it. The
-  keys left over are reported as too late, like those of a caller who is still dialling.
+  keys that it leaves are left over, even those that the caller had pressed before the goto.
 - Lifting again hangs up the caller's last call. Pressing a key or hanging up with the receiver
   down is a mistake in the events.
 - Calls are reported in the order that they began. Of a run of waits with the same rule and rivals,

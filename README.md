@@ -106,6 +106,19 @@ nothing else in the report.
 This rule is a guess at what the caller meant. A very slow caller looks like one who has finished,
 and a very quick one at a menu looks cut off.
 
+## The tables
+
+The report ends with up to three tables, each in the order of the calls. An empty one isn't printed.
+
+| Table | What it lists |
+|-|-|
+| Needless pauses | Each wait that a caller sat through after dialling a whole number. |
+| Cut off while still dialling | Each connected call whose caller was still dialling after it had gone, with those keys. |
+| Sent with keys left over | Each connected call that ended with keys from a goto still to be taken, which is a fault in the plan. |
+
+A call may be in both of the last two. Its story shows both kinds of key as `too late to count`, the
+goto's first.
+
 ## How far it can be trusted
 
 Most of the proofs begin once both files have been read, and end at the record of a call from which
@@ -124,9 +137,9 @@ Proved, for any plan, key presses and line changes:
 - A line has the status of its latest change, whatever order the changes are given in.
 - A rule sends its call on the first of its lines that is up at that time. Each line that it tries
   is offered the rule's rewrites so far and its own, and none from a failed attempt.
-- Every key is taken in order, also after a goto, or else is recorded as too late or as pressed
-  afterwards, by the rule above. If the plan strips nothing, every key of a connected call is either
-  sent or recorded in one of those ways, in order.
+- Every key is taken in order, also after a goto, or else is recorded as left over, too late or
+  pressed afterwards, by the rules above. If the plan strips nothing, every key of a connected call
+  is either sent or recorded in one of those ways, in order.
 - No plan that's accepted can strip more keys than a number has.
 - Turning a written number into keys and back leaves it unchanged, leading zeros included.
 - Playing a call always comes to an end.

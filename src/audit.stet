@@ -222,13 +222,11 @@ pub spec fn Audit.comes_soon(self, at: Int, ended_at: Duration) -> Bool {
   @presses.get(at) is some(press) and press.at - since < @plan.nearest_timer(@context)
 }
 
-// The keys that are left are too late, up to the first press that doesn't come soon. That one and
-// all the rest are pressed afterwards.
+// The presses that are left are too late, up to the first that doesn't come soon. That one and all
+// the rest are pressed afterwards.
 pub spec fn Audit.allows_late_keys(self, call: Call, ended_at: Duration) -> Bool {
-  too_late = @presses.size - call.afterwards.size
-  too_late >= 0
-    and (every at in 0..too_late { @comes_soon(at, ended_at) })
-    and not @comes_soon(too_late, ended_at)
+  (every at in 0..call.too_late.size { @comes_soon(at, ended_at) })
+    and not @comes_soon(call.too_late.size, ended_at)
 }
 
 // A caller who goes on dialling after the timer has ended the call's wait, and the call with it,
@@ -242,7 +240,8 @@ pub spec fn Audit.needless_pauses(self, ending: Ending?) -> [Wait] {
 pub spec fn Audit.passes(self, call: Call) -> Bool {
   last = @after_all(call.log)
   @allows_all(call.log)
-    and call.unsent + call.afterwards == last.keys_left()
+    and call.left_over == last.pending
+    and call.too_late + call.afterwards == keys_of(last.presses)
     and call.needless_pauses == last.needless_pauses(call.ending)
     and match call.ending {
       some(ending) => last.allows_ending(ending) and last.allows_late_keys(call, ending.at)

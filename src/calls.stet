@@ -15,7 +15,8 @@ import ./visits { Visit, Visits }
 pub data Call {
   log: List<Entry> = [],
   ending: Ending? = none,   // This stays none if the caller is left listening to a dial tone.
-  unsent: Number = [],      // The keys that came too late to be part of the number.
+  left_over: Number = [],   // The keys from a goto that were still to be taken when the call ended.
+  too_late: Number = [],    // The keys that the caller pressed after that, while still dialling.
   afterwards: Number = [],  // The keys that the caller pressed when they had finished dialling.
   needless_pauses: List<Wait> = [],
 }
@@ -145,13 +146,13 @@ fn is_still_dialling(pressed_at: Duration, since: Duration, timer: Timer) -> Boo
 // The keys that follow the end of the call are too late, until the caller has finished dialling.
 fn Exchange.sort_late_keys(edit self, presses: [Press], ended_at: Duration) {
   proved require @is_at([]) and presses == @to_come
-  claim @call.unsent + @call.afterwards == @audit.keys_left()
+  claim @call.too_late + @call.afterwards == audit.keys_of(presses)
   claim @audit.allows_late_keys(@call, ended_at)
 
   timer = @plan.timer_in(@context)
   var since = ended_at
   for done, press in presses {
-    invariant @call.unsent == @audit.pending + audit.keys_of(presses[..done])
+    invariant @call.too_late == audit.keys_of(presses[..done])
     invariant since == max(ended_at, presses.get(done - 1)?.at else ended_at)
     invariant every at in 0..done { @audit.comes_soon(at, ended_at) }
 
@@ -160,7 +161,7 @@ fn Exchange.sort_late_keys(edit self, presses: [Press], ended_at: Duration) {
       return
     }
 
-    @call.unsent.push(press.key)
+    @call.too_late.push(press.key)
     since = max(ended_at, press.at)
   }
 }
@@ -243,7 +244,7 @@ fn Exchange.advance(edit self, now: Duration, has_timer_expired: Bool) {
   while @call.ending is none {
     // Each turn ends the call, meets a rule for the first time, uses up a return or takes a key.
     invariant every _, each in visited { each.has_any() }
-    invariant @is_at(queue.keys()) and @call.unsent.is_empty()
+    invariant @is_at(queue.keys()) and @call.left_over.is_empty()
     invariant @to_come == old @to_come and identical(@start, old @start)
     invariant if @call.ending is none { has_visits(@audit, visited) }
     invariant is_same_instant(@audit, old @audit)
@@ -264,7 +265,7 @@ fn Exchange.advance(edit self, now: Duration, has_timer_expired: Bool) {
     if @call.ending is none and queue.pop() is some(key) { @take_key(key, now) }
   }
 
-  @call.unsent = queue.list()
+  @call.left_over = queue.list()
 }
 
 // Gives the number to a rule, unless the call has come back to it and is refused.
@@ -279,7 +280,7 @@ fn Exchange.commit(
   proved require @audit.is_due() and @audit.winner() == rule and @audit.now == now
   proved require has_visits(@audit, visited)
   proved require every _, each in visited { each.has_any() }
-  claim @is_at(queue.keys()) and @call.unsent.is_empty() and @to_come == old @to_come
+  claim @is_at(queue.keys()) and @call.left_over.is_empty() and @to_come == old @to_come
   claim is_same_instant(@audit, old @audit) and if @call.ending is some(ending) { ending.at == now }
   claim if @call.ending is none { @audit.is_open() and has_visits(@audit, visited) }
   claim every _, each in visited { each.has_any() }

@@ -50,7 +50,8 @@ fn summary(text: Str, context: Str = "island") -> Text {
     words += ", {wait.length} for {wait.rivals.map(rival => rival.pattern.text).join(" ")}"
   }
 
-  if call.unsent.is_empty() { words } else { "{words}, without {keys.spell(call.unsent)}" }
+  unsent = call.left_over + call.too_late
+  if unsent.is_empty() { words } else { "{words}, without {keys.spell(unsent)}" }
 }
 
 test "a number with no rival goes at its last key" {

@@ -4,7 +4,7 @@ part of calls
 // The call is taking keys, and has the context and the number that its log says.
 spec fn Exchange.is_dialling(self) -> Bool {
   @call.ending is none
-    and @call.unsent.is_empty()
+    and @call.left_over.is_empty()
     and @audit.running is none
     and @audit.context == @context
     and @audit.number == @dialling.number
@@ -15,7 +15,8 @@ spec fn Exchange.is_dialling(self) -> Bool {
 spec fn Exchange.is_at(self, queued: [Key]) -> Bool {
   @audit.context == @context
     and @audit.presses == @to_come
-    and @audit.pending == @call.unsent + queued
+    and @audit.pending == @call.left_over + queued
+    and @call.too_late.is_empty()
     and @call.afterwards.is_empty()
     and if @call.ending is some(ending) { @audit.allows_ending(ending) } else { @is_dialling() }
 }

@@ -16,7 +16,7 @@ spec fn never_strips(plan: Plan) -> Bool {
 pub proof fn no_key_is_lost(plan: Plan, lines: Availability, session: Session) {
   claim if calls.play(plan, lines, session) returns call {
     if never_strips(plan) and call.ending?.outcome is some(:connected(_, sent)) {
-      ends_with(sent + call.unsent + call.afterwards, keys_of(session.presses))
+      ends_with(sent + call.left_over + call.too_late + call.afterwards, keys_of(session.presses))
     }
   }
 

@@ -27,8 +27,9 @@ pub fn story(plan: Plan, session: Session, call: Call, is_trace: Bool) -> Text {
     lines.push(indented("", "left with a dial tone"))
   }
 
-  if not call.unsent.is_empty() {
-    lines.push(indented("", "too late to count: {digits(call.unsent)}"))
+  uncounted = call.left_over + call.too_late
+  if not uncounted.is_empty() {
+    lines.push(indented("", "too late to count: {digits(uncounted)}"))
   }
 
   if not call.afterwards.is_empty() {
@@ -101,12 +102,13 @@ fn describe_outcome(plan: Plan, outcome: Outcome) -> Text {
   }
 }
 
-// The callers whom the plan served badly, as the rows of two tables.
+// The callers whom the plan served badly, as the rows of three tables.
 pub type Summary {
   calls: Int = 0,
   connected: Int = 0,
   pauses: List<List<Text>> = [],
   cut_off: List<List<Text>> = [],
+  left_over: List<List<Text>> = [],
 }
 
 pub fn Summary.new() -> Summary { Summary {} }
@@ -121,7 +123,10 @@ pub fn Summary.add(edit self, session: Session, call: Call) {
 
   if call.ending?.outcome is some(:connected(_, number)) {
     @connected += 1
-    if not call.unsent.is_empty() { @cut_off.push(who + [digits(number), digits(call.unsent)]) }
+    if not call.too_late.is_empty() { @cut_off.push(who + [digits(number), digits(call.too_late)]) }
+    if not call.left_over.is_empty() {
+      @left_over.push(who + [digits(number), digits(call.left_over)])
+    }
   }
 }
 
@@ -130,6 +135,7 @@ pub fn Summary.text(self) -> Text {
   "{@calls.with_noun("call", "calls")}, {@connected.with_commas()} connected, {pauses}\n"
     + section("Needless pauses", ["pause", "matched", "rivals"], @pauses)
     + section("Cut off while still dialling", ["sent", "too late"], @cut_off)
+    + section("Sent with keys left over", ["sent", "left over"], @left_over)
 }
 
 fn section(title: Str, headings: [Text], rows: [List<Text>]) -> Text {
