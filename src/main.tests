@@ -229,11 +229,48 @@ test "a key press or the timer lets a call come back afresh" with scenarios {
 test "a context with no rules gives a first dial tone, but not a second" with scenarios {
   with_tool(() => {
     rules = `1 { strip 1; goto d }; 2 { prefix 0; goto d } }; context d {`
-    expect story(rules, "1s ann presses 1").last() == "1s  refused: no pattern fits nothing"
+    expect story(rules, "1s ann presses 1").last() == "1s  refused: d has no rules"
     expect story(rules, "1s ann presses 2")[3..]
       == ["1s  refused: no pattern fits 0", "too late to count: 2"]
     expect story("", "") == ["left with a dial tone"]
     expect story("", "1s ann presses 1") == ["1s  refused: no pattern fits 1"]
+  })
+}
+
+test "a refusal names the context that has no rules" with scenarios {
+  plan = """
+    context empty \{ }
+    context c \{
+      1 \{ strip 1; goto empty }
+      2 \{ goto empty }
+    }
+    """
+  given = """
+    0s mo lifts in c
+    1s mo presses 1
+    10s nan lifts in c
+    11s nan presses 2
+    20s oz lifts in empty
+    """
+  with_tool(() => {
+    expect report_for(plan, given) == """
+      mo lifts in c at 0s and dials 1
+            1s  1 matches 1 (plan:3)
+            1s  rewritten to nothing
+            1s  goes to empty with nothing
+            1s  refused: empty has no rules
+
+      nan lifts in c at 10s and dials 2
+           11s  2 matches 2 (plan:4)
+           11s  goes to empty with 2
+           11s  refused: no pattern fits 2
+
+      oz lifts in empty at 20s and dials nothing
+                left with a dial tone
+
+      3 calls, 0 connected, 0 needless pauses
+
+      """
   })
 }
 
