@@ -198,8 +198,11 @@ pub spec fn Audit.allows_ending(self, ending: Ending) -> Bool {
   }
 
   match ending.outcome {
-    :no_match(number) =>
-      ending.at == @now and number == @number and @winner() is none and @rivals().is_empty()
+    :no_match(number) => ending.at == @now
+      and number == @number
+      and not number.is_empty()
+      and @winner() is none
+      and @rivals().is_empty()
     :incomplete(number, possible) => @skips_to(ending.at, :timer)
       and number == @number
       and possible == @rules().filter(rule => rule.pattern.is_possible(@number))

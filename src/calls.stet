@@ -232,6 +232,7 @@ fn Exchange.end_wait(edit self, now: Duration, end: WaitEnd) -> Wait? {
 // new context sees it just as if it were being dialled.
 fn Exchange.advance(edit self, now: Duration, has_timer_expired: Bool) {
   proved require @is_at([]) and @call.ending is none and is_in_range(@audit)
+  proved require not @dialling.number.is_empty()
   proved require now == @audit.now
     and has_timer_expired == @audit.has_expired
     and @audit.visits.is_empty()

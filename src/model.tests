@@ -444,10 +444,14 @@ fn Model.dial(edit self, keys: Str, now: Duration, is_final: Bool, followed: Lis
     how = if has_tried { ", but no line could take it" } else { ": an announcement only" }
     @context = rule.goto else return @end(now, "committed{how}", rest)
     @say(now, "goes to c{@context} with {shown(number)}")
+    if number + rest == "" and @rules().is_empty() {
+      return @end(now, "refused: c{@context} has no rules")
+    }
+
     @number = ""
     @dial(number + rest, now, is_final, visits)
   } else if @rivals().is_empty() {
-    @end(now, "refused: no pattern fits {shown(@number)}", rest)
+    @end(now, "refused: no pattern fits {@number}", rest)
   } else if not rest.is_empty() {
     @dial(rest, now, is_final, followed)
   }
@@ -611,6 +615,7 @@ test "the random worlds reach every way for a call or a wait to end" {
     "loops back",
     "no line could",
     "no pattern fits",
+    "has no rules",
     "committed: sent",
     "10 times",
     "until the next key",
