@@ -38,7 +38,7 @@
   from its own instant, and lines are tried as they are when the call is committed.
 - The timer doesn't run while the number is empty, so a dial tone lasts until the caller acts. That
   goes for the second one too, after a goto with no keys left, unless the new context reaches no
-  rules at all. Then the call is refused at once.
+  rules at all. Then the call ends at once, with `refused: CONTEXT has no rules`.
 - A number that's still too short when the timer expires is refused.
 - Announcements, rewrites and attempts take no time.
 - `#` is an ordinary key, and doesn't end a wait.

@@ -203,6 +203,11 @@ pub spec fn Audit.allows_ending(self, ending: Ending) -> Bool {
       and not number.is_empty()
       and @winner() is none
       and @rivals().is_empty()
+    :no_rules(context) => ending.at == @now
+      and context == @context
+      and @rules().is_empty()
+      and @number.is_empty()
+      and @pending.is_empty()
     :incomplete(number, possible) => @skips_to(ending.at, :timer)
       and number == @number
       and possible == @rules().filter(rule => rule.pattern.is_possible(@number))

@@ -45,6 +45,7 @@ pub type Outcome =
   | announced
   | no_line
   | no_match(Number)
+  | no_rules(ContextId)  // A goto with no keys left led to a context that reaches no rules.
   | incomplete(Number, possible: List<Rule>)
   | looped(Rule)
   | too_many_returns(Rule)
@@ -181,7 +182,7 @@ fn Exchange.press(edit self, key: Key, now: Duration) {
 fn Exchange.take_key(edit self, key: Key, now: Duration) {
   proved require @is_dialling() and @audit.may_take(key, now)
 
-  claim @is_dialling() and @audit.now == now
+  claim @is_dialling() and @audit.now == now and not @dialling.number.is_empty()
   claim if (old @audit).pending.is_empty() {
     @audit.pending.is_empty()
       and @audit.presses == (old @audit).presses[1..]
@@ -248,6 +249,7 @@ fn Exchange.advance(edit self, now: Duration, has_timer_expired: Bool) {
     invariant @is_at(queue.keys()) and @call.left_over.is_empty()
     invariant @to_come == old @to_come and identical(@start, old @start)
     invariant if @call.ending is none { has_visits(@audit, visited) }
+    invariant if @call.ending is none and @dialling.number.is_empty() { queue.is_empty() }
     invariant is_same_instant(@audit, old @audit)
     invariant if @call.ending is some(ending) { ending.at == now }
     decreases (
@@ -259,6 +261,7 @@ fn Exchange.advance(edit self, now: Duration, has_timer_expired: Bool) {
 
     match @dialling.verdict(has_timer_expired and queue.is_empty()) {
       :pause(_, _) | :incomplete => if queue.is_empty() { return }
+      :no_match if @dialling.number.is_empty() => @end(now, :no_rules(@context))
       :no_match => @end(now, :no_match(@dialling.number))
       :commit(rule) => @commit(rule, edit queue, edit visited, now)
     }

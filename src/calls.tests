@@ -37,6 +37,7 @@ fn summary(text: Str, context: Str = "island") -> Text {
   var words = match ending.outcome {
     :connected(line, number) => "{keys.spell(number)} on {plan.lines[line]}"
     :no_match(number) => "no match for {keys.spell(number)}"
+    :no_rules(_) => "no rules"
     :incomplete(number, _) => "incomplete {keys.spell(number)}"
     :looped(rule) => "loop in {rule.pattern.text}"
     :too_many_returns(rule) => "too often in {rule.pattern.text}"

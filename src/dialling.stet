@@ -50,6 +50,8 @@ pub fn Dialling.verdict(self, has_timer_expired: Bool) -> Verdict {
     :no_match => winner is none and longer.is_empty()
   }
 
+  claim if result is :no_match and @number.is_empty() { @rules.is_empty() }
+
   dialled = @number.size
   prove every rule in @rules {
     rule.pattern.matches_longer(@number)

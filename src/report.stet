@@ -94,6 +94,7 @@ fn describe_outcome(plan: Plan, outcome: Outcome) -> Text {
     :announced => "committed: an announcement only"
     :no_line => "committed, but no line could take it"
     :no_match(number) => "refused: no pattern fits {digits(number)}"
+    :no_rules(context) => "refused: {plan.contexts[context].name} has no rules"
     :incomplete(number, possible) =>
       "refused: the timer expired with {digits(number)} too short for {list_rules(possible)}"
     :looped(rule) => "refused: the plan loops back to {name_rule(rule)}"
