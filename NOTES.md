@@ -41,6 +41,8 @@
   rules at all. Then the call ends at once, with `refused: CONTEXT has no rules`.
 - A number that's still too short when the timer expires is refused.
 - Announcements, rewrites and attempts take no time.
+- An announcement is printed exactly as written, with any spaces at its ends. Only a control
+  character, such as a tab or an escape, is shown as U+FFFD, so that it can't reach the terminal.
 - `#` is an ordinary key, and doesn't end a wait.
 - After a goto the number is taken a key at a time, so a rule may commit partway through it. The
   keys that it leaves are left over, even those that the caller had pressed before the goto.

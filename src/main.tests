@@ -626,6 +626,38 @@ test "a comment ends at a line break that's only a CR" with scenarios {
   })
 }
 
+test "an announcement keeps the spaces at its ends" with scenarios {
+  plan = """
+    context c \{
+      1 \{ announce "  Please  hold " }
+    }
+    """
+  given = """
+    0s pat lifts in c
+    1s pat presses 1
+    """
+  with_tool(() => {
+    expect report_for(plan, given) == """
+      pat lifts in c at 0s and dials 1
+            1s  1 matches 1 (plan:2)
+            1s  hears "  Please  hold "
+            1s  committed: an announcement only
+
+      1 call, 0 connected, 0 needless pauses
+
+      """
+  })
+}
+
+test "an announcement is printed exactly as written" (seed: u64) with scenarios {
+  pieces = [" ", "a", "B", "é", ";", "\{", "}", "//", "'", `\`]
+  var rng = random.new(seed), text = ""
+  for _ in 0..rng.below(6) { text += pieces[rng.below(pieces.size)] }
+  with_tool(() => {
+    expect story("1 \{ announce \"{text}\" }", "1s ann presses 1")[1] == "1s  hears \"{text}\""
+  })
+}
+
 test "control characters don't reach the terminal" with scenarios {
   with_tool(() => {
     expect story("1 \{ announce \"\u{1b}[2J\" }", "1s ann presses 1")[1]
