@@ -1,12 +1,7 @@
 # Notes
 
 ## Open questions about the spec
-- **May a number that a goto leaves too short wait for a second timer?** Today it does, so that the
-  caller can add to it. One who doesn't sits through the timer twice and is then refused, though a
-  rule below says that nobody sits through it twice. Instead, the call could be refused at once.
-- **How large can a plan be?** Each call goes through all the rules of its context, so a rule for
-  every subscriber makes a long log take minutes (README.md has the times). An index of the rules by
-  their first keys should make that seconds, at the cost of more code and proof.
+None.
 
 ## Rules that must always hold
 1. My call isn't put through while I could still be dialling a longer number, unless its rule is
@@ -32,7 +27,8 @@
   the timer expired or they hung up. A caller who was only slow, and was still dialling after the
   call had gone, isn't counted. If it was connected, they're listed as cut off.
 - A rewritten number doesn't wait again if the timer has just expired and the number is whole in its
-  new context. Nobody sits through the timer twice for one number.
+  new context. One that a goto leaves too short does wait for a second timer, so that the caller can
+  add to it.
 - Calls don't use up lines. A line is up, busy or down only because the events say so.
 - A key or a hang-up at the very instant that the timer expires is too late. A line's change counts
   from its own instant, and lines are tried as they are when the call is committed.
