@@ -140,6 +140,11 @@ Proved, for any plan, key presses and line changes:
 - Every key is taken in order, also after a goto, or else is recorded as left over, too late or
   pressed afterwards, by the rules above. If the plan strips nothing, every key of a connected call
   is either sent or recorded in one of those ways, in order.
+- Every key that's pressed is recorded once, in order, as dialled or as pressed afterwards.
+- The keys that are recorded as too late for a connected call are the last that its caller dialled,
+  and the first of them came after the call had gone, by less than one timer.
+- A call is refused for having no rules only if its context reaches none, and no keys are left. "No
+  pattern fits" is never said of an empty number.
 - No plan that's accepted can strip more keys than a number has.
 - Turning a written number into keys and back leaves it unchanged, leading zeros included.
 - Playing a call always comes to an end.
@@ -154,11 +159,14 @@ several callers:
 - Reading the plan, such as which keys a place in a pattern allows, which context a rule is in, and
   which line or context a name stands for.
 - Reading the events, and giving each key to the right caller's call.
-- Printing the records with all their keys and rivals, leaving out repeated waits, and the summary.
+- Printing the records with all their keys and rivals, leaving out repeated waits, and the summary,
+  including which calls go in which table.
+- That a key pressed afterwards changes nothing in the report but its own line.
+- That a context with no rules gives a first dial tone, but not a second after a goto.
 - That a rule is accepted if its strips do fit.
 
-Tested by examples alone: the messages for mistakes, the exit codes, and what a context with no
-rules does before its first key.
+Tested by examples alone: the messages for mistakes, and the exit codes. That an announcement is
+printed as written is tested on random texts.
 
 Checked as it runs: that a context begins after the one around it, that times are within their
 limits, and that the ids of lines and contexts are in range. It isn't proved that the program never

@@ -19,7 +19,7 @@ pub data Session {
 pub data Press { at: Time, key: Key }
 
 // The lift comes first, then the presses in order, and then any hang-up, all by this time.
-spec fn Session.is_in_order(self, by: Duration) -> Bool {
+pub spec fn Session.is_in_order(self, by: Duration) -> Bool {
   end = @hung_up_at else by
   @lifted_at <= end <= by
     and (every press in @presses { @lifted_at <= press.at <= end })

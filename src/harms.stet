@@ -7,6 +7,7 @@ import ./events { Press, Session }
 import ./keys { Key }
 import ./plans { ContextId, Plan }
 import ./routing { ends_with }
+import ./source
 
 spec fn never_strips(plan: Plan) -> Bool {
   every rule in plan.all_rules() { not rule.steps.any(step => routing.strips(step)) }
@@ -141,4 +142,63 @@ pub proof fn no_call_goes_into_a_dead_line(plan: Plan, lines: Availability, sess
 
 proof fn a_log_keeps_lines(start: Audit, log: [Entry]) {
   claim identical(start.after_all(log).lines, start.lines)
+}
+
+// Every key that was pressed is recorded once, in order, as dialled or as pressed afterwards.
+pub proof fn every_key_is_shown_once(plan: Plan, lines: Availability, session: Session) {
+  claim if calls.play(plan, lines, session) returns call {
+    call.afterwards.size <= session.presses.size
+      and call.dialled(session) + call.afterwards == keys_of(session.presses)
+  }
+
+  if calls.play(plan, lines, session) returns call {
+    a_log_keeps_time(audit.start(plan, lines, session), call.log)
+  }
+}
+
+// The caller pressed this key once the call had gone, and before a whole timer had passed.
+spec fn comes_just_after(plan: Plan, press: Press, gone_at: Duration) -> Bool {
+  press.at >= gone_at
+    and any context: ContextId { press.at - gone_at < plan.nearest_timer(context) }
+}
+
+// The keys that list a caller as cut off are the last that they dialled, and never a goto's. The
+// first of them came just after the call had gone.
+pub proof fn nobody_who_had_finished_is_cut_off(plan: Plan, lines: Availability, session: Session) {
+  require session.is_in_order(source.max_time)
+  claim if calls.play(plan, lines, session) returns call {
+    first = session.presses.size - call.afterwards.size - call.too_late.size
+    if not call.too_late.is_empty() and call.ending?.outcome is some(:connected(_, _)) {
+      ends_with(keys_of(session.presses), call.too_late + call.afterwards)
+        and call.ending is some(ending)
+        and comes_just_after(plan, session.presses[first], ending.at)
+    }
+  }
+
+  if calls.play(plan, lines, session) returns call {
+    start = audit.start(plan, lines, session)
+    a_log_keeps_time(start, call.log)
+    a_log_passes_no_press(start, call.log)
+  }
+}
+
+// The presses that are left are in order, and none is in the past.
+spec fn passes_no_press(audit: Audit) -> Bool {
+  audit.presses.sorted((a, b) => a.at < b.at)
+    and every press in audit.presses { audit.now <= press.at }
+}
+
+proof fn a_log_passes_no_press(start: Audit, log: [Entry]) {
+  require start.allows_all(log) and passes_no_press(start)
+  claim passes_no_press(start.after_all(log))
+
+  if log.last() is some(entry) {
+    a_log_passes_no_press(start, log[..log.size - 1])
+    an_entry_passes_no_press(start.after_all(log[..log.size - 1]), entry)
+  }
+}
+
+proof fn an_entry_passes_no_press(audit: Audit, entry: Entry) {
+  require audit.allows(entry) and passes_no_press(audit)
+  claim passes_no_press(audit.after(entry))
 }
