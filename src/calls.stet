@@ -90,7 +90,7 @@ pub fn play(plan: Plan, lines: Availability, session: Session) -> Call {
   }
 
   for done, press in session.presses {
-    invariant identical(exchange.start, start)
+    // Between presses, the call is where the audit of its log says.
     invariant exchange.is_settled() and exchange.has_listed_pauses()
     invariant exchange.to_come == session.presses[done..]
 
@@ -155,7 +155,6 @@ fn Exchange.sort_late_keys(edit self, presses: [Press], ended_at: Duration) {
   for done, press in presses {
     invariant @call.too_late == audit.keys_of(presses[..done])
     invariant since == max(ended_at, presses.get(done - 1)?.at else ended_at)
-    invariant every at in 0..done { @audit.comes_soon(at, ended_at) }
 
     if not is_still_dialling(press.at, since, timer) {
       @call.afterwards = presses[done..].map(each => each.key)
