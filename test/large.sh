@@ -55,3 +55,15 @@ expect_line '5s  refused: the plan loops back to 0 (plan:1)'
 echo 'context island { X+ { goto round } }; context round { 0 { prefix 0; goto round } }' > plan
 "$PROGRAM" plan events > out
 expect_line '5s  refused: came back to 0 (plan:1) 10 times'
+
+# Deep inside 3,000 contexts, a million keys come too late, and another million afterwards.
+awk 'BEGIN {
+  print "line town; context c0 { 7 { try town }"
+  for (i = 1; i <= 3000; i++) printf "context c%d {\n", i
+  for (i = 0; i <= 3000; i++) print "}"
+}' > plan
+echo "0s ann lifts in c3000; 1s ann presses 7$(cat zeros) every 1s
+  1000005s ann presses $(cat zeros) every 1s" > events
+"$PROGRAM" plan events > out
+sed -n 's/.*too late to count: //p' out | tr -d '\n' | cmp - zeros
+sed -n 's/.*pressed afterwards: //p' out | tr -d '\n' | cmp - zeros
