@@ -17,6 +17,9 @@ None.
 9. A key that I press afterwards changes nothing in the report but my "pressed afterwards" line.
 10. Every key that I press is shown once, in order, under "dials" or "pressed afterwards".
 11. I'm listed as cut off only if I was still dialling after my call had gone.
+12. Every number that I survey is in exactly one row, in order, with its leading zeros.
+13. A row says of each of its numbers just what would happen if a caller really dialled it that way.
+14. Adding a survey changes nothing that's reported about any call, or any other survey.
 
 ## Other rules
 - If several rules match a number, the one in the innermost context wins, and there the one that is
@@ -47,6 +50,14 @@ None.
 - Calls are reported in the order that they began. Of a run of waits with the same rule and rivals,
   only the last is shown, except in a trace. A wait that takes no time isn't shown.
 - No two lines, and no two contexts, may have the same name. A rule needs a try, an announce or a
-  goto. Only the first mistake found is reported, and then no call is played.
+  goto. Only the first mistake found is reported, and then nothing is played.
 - A timer has to be above 0s. Times are kept to the microsecond, and can't be above 10,000 years,
   so that sums of them stay exact.
+- `TIME survey lifts in CONTEXT` is a move by a caller named `survey`. Any other word in the place
+  of `lifts` is read as a survey's pattern.
+- A survey tells rules apart even if they're written alike on one line. They aren't one rule that
+  comes twice, and numbers that match different ones don't share a row.
+- A survey's row compares only what it shows. So it may mix keys that were left over with keys that
+  were too late, if the totals are equal, or loops that come back to different rules.
+- Every count in a survey has commas, also in `1,000 times` and `1,000 keys unused`.
+- The limit of 1,000,000 numbers is for each survey, and not for the file.
