@@ -1,5 +1,6 @@
 // The keys of a telephone, and the numbers that are dialled with them.
 
+// They're listed in the order that a survey takes them, which isn't that of their symbols.
 pub table Key | symbol: Ascii {
   zero        | '0'
   one         | '1'
@@ -45,6 +46,15 @@ pub fn spell(number: [Key]) -> Text {
   text
 }
 
+// Numbers are ordered key by key, and each comes before the longer ones that begin with it.
+pub fn is_earlier(number: [Key], than: [Key]) -> Bool {
+  for at in 0..min(number.size, than.size) {
+    if number[at] != than[at] { return Int(number[at]) < Int(than[at]) }
+  }
+
+  number.size < than.size
+}
+
 spec fn is_spelled(number: [Key], text: [u8]) -> Bool {
   text.size == number.size and every at in 0..number.size { text[at] == number[at].symbol }
 }
@@ -57,3 +67,11 @@ pub proof fn prints_as_written(text: Str) {
 expect spell(try read_number("007*#")) == "007*#"
 expect read_number("007") != read_number("7")
 expect read_number("12a") is none
+
+test "numbers are ordered key by key, from 0 to 9, then *, then #" {
+  numbers = ["", "0", "00", "09", "0#", "1", "10", "2", "9", "9#", "*", "*0", "#"].filter_map(
+    text => read_number(text)
+  )
+  (a, b) = (each(0..numbers.size), each(0..numbers.size))
+  expect is_earlier(numbers[a], than: numbers[b]) == (a < b)
+}

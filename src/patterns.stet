@@ -1,14 +1,23 @@
 // Digit patterns, such as 52XXXX or 00[1-9]X+, and what each says about a number so far.
-import ./keys { Key }
+import ./keys { Key, Number }
 
 // The keys that one place in a pattern allows. An empty set would make a caller wait for a number
 // that can't be dialled.
 type KeySet { allowed: [Bool; 12] } where Key.all.any(key => allowed[Int(key)])
 
 fn KeySet.has(self, key: Key) -> Bool { @allowed[Int(key)] }
+fn KeySet.size(self) -> Size { Key.all.count(key => @has(key)) }
+
+fn KeySet.first(self) -> Key {
+  Key.all.first_where(key => @has(key)) else panic("a set is never empty")
+}
+
+fn KeySet.after(self, previous: Key) -> Key? {
+  Key.all.first_where(key => Int(key) > Int(previous) and @has(key))
+}
 
 // If `repeats` is set, the last place may be filled any number of further times.
-pub type Pattern { pub readonly text: Text, places: List<KeySet>, repeats: Bool }
+pub type Pattern { pub readonly text: Text, places: List<KeySet>, pub readonly repeats: Bool }
   where not places.is_empty()
 
 // This says what a pattern means. The claims about dialling all rest on it.
@@ -53,6 +62,35 @@ spec fn KeySet.example(self) -> Key {
   claim @has(result)
 
   Key.all.first_where(key => @has(key)) else :zero
+}
+
+// This stops counting at the limit, since the whole count may not fit in an Int.
+pub fn Pattern.matches_more_than(self, limit: Size) -> Bool {
+  require not @repeats
+
+  var count = 1
+  for place in @places {
+    count *= place.size()
+    if count > limit { return true }
+  }
+
+  false
+}
+
+// The earliest number that matches.
+pub fn Pattern.first_number(self) -> Number { @places.map(place => place.first()) }
+
+// The next number that matches after one that does. The places turn as an odometer's wheels do.
+pub fn Pattern.number_after(self, number: [Key]) -> Number? {
+  require not @repeats
+
+  for at, place in reverse @places {
+    if place.after(number[at]) is some(key) {
+      return number[..at] + [key] + @places[at + 1..].map(later => later.first())
+    }
+  }
+
+  none
 }
 
 pub table Mistake | message: Str {
