@@ -1,11 +1,14 @@
-// Reads the timed key presses and line changes, and sorts the presses into calls.
+// Reads the timed key presses, line changes and surveys, and sorts the presses into calls.
 import ./availability { Availability, Change, Status }
 import ./keys { Key }
+import ./patterns { Pattern }
 import ./plans { ContextId, Plan }
 import ./source { Statement, Time }
 
-// The sessions are in the order in which they began.
-pub data Events { sessions: List<Session>, lines: Availability }
+const survey_limit = 1_000_000
+
+// The sessions and the surveys are each in the order in which they began.
+pub data Events { sessions: List<Session>, lines: Availability, surveys: List<Survey> }
 
 // All that a caller did after lifting the receiver once, in order of time.
 pub data Session {
@@ -26,10 +29,13 @@ pub spec fn Session.is_in_order(self, by: Duration) -> Bool {
     and @presses.sorted((a, b) => a.at < b.at)
 }
 
+// A request to try every number that the pattern matches.
+pub data Survey { at: Time, pattern: Pattern, context: ContextId } where not pattern.repeats
+
 type Move = lift(ContextId) | press(Key) | hang_up
 type CallerEvent { at: Time, caller: Str, move: Move, line_number: Int }
 
-const usage = "expected a time, and then CALLER lifts in CONTEXT, CALLER presses KEYS [every TIME], CALLER hangs up, or LINE is up, busy or down"
+const usage = "expected a time, and then CALLER lifts in CONTEXT, CALLER presses KEYS [every TIME], CALLER hangs up, survey PATTERN in CONTEXT, or LINE is up, busy or down"
 
 pub fn parse(text: Str, plan: Plan) -> Events {
   // calls.play takes a session's moves as they're listed, so time would run backward without this.
@@ -37,13 +43,15 @@ pub fn parse(text: Str, plan: Plan) -> Events {
     every session in result.sessions { session.is_in_order(source.max_time) }
   }
 
-  var events = List<CallerEvent>(), changes = List<Change>()
+  var events = List<CallerEvent>(), changes = List<Change>(), surveys = List<Survey>()
   for statement in source.statements(text) {
     [time, name, _, _, ..] = statement.words else fail statement.mistake(usage)
     at = statement.read_time(time)
     if statement.words[2..] is ["is", word] {
       status = Status.from_name(word) else fail statement.mistake(usage)
       changes.push(Change { at, line: plan.read_line(statement, name), status })
+    } else if statement.words[1..] is ["survey", pattern, "in", context] and pattern != "lifts" {
+      surveys.push(parse_survey(statement, plan, at, pattern, context))
     } else {
       for (delay, move) in parse_moves(statement, plan, longest: source.max_time - at) {
         events.push(CallerEvent {
@@ -58,7 +66,21 @@ pub fn parse(text: Str, plan: Plan) -> Events {
 
   // The sort is stable, so events at the same instant stay in the file's order.
   events.sort_by(event => event.at)
-  Events { sessions: gather_sessions(events), lines: Availability(changes) }
+  surveys.sort_by(survey => survey.at)
+  Events { sessions: gather_sessions(events), lines: Availability(changes), surveys }
+}
+
+fn parse_survey(statement: Statement, plan: Plan, at: Time, word: Str, context: Str) -> Survey {
+  pattern = patterns.parse(word) catch e { fail statement.mistake("{word}: {e.message}") }
+  if pattern.repeats {
+    fail statement.mistake("{word}: a survey can't try an endless pattern")
+  }
+
+  if pattern.matches_more_than(survey_limit) {
+    fail statement.mistake("{word}: a survey can try at most {survey_limit.with_commas()} numbers")
+  }
+
+  Survey { at, pattern, context: plan.read_context(statement, context) }
 }
 
 // Returns the caller's moves, each with how long after the statement's time it's made.

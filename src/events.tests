@@ -62,3 +62,36 @@ test "a mistake is reported with its line" {
     == "1: the last key comes after 10,000 years"
   expect mistake(each("1s", "}", "1s cable is fine", "1s ann lifts island")) == "1: {usage}"
 }
+
+test "surveys are in order of time, and then of the file" {
+  plan = island()
+  text = "2s survey 9 in hotel; 1s survey 5X in island; 2s survey [#1] in island"
+  expect parse(text, plan).surveys.map(survey => {
+    "{survey.pattern.text} {plan.contexts[survey.context].name} {survey.at}"
+  }) == ["5X island 1s", "9 hotel 2s", "[#1] island 2s"]
+
+  expect sessions(text) == []
+}
+
+test "a caller or a line may be named survey" {
+  text = "1s survey lifts in hotel; 2s survey presses 01 every 1s; 5s survey hangs up"
+  expect sessions("{text}; 4s survey 7 in hotel") == ["survey hotel from 1s 0@2s 1@3s to 5s"]
+
+  plan = plan_parser.parse("line survey")
+  expect parse("1s survey is busy", plan).lines.status(try plan.find_line("survey"), 1s) == :busy
+}
+
+test "a survey needs a context, and a pattern of at most a million numbers" {
+  expect mistake("\n1s survey 5X in moon") == "2: the plan has no context moon"
+  expect mistake("1s survey [12 in hotel") == "1: [12: a [ has no ]"
+  expect mistake(each("1s survey 5X", "1s survey 5X in", "1s ann 5X in hotel")) == "1: {usage}"
+  for pattern in ["0+", "XXXXXXX+"] {
+    expect mistake("1s survey {pattern} in hotel")
+      == "1: {pattern}: a survey can't try an endless pattern"
+  }
+
+  expect mistake("1s survey XXXXXX in hotel; 1s survey 00XXXXXX in hotel") == "no mistake"
+  pattern = each("[0-9*]XXXXX", "[01]XXXXXX", "X".repeat(19), "[01]".repeat(64))
+  expect mistake("1s survey {pattern} in hotel")
+    == "1: {pattern}: a survey can try at most 1,000,000 numbers"
+}
