@@ -10,8 +10,9 @@ import ./plan_parser
 import ./plans { Plan }
 import ./report
 import ./source
+import ./surveys
 
-// Plays the key presses and line changes in EVENTS (- for standard input) against the dial PLAN.
+// Plays the calls, line changes and surveys in EVENTS (- for standard input) against the dial PLAN.
 data Options {
   plan: cli.File,
   events: cli.FileOrDash,
@@ -44,7 +45,12 @@ fn print_report(plan: Plan, given: Events, is_trace: Bool) {
       summary.add(session, call)
     }
 
-    add(summary.text())
+    has_summary = not given.sessions.is_empty() or given.surveys.is_empty()
+    if has_summary { add(summary.text()) }
+    for index, survey in given.surveys {
+      if has_summary or index > 0 { add("\n") }
+      add(report.survey_text(plan, survey, surveys.run(plan, given.lines, survey)))
+    }
   })
 }
 

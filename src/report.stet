@@ -1,11 +1,12 @@
-// Puts into words what happened to each call.
+// Puts into words what happened to each call, and what each survey found.
 import printf
 import unicode
 import ./calls { Call, Entry, Event, Outcome, Wait }
-import ./events { Session }
+import ./events { Session, Survey }
 import ./keys { Key }
 import ./plans { Plan, Rule }
 import ./routing { Action }
+import ./surveys { Row, Span }
 import ./visits { return_limit }
 
 type Seconds = Decimal(6)
@@ -145,6 +146,70 @@ fn section(title: Str, headings: [Text], rows: [List<Text>]) -> Text {
   table[0].extend(headings)
   table.extend(rows)
   "\n{title}\n{unicode.format_table(table, [])}"
+}
+
+pub fn survey_text(plan: Plan, survey: Survey, rows: [Row]) -> Text {
+  var table: List<List<Text>> = [["numbers", "count", "result", "matched", "pause", "rivals"]]
+  var numbers = 0, connected = 0, paused = 0, with_unused = 0
+  for row in rows {
+    table.push(survey_cells(plan, row))
+    numbers += row.count
+    if row.finding.pause is not none { paused += row.count }
+    if row.finding.result is :connected(_, unused_keys) {
+      connected += row.count
+      if unused_keys > 0 { with_unused += row.count }
+    }
+  }
+
+  context = printf.replace_control_chars(plan.contexts[survey.context].name)
+  "Survey of {survey.pattern.text} in {context} at {seconds(survey.at)}\n"
+    + "{numbers.with_noun("number")}, {connected.with_commas()} connected, "
+    + "{paused.with_commas()} with a needless pause, {with_unused.with_commas()} with keys unused\n"
+    + unicode.format_table(table, [])
+}
+
+fn survey_cells(plan: Plan, row: Row) -> List<Text> {
+  finding = row.finding
+  [
+    describe_span(row.numbers),
+    row.count.with_commas(),
+    describe_result(plan, row),
+    if finding.matched.is_empty() { "-" } else { list_matched(finding.matched) },
+    if finding.pause is some(pause) { seconds(pause.length) } else { "-" },
+    if finding.pause is some(pause) { list_rules(pause.rivals) } else { "-" },
+  ]
+}
+
+fn describe_span(span: Span) -> Text {
+  first = digits(span.first)
+  if span.first == span.last { first } else { "{first} to {digits(span.last)}" }
+}
+
+fn describe_result(plan: Plan, row: Row) -> Text {
+  match row.finding.result {
+    :connected(line, unused_keys) => "sent {describe_span(row.sent)} on {plan.lines[line]}"
+      + if unused_keys > 0 { ", {unused_keys.with_noun("key")} unused" } else { "" }
+    :announced => "announcement only"
+    :no_line => "no line"
+    :dial_tone => "dial tone"
+    :no_match => "refused: no pattern"
+    :incomplete => "refused: too short"
+    :no_rules => "refused: no rules"
+    :looped => "refused: loop"
+    :too_many_returns => "refused: too many returns"
+  }
+}
+
+// A rule that comes several times running is named once.
+fn list_matched(rules: [Rule]) -> Text {
+  var names = List<Text>()
+  for run in rules.chunks_by(rule => rule.id) {
+    names.push(
+      name_rule(run[0]) + if run.size > 1 { " {run.size.with_commas()} times" } else { "" }
+    )
+  }
+
+  names.join(", ")
 }
 
 fn timed(at: Duration, text: Str) -> Text { indented(seconds(at), text) }
