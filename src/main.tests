@@ -724,7 +724,7 @@ test "control characters in a survey's names don't reach the terminal" with scen
 }
 
 test "the command prints the model's report" (seed: u64, is_trace: Bool) with scenarios {
-  sample = model.sample(seed, is_trace)
+  sample = model.sample(seed, is_trace, has_surveys: each(false, true))
   with_tool(() => {
     write_file("plan", sample.plan)
     result = run_command(if is_trace { "plan - --trace" } else { "plan -" }, input: sample.events)
@@ -734,6 +734,29 @@ test "the command prints the model's report" (seed: u64, is_trace: Bool) with sc
       } else {
         CommandResult { stdout: sample.report }
       }
+  })
+}
+
+// This takes only its input from the model.
+test "a survey changes nothing about any call or any other survey" (seed: u64, is_trace: Bool)
+    with scenarios {
+  sample = model.sample(seed, is_trace, has_surveys: true)
+  if sample.report.contains("receiver is down") { return }
+  given = sample.events.lines()
+  options = if is_trace { "--trace" } else { "" }
+  with_tool(() => {
+    whole = report_for(sample.plan, sample.events, options)
+    start = whole.find_bytes("Survey of") else panic("it has a survey")
+    without =
+      report_for(sample.plan, given.filter(line => not line.contains("survey")).join("\n"), options)
+    expect whole[..start] == if without.starts_with("0 calls") { "" } else { "{without}\n" }
+
+    changes = given.filter(line => line.contains(" is ")).join("\n")
+    alone = given
+      .filter(line => line.contains("survey"))
+      .map(line => report_for(sample.plan, "{line}\n{changes}"))
+    together = whole[start..].split_text("\n\n").map(text => "{text.trim_end()}\n")
+    expect together.sorted() == alone.sorted()
   })
 }
 

@@ -5,6 +5,7 @@ import ./calls
 import ./events
 import ./plan_parser
 import ./report
+import ./surveys
 
 // A way to nest three contexts: what opens each, what closes the last, and which each can reach.
 type Layout { openings: List<Text>, closing: Text, reach: List<List<Int>> }
@@ -54,9 +55,15 @@ type Rule {
   goto: Int?,
 }
 
-// A statement of the events, about a caller or a line.
+// A statement of the events, about a caller, a line or a survey.
 type Order { at: Duration, name: Text, deed: Deed }
-type Deed = lifts(context: Int) | presses(Text, gap: Duration) | hangs_up | becomes(status: Text)
+
+type Deed =
+  | lifts(context: Int)
+  | presses(Text, gap: Duration)
+  | hangs_up
+  | becomes(status: Text)
+  | surveys(places: List<Text>, context: Int)
 
 type World { layout: Layout, rules: List<Rule>, timers: List<Duration?>, script: List<Order> }
 
@@ -203,6 +210,39 @@ fn forwarding_world(seed: u64) -> World {
   World { ..world, rules, script }
 }
 
+// One of the other worlds, with surveys anywhere in its script, and now and then with no calls.
+fn surveyed_world(seed: u64) -> World {
+  var rng = random.new(seed +% 1)
+  var world = match rng.below(3) {
+    0 => random_world(seed)
+    1 => forwarding_world(seed)
+    else => crowded_world(seed)
+  }
+
+  // Otherwise a goto almost never leads to a context with no rules.
+  if rng.below(4) == 0 { world.rules.retain(rule => rule.context != 2) }
+
+  times = world.script.map(order => order.at)
+  if rng.below(4) == 0 { world.script.retain(order => order.deed is :becomes(_)) }
+  for _ in 0..1 + rng.below(3) {
+    at = times[rng.below(times.size)]
+    deed = Deed.surveys(surveyed_places(edit rng, world.rules), rng.below(3))
+    world.script.insert(rng.below(world.script.size + 1), Order { at, name: "survey", deed })
+  }
+
+  world
+}
+
+// The keys are mostly those that the rules name. Only one place is wide, since the model is slow.
+fn surveyed_places(edit rng: Rng, rules: [Rule]) -> List<Text> {
+  keys = rules.flat_map(
+    rule => rule.places.filter(place => place.size == 1 and not wildcards.has(place))
+  ) + ["0", "1"]
+  var places = List.filled_by(rng.below(4), _ => "[{random_text(edit rng, 2, keys)}]")
+  places.insert(rng.below(places.size + 1), pick(edit rng, keys + wildcards.keys()))
+  places
+}
+
 fn seconds(time: Duration) -> Text {
   var text = "{time / 1s}.{(time % 1s).micros().zero_pad(6)}"
   while text.ends_with("0") { _ = text.pop() }
@@ -242,6 +282,7 @@ fn World.events_text(self) -> Text {
         :presses(keys, gap) => "presses {keys}{if gap > 0s { " every {seconds(gap)}" } else { "" }}"
         :hangs_up => "hangs up"
         :becomes(status) => "is {status}"
+        :surveys(places, context) => "{places.join("")} in c{context}"
       }
 
       "{seconds(order.at)} {order.name} {deed}\n"
@@ -510,9 +551,12 @@ fn Model.story(self) -> Text {
 fn section(title: Str, headings: [Text], rows: [List<Text>]) -> Text {
   if rows.is_empty() { return "" }
   who: List<Text> = ["caller", "lifted", "dialled"]
-  table = [who + headings] + rows
+  "\n{title}\n{aligned([who + headings] + rows)}"
+}
+
+fn aligned(table: [List<Text>]) -> Text {
   widths = List.filled_by(table[0].size, at => table.map(row => row[at].size).max() else 0)
-  var text = "\n{title}\n"
+  var text = ""
   for row in table {
     text += List.filled_by(row.size, at => row[at].pad_end(widths[at])).join("  ").trim_end()
     text += "\n"
@@ -539,13 +583,120 @@ fn summary(models: [Model]) -> Text {
     + section("Sent with keys left over", ["sent", "left over"], left_over)
 }
 
+const key_order = "0123456789*#"
+
+fn ranks(number: Str) -> List<Int> { number.bytes.filter_map(key => key_order.find(key)) }
+
+fn numbers_for(places: [Text]) -> List<Text> {
+  first = places.first() else return [""]
+  endings = numbers_for(places[1..])
+  key_order.bytes
+    .filter(key => keys_for(first).has(key))
+    .flat_map(key => endings.map(ending => "{Char(key)}{ending}"))
+}
+
+// A survey's result for each way that a story can end, apart from a connection.
+const results: List<(Text, Text)> = [
+  ("committed: an announcement only", "announcement only"),
+  ("committed, but no line", "no line"),
+  ("no pattern fits", "refused: no pattern"),
+  ("too short for", "refused: too short"),
+  ("has no rules", "refused: no rules"),
+  ("loops back", "refused: loop"),
+  ("came back to", "refused: too many returns"),
+]
+
+// One of a survey's numbers. `cells` has the last four columns, with SENT for the number sent.
+type Tried { number: Text, sent: Text, cells: List<Text> }
+
+fn Model.result(self) -> Text {
+  if not @has_ended { return "dial tone" }
+  ending = @lines[@lines.size - 1].text
+  if @sent is none {
+    return (results.first_where(pair => ending.contains(pair.0)) else panic("it ended somehow")).1
+  }
+
+  unused = match (@left_over + @too_late).size {
+    0 => Text("")
+    1 => ", 1 key unused"
+    count => ", {count} keys unused"
+  }
+
+  "sent SENT on {ending.last_bytes(1)}{unused}"
+}
+
+fn Model.matched(self) -> Text {
+  var runs = List<(Text, Int)>()
+  for line in @lines {
+    (_, some(label)) = line.text.cut_text(" matches ") else continue
+    if runs.last()?.0 == label { runs[runs.size - 1].1 += 1 } else { runs.push((label, 1)) }
+  }
+
+  if runs.is_empty() { return "-" }
+  runs.map(((label, times)) => if times == 1 { label } else { "{label} {times} times" }).join(", ")
+}
+
+fn Model.tried(self, number: Str) -> Tried {
+  pause: List<Text> = match @pauses {
+    [] => ["-", "-"]
+    [only] => [only[0], only[2]]
+    else => panic("the ticket has room for only one pause")
+  }
+
+  Tried { number, sent: @sent else "", cells: [@result(), @matched()] + pause }
+}
+
+fn span(first: Str, last: Str) -> Text {
+  if first == last { shown(first) } else { "{shown(first)} to {shown(last)}" }
+}
+
+fn survey_table(all: [Tried]) -> Text {
+  var table: List<List<Text>> = [["numbers", "count", "result", "matched", "pause", "rivals"]]
+  var start = 0
+  for at, last in all {
+    if all.get(at + 1) is some(next)
+        and next.cells == last.cells
+        and ranks(next.sent) >= ranks(last.sent) {
+      continue
+    }
+
+    first = all[start]
+    cells = last.cells.map(cell => cell.replace("SENT", span(first.sent, last.sent)))
+    table.push([span(first.number, last.number), "{at + 1 - start}"] + cells)
+    start = at + 1
+  }
+
+  aligned(table)
+}
+
+fn World.survey(self, order: Order) -> Text? {
+  :surveys(places, context) = order.deed else return none
+  instants = @instants()
+  all = numbers_for(places).map(number => {
+    var model = Model { world: self, stops_loops: true, is_trace: false, lift: order, context }
+    for at in 0..number.size { model.press(number[at..at + 1], order.at) }
+    for now in instants { model.check_timer(now) }
+    model.tried(number)
+  })
+
+  "Survey of {places.join("")} in c{context} at {seconds(order.at)}\n"
+    + "{all.size} number{if all.size == 1 { "" } else { "s" }}, "
+    + "{all.count(each => each.cells[0].starts_with("sent"))} connected, "
+    + "{all.count(each => each.cells[2] != "-")} with a needless pause, "
+    + "{all.count(each => each.cells[0].ends_with("unused"))} with keys unused\n"
+    + survey_table(all)
+}
+
 fn expected(world: World, is_trace: Bool, stops_loops: Bool = true) -> Text {
   var models = List<Model>(), off_hook = Set<Text>()
   for now in world.instants() {
     for edit model in models { model.check_timer(now) }
     for index, order in world.script {
       keys = order.keys_at(now)
-      if order.deed is :becomes(_) or (order.at != now and keys.is_empty()) { continue }
+      if order.deed is :becomes(_) | :surveys(_, _) or (order.at != now and keys.is_empty()) {
+        continue
+      }
+
       if off_hook.has(order.name) {
         edit model = models.last_where(each => each.lift.name == order.name) else panic("it lifted")
         for key in keys { model.press(key, now) }
@@ -564,7 +715,9 @@ fn expected(world: World, is_trace: Bool, stops_loops: Bool = true) -> Text {
     }
   }
 
-  models.map(model => "{model.story()}\n").join("") + summary(models)
+  surveyed = world.script.sorted_by(order => order.at).filter_map(order => world.survey(order))
+  if models.is_empty() and not surveyed.is_empty() { return surveyed.join("\n") }
+  ([models.map(model => "{model.story()}\n").join("") + summary(models)] + surveyed).join("\n")
 }
 
 fn actual(world: World, is_trace: Bool) -> Text {
@@ -577,17 +730,22 @@ fn actual(world: World, is_trace: Bool) -> Text {
     totals.add(session, call)
   }
 
-  text + totals.text()
+  surveyed = given.surveys.map(survey => {
+    report.survey_text(plan, survey, surveys.run(plan, given.lines, survey))
+  })
+
+  if text.is_empty() and not surveyed.is_empty() { return surveyed.join("\n") }
+  ([text + totals.text()] + surveyed).join("\n")
 }
 
 // The plan and the events, for a failure to show.
 fn World.input(self) -> Text { "{@plan_text()}\n{@events_text()}\n" }
 
-// A crowded world's two files, and its report or its mistake, for a test of the whole command.
+// A world's two files, and its report or its mistake, for a test of the whole command.
 pub data Sample { plan: Text, events: Text, report: Text }
 
-pub fn sample(seed: u64, is_trace: Bool) -> Sample {
-  world = crowded_world(seed)
+pub fn sample(seed: u64, is_trace: Bool, has_surveys: Bool = false) -> Sample {
+  world = if has_surveys { surveyed_world(seed) } else { crowded_world(seed) }
   Sample { plan: world.plan_text(), events: world.events_text(), report: expected(world, is_trace) }
 }
 
@@ -603,6 +761,7 @@ test "a report agrees with the model's" (seed: u64) {
     _ = compare(random_world(seed), is_trace)
     _ = compare(forwarding_world(seed), is_trace)
     _ = compare(crowded_world(seed), is_trace)
+    _ = compare(surveyed_world(seed), is_trace)
   }
 }
 
@@ -643,6 +802,26 @@ test "the crowded worlds reach mistakes, waits and every kind of place" {
   for place in wildcards.keys() + ["* (", "# ("] {
     expect reports.any(text => text.contains("matches {place}"))
   }
+}
+
+test "the surveyed worlds reach every result, and every kind of cell" {
+  var missing = results.map(pair => pair.1) + [
+    "dial tone",
+    "sent nothing on",
+    "1 key unused",
+    "keys unused  ",
+    "times, ",
+    "\n1 number,",
+    "# to ",
+    "4s  ",
+  ]
+  for seed in 0..1500 {
+    text = compare(surveyed_world(u64(seed)), is_trace: seed % 2 == 0)
+    (_, some(surveyed)) = text.cut_text("Survey of") else continue
+    missing.retain(words => not surveyed.contains(words))
+  }
+
+  expect missing == []
 }
 
 fn from_second_line(text: Str) -> Text { text[text.find_or_end('\n')..] }
