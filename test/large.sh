@@ -67,3 +67,20 @@ echo "0s ann lifts in c3000; 1s ann presses 7$(cat zeros) every 1s
 "$PROGRAM" plan events > out
 sed -n 's/.*too late to count: //p' out | tr -d '\n' | cmp - zeros
 sed -n 's/.*pressed afterwards: //p' out | tr -d '\n' | cmp - zeros
+
+# The largest survey, first in three rows, and then with a row for each number.
+echo 'line town; context island { 52[2-5]XXX { try town }
+  [2-5]XXX { prefix 52; goto island } }' > plan
+echo '0s survey 52XXXXXX in island' | "$PROGRAM" plan - > out
+expect_line '1,000,000 numbers, 1,000,000 connected, 0 with a needless pause, 1,000,000 with keys'
+expect_line '52200000 to 52599999  400,000  sent 522000 to 525999 on town, 2 keys unused'
+echo 'line town; context island { XXXXX[02468] { try town }; XXXXXX { try town } }' > plan
+echo '0s survey XXXXXX in island' | "$PROGRAM" plan - > out
+seq -w 0 999999 > numbers
+tail -n +4 out | cut -d ' ' -f 1 | cmp - numbers
+
+# A survey of numbers that have a million zeros in front.
+echo 'line town; context island { X+ { try town strip 1 } }' > plan
+echo "0s survey $(cat zeros)[12] in island" | "$PROGRAM" plan - > out
+expect_line '2 numbers, 2 connected, 2 with a needless pause, 0 with keys unused'
+tail -n 1 out | cut -d ' ' -f 1 | tr -d '1\n' | cmp - zeros
