@@ -46,8 +46,31 @@ pub fn spell(number: [Key]) -> Text {
   text
 }
 
+// How many keys the two numbers begin with in common.
+spec fn shared_keys(a: [Key], b: [Key]) -> Int {
+  claim 0 <= result <= min(a.size, b.size) and every at in 0..result { a[at] == b[at] }
+  claim result == min(a.size, b.size) or a[result] != b[result]
+
+  range_list(0, min(a.size, b.size)).find_where(at => a[at] != b[at]) else min(a.size, b.size)
+}
+
 // Numbers are ordered key by key, and each comes before the longer ones that begin with it.
+pub spec fn precedes(a: [Key], b: [Key]) -> Bool {
+  at = shared_keys(a, b)
+  at < b.size and (at == a.size or Int(a[at]) < Int(b[at]))
+}
+
+pub proof fn order_is_total(a: [Key], b: [Key]) {
+  claim precedes(a, b) == not (a == b or precedes(b, a))
+}
+
+pub proof fn order_is_transitive(a: [Key], b: [Key], c: [Key]) {
+  claim if precedes(a, b) and precedes(b, c) { precedes(a, c) }
+}
+
 pub fn is_earlier(number: [Key], than: [Key]) -> Bool {
+  claim result == precedes(number, than)
+
   for at in 0..min(number.size, than.size) {
     if number[at] != than[at] { return Int(number[at]) < Int(than[at]) }
   }

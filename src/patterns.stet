@@ -1,5 +1,5 @@
 // Digit patterns, such as 52XXXX or 00[1-9]X+, and what each says about a number so far.
-import ./keys { Key, Number }
+import ./keys { Key, Number, precedes }
 
 // The keys that one place in a pattern allows. An empty set would make a caller wait for a number
 // that can't be dialled.
@@ -9,10 +9,19 @@ fn KeySet.has(self, key: Key) -> Bool { @allowed[Int(key)] }
 fn KeySet.size(self) -> Size { Key.all.count(key => @has(key)) }
 
 fn KeySet.first(self) -> Key {
+  claim @has(result) and every key: Key {
+    if @has(key) { Int(result) <= Int(key) }
+  }
+
   Key.all.first_where(key => @has(key)) else panic("a set is never empty")
 }
 
 fn KeySet.after(self, previous: Key) -> Key? {
+  claim if result is some(next) { @has(next) and Int(next) > Int(previous) }
+  claim every key: Key {
+    if @has(key) and Int(key) > Int(previous) { result is some(next) and Int(next) <= Int(key) }
+  }
+
   Key.all.first_where(key => Int(key) > Int(previous) and @has(key))
 }
 
@@ -52,16 +61,10 @@ pub proof fn room_means_longer(pattern: Pattern, number: [Key]) {
     == (pattern.is_possible(number) and pattern.has_room_after(number.size))
 
   spec more = range_list(number.size, max(number.size + 1, pattern.places.size))
-    .map(at => pattern.places[min(at, pattern.places.size - 1)].example())
+    .map(at => pattern.places[min(at, pattern.places.size - 1)].first())
   prove if pattern.is_possible(number) and pattern.has_room_after(number.size) {
     more.size > 0 and pattern.matches(number + more)
   }
-}
-
-spec fn KeySet.example(self) -> Key {
-  claim @has(result)
-
-  Key.all.first_where(key => @has(key)) else :zero
 }
 
 // This stops counting at the limit, since the whole count may not fit in an Int.
@@ -77,12 +80,27 @@ pub fn Pattern.matches_more_than(self, limit: Size) -> Bool {
   false
 }
 
-// The earliest number that matches.
-pub fn Pattern.first_number(self) -> Number { @places.map(place => place.first()) }
+pub fn Pattern.first_number(self) -> Number {
+  claim @matches(result)
+  claim every other: [Key] {
+    if @matches(other) { not precedes(other, result) }
+  }
+
+  @places.map(place => place.first())
+}
 
 // The next number that matches after one that does. The places turn as an odometer's wheels do.
 pub fn Pattern.number_after(self, number: [Key]) -> Number? {
   require not @repeats
+  proved require @matches(number)
+  claim if result is some(next) { @matches(next) and precedes(number, next) }
+
+  // No number is skipped.
+  claim every other: [Key] {
+    if @matches(other) and precedes(number, other) {
+      result is some(next) and not precedes(other, next)
+    }
+  }
 
   for at, place in reverse @places {
     if place.after(number[at]) is some(key) {
