@@ -1,12 +1,29 @@
 // Plays each number of a survey as a call of its own, and gathers those that fare alike into rows.
+part surveys_proof
+
+import ./audit { Audit }
 import ./availability { Availability }
 import ./calls { Call }
 import ./events { Press, Session, Survey }
-import ./keys { Key, Number }
+import ./keys { Key, Number, precedes }
+import ./patterns { Pattern }
 import ./plans { LineId, Plan, Rule }
 
 // A run of a survey's numbers. If they aren't connected, what they sent is empty.
-pub data Row { numbers: Span, count: Int, finding: Finding, sent: Span }
+pub type Row {
+  pub readonly numbers: Span,
+  pub readonly count: Int,
+  pub readonly finding: Finding,
+  pub readonly sent: Span,
+  trials: ProofOnly<List<Trial>>,
+}
+  claim @count == @trials.size and @count > 0
+  claim @numbers.first == @trials[0].number and @numbers.last == @trials[@count - 1].number
+  claim @sent.first == @trials[0].sent() and @sent.last == @trials[@count - 1].sent()
+  claim every trial in @trials { @finding.tells_of(trial.call) }
+  // What the numbers send never goes back, so it all lies within the span.
+  claim @trials.sorted((a, b) => precedes(a.sent(), b.sent()))
+
 pub data Span { first: Number, last: Number }
 
 // All that a row says about a call, apart from the number that it sent.
@@ -26,10 +43,33 @@ pub type Result =
 
 // Only the rows are kept, and never a list of the numbers or their calls.
 pub fn run(plan: Plan, lines: Availability, survey: Survey) -> List<Row> {
+  // The rows have each of the pattern's numbers once, in order, and no others.
+  claim every number: [Key] {
+    has_number(trials_in(result), number) == survey.pattern.matches(number)
+  }
+
+  claim is_rising(trials_in(result))
+
+  // Each has the true record of a call that dialled it.
+  claim every trial in trials_in(result) {
+    dialling(plan, lines, survey, trial.number).passes(trial.call)
+  }
+
+  claim has_no_needless_break(result)
+
   var rows = List<Row>(), next: Number? = survey.pattern.first_number()
   while next is some(number) {
-    add(edit rows, number, calls.play(plan, lines, session_for(survey, number)))
-    next = survey.pattern.number_after(number)
+    invariant has_reached(survey.pattern, trials_in(rows), next)
+    invariant has_no_needless_break(rows)
+    invariant every trial in trials_in(rows) {
+      dialling(plan, lines, survey, trial.number).passes(trial.call)
+    }
+
+    call = calls.play(plan, lines, session_for(survey, number))
+    following = survey.pattern.number_after(number)
+    proof one_more_number(survey.pattern, trials_in(rows), Trial { number, call }, following)
+    add(edit rows, number, call)
+    next = following
   }
 
   rows
@@ -42,6 +82,10 @@ fn session_for(survey: Survey, number: [Key]) -> Session {
 }
 
 fn add(edit rows: List<Row>, number: Number, call: Call) {
+  proved require has_no_needless_break(rows)
+  claim has_no_needless_break(rows)
+  claim trials_in(rows) == trials_in(old rows) + [Trial { number, call }]
+
   finding = finding_of(call)
   sent = number_sent(call)
   if edit rows.last() is some(row)
@@ -50,13 +94,22 @@ fn add(edit rows: List<Row>, number: Number, call: Call) {
     row.numbers.last = number
     row.count += 1
     row.sent.last = sent
+    row.trials = proof_only(row.trials + [Trial { number, call }])
   } else {
     numbers = Span { first: number, last: number }
-    rows.push(Row { numbers, count: 1, finding, sent: Span { first: sent, last: sent } })
+    rows.push(Row {
+      numbers,
+      count: 1,
+      finding,
+      sent: Span { first: sent, last: sent },
+      trials: proof_only([Trial { number, call }]),
+    })
   }
 }
 
 fn finding_of(call: Call) -> Finding {
+  claim result.tells_of(call)
+
   matched =
     call.log.filter_map(entry => if entry.event is :matched(rule, _) { some(rule) } else { none })
 
