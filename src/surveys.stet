@@ -3,11 +3,12 @@ part surveys_proof
 
 import ./audit { Audit }
 import ./availability { Availability }
-import ./calls { Call }
+import ./calls { Call, Entry }
 import ./events { Press, Session, Survey }
 import ./keys { Key, Number, precedes }
 import ./patterns { Pattern }
 import ./plans { LineId, Plan, Rule }
+import ./source { Time }
 
 // A run of a survey's numbers. If they aren't connected, what they sent is empty.
 pub type Row {

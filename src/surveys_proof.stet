@@ -1,4 +1,5 @@
-// The terms in which the claims about a survey's rows are stated. None of this runs.
+// The terms of the claims about a survey's rows, and the harms that they rule out. None of this
+// runs.
 part of surveys
 
 // One of a survey's numbers, and the record of its call.
@@ -95,5 +96,137 @@ spec fn Result.tells_of(self, call: Call) -> Bool {
     :no_rules => outcome is :no_rules(_)
     :looped => outcome is :looped(_)
     :too_many_returns => outcome is :too_many_returns(_)
+  }
+}
+
+// A row has room for one pause, and for keys that were left over or too late. No call of a survey
+// has more than that to tell.
+pub proof fn a_row_hides_nothing(
+  plan: Plan,
+  lines: Availability,
+  survey: Survey,
+  number: Number,
+  call: Call,
+) {
+  spec start = dialling(plan, lines, survey, number)
+
+  require start.passes(call)
+
+  claim call.needless_pauses.size <= 1
+  claim call.ending?.outcome is not some(:hung_up)
+  claim if call.ending?.outcome is some(:connected(_, _)) { call.afterwards.is_empty() }
+
+  a_log_waits_once(start, call.log, survey.at)
+}
+
+// Time stands still until all the keys have been taken, and then the timer expires only once.
+spec fn waits_once(audit: Audit, lifted_at: Time) -> Bool {
+  audit.hung_up_at is none
+    and (every press in audit.presses { press.at == lifted_at })
+    and if audit.has_expired {
+      audit.presses.is_empty() and audit.sat_through.size == 1
+    } else {
+      audit.now == lifted_at and audit.sat_through.is_empty()
+    }
+}
+
+proof fn a_log_waits_once(start: Audit, log: [Entry], lifted_at: Time) {
+  require start.allows_all(log) and waits_once(start, lifted_at)
+  claim waits_once(start.after_all(log), lifted_at)
+
+  if log.last() is some(entry) {
+    a_log_waits_once(start, log[..log.size - 1], lifted_at)
+    an_entry_waits_once(start.after_all(log[..log.size - 1]), entry, lifted_at)
+  }
+}
+
+proof fn an_entry_waits_once(audit: Audit, entry: Entry, lifted_at: Time) {
+  require audit.allows(entry) and waits_once(audit, lifted_at)
+  claim waits_once(audit.after(entry), lifted_at)
+}
+
+spec fn Span.covers(self, number: [Key]) -> Bool {
+  not precedes(number, @first) and not precedes(@last, number)
+}
+
+spec fn is_only_in(rows: [Row], at: Int, number: [Key]) -> Bool {
+  every other in 0..rows.size { rows[other].numbers.covers(number) == (other == at) }
+}
+
+// An engineer who looks a number up, going only by the spans that are printed, finds just one row.
+// That's the row that has the number's call, and its other span covers what the call sent.
+pub proof fn a_number_is_found_in_one_row(
+  plan: Plan,
+  lines: Availability,
+  survey: Survey,
+  number: Number,
+) {
+  require survey.pattern.matches(number)
+  claim if run(plan, lines, survey) returns rows {
+    any at, row in rows {
+      is_only_in(rows, at, number)
+        and any trial in row.trials { trial.number == number and row.sent.covers(trial.sent()) }
+    }
+  }
+
+  if run(plan, lines, survey) returns rows {
+    spans_rise(rows)
+    prove any row in rows { has_number(row.trials, number) }
+    if rows.find_where(row => has_number(row.trials, number)) is some(at) {
+      spans_cover_their_row(rows[at])
+      prove rows[at].numbers.covers(number)
+      no_other_span_covers(rows, at, number)
+    }
+  }
+}
+
+spec fn are_apart(rows: [Row]) -> Bool {
+  every later in 0..rows.size {
+    every earlier in 0..later {
+      precedes(rows[earlier].numbers.last, rows[later].numbers.first)
+    }
+  }
+}
+
+proof fn spans_rise(rows: [Row]) {
+  require is_rising(trials_in(rows))
+  claim are_apart(rows) and every row in rows { is_rising(row.trials) }
+
+  if rows.last() is some(last) {
+    before = rows[..rows.size - 1]
+    prove trials_in(rows) == trials_in(before) + last.trials
+    parts_rise(trials_in(before), last.trials)
+    spans_rise(before)
+    prove every row in before { trials_in(before).has(row.trials[row.count - 1]) }
+    prove every row in before { precedes(row.numbers.last, last.numbers.first) }
+  }
+}
+
+proof fn parts_rise(front: [Trial], back: [Trial]) {
+  require is_rising(front + back) and back.size > 0
+  claim is_rising(front) and is_rising(back)
+  claim every trial in front { precedes(trial.number, back[0].number) }
+
+  prove every at in 0..front.size { front[at] == (front + back)[at] }
+  prove every at in 0..back.size { back[at] == (front + back)[front.size + at] }
+}
+
+proof fn spans_cover_their_row(row: Row) {
+  require is_rising(row.trials)
+  claim every trial in row.trials {
+    row.numbers.covers(trial.number) and row.sent.covers(trial.sent())
+  }
+}
+
+proof fn no_other_span_covers(rows: [Row], at: Int, number: [Key]) {
+  require are_apart(rows), 0 <= at < rows.size, rows[at].numbers.covers(number)
+  claim is_only_in(rows, at, number)
+
+  span = rows[at].numbers
+  keys.order_is_total(span.first, number)
+  keys.order_is_total(number, span.last)
+  prove every other in 0..rows.size { rows[other].numbers.covers(number) == (other == at) } by {
+    keys.order_is_transitive(rows[other].numbers.last, span.first, number)
+    keys.order_is_transitive(number, span.last, rows[other].numbers.first)
   }
 }
