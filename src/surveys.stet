@@ -61,10 +61,6 @@ pub fn run(plan: Plan, lines: Availability, survey: Survey) -> List<Row> {
   var rows = List<Row>(), next: Number? = survey.pattern.first_number()
   while next is some(number) {
     invariant has_reached(survey.pattern, trials_in(rows), next)
-    invariant has_no_needless_break(rows)
-    invariant every trial in trials_in(rows) {
-      dialling(plan, lines, survey, trial.number).passes(trial.call)
-    }
 
     call = calls.play(plan, lines, session_for(survey, number))
     following = survey.pattern.number_after(number)

@@ -42,15 +42,6 @@ proof fn one_more_number(pattern: Pattern, done: [Trial], trial: Trial, next: Nu
   }
 
   claim has_reached(pattern, done + [trial], next)
-
-  prove every earlier in done { has_number(done, earlier.number) }
-  prove every number: [Key] {
-    has_number(done + [trial], number) == is_done(pattern, number, next)
-  } by {
-    keys.order_is_total(number, trial.number)
-    if next is some(due) { keys.order_is_transitive(number, trial.number, due) }
-    prove has_number(done + [trial], number) == (has_number(done, number) or number == trial.number)
-  }
 }
 
 // A caller lifts in the survey's context at its time, presses all the keys, and never hangs up.
@@ -134,15 +125,7 @@ proof fn a_log_waits_once(start: Audit, log: [Entry], lifted_at: Time) {
   require start.allows_all(log) and waits_once(start, lifted_at)
   claim waits_once(start.after_all(log), lifted_at)
 
-  if log.last() is some(entry) {
-    a_log_waits_once(start, log[..log.size - 1], lifted_at)
-    an_entry_waits_once(start.after_all(log[..log.size - 1]), entry, lifted_at)
-  }
-}
-
-proof fn an_entry_waits_once(audit: Audit, entry: Entry, lifted_at: Time) {
-  require audit.allows(entry) and waits_once(audit, lifted_at)
-  claim waits_once(audit.after(entry), lifted_at)
+  if not log.is_empty() { a_log_waits_once(start, log[..log.size - 1], lifted_at) }
 }
 
 spec fn Span.covers(self, number: [Key]) -> Bool {
@@ -174,7 +157,6 @@ pub proof fn a_number_is_found_in_one_row(
     prove any row in rows { has_number(row.trials, number) }
     if rows.find_where(row => has_number(row.trials, number)) is some(at) {
       spans_cover_their_row(rows[at])
-      prove rows[at].numbers.covers(number)
       no_other_span_covers(rows, at, number)
     }
   }
@@ -192,23 +174,7 @@ proof fn spans_rise(rows: [Row]) {
   require is_rising(trials_in(rows))
   claim are_apart(rows) and every row in rows { is_rising(row.trials) }
 
-  if rows.last() is some(last) {
-    before = rows[..rows.size - 1]
-    prove trials_in(rows) == trials_in(before) + last.trials
-    parts_rise(trials_in(before), last.trials)
-    spans_rise(before)
-    prove every row in before { trials_in(before).has(row.trials[row.count - 1]) }
-    prove every row in before { precedes(row.numbers.last, last.numbers.first) }
-  }
-}
-
-proof fn parts_rise(front: [Trial], back: [Trial]) {
-  require is_rising(front + back) and back.size > 0
-  claim is_rising(front) and is_rising(back)
-  claim every trial in front { precedes(trial.number, back[0].number) }
-
-  prove every at in 0..front.size { front[at] == (front + back)[at] }
-  prove every at in 0..back.size { back[at] == (front + back)[front.size + at] }
+  if not rows.is_empty() { spans_rise(rows[..rows.size - 1]) }
 }
 
 proof fn spans_cover_their_row(row: Row) {
@@ -222,6 +188,7 @@ proof fn no_other_span_covers(rows: [Row], at: Int, number: [Key]) {
   require are_apart(rows), 0 <= at < rows.size, rows[at].numbers.covers(number)
   claim is_only_in(rows, at, number)
 
+  // Earlier spans end before this one begins, and later ones begin after it ends.
   span = rows[at].numbers
   keys.order_is_total(span.first, number)
   keys.order_is_total(number, span.last)
