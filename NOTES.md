@@ -55,8 +55,8 @@ None.
   so that sums of them stay exact.
 - `TIME survey lifts in CONTEXT` is a move by a caller named `survey`. Any other word in the place
   of `lifts` is read as a survey's pattern.
-- A survey tells rules apart even if they're written alike on one line. They aren't one rule that
-  comes twice, and numbers that match different ones don't share a row.
+- A survey tells rules apart even if they're written alike on one line. They don't count as one rule
+  that comes twice.
 - A survey's row compares only what it shows. So it may mix keys that were left over with keys that
   were too late, if the totals are equal, or loops that come back to different rules.
 - Every count in a survey has commas, also in `1,000 times` and `1,000 keys unused`.

@@ -88,6 +88,7 @@ keys still to be taken are shown as too late.
     3s  ann presses 7
     4s  cable is down
     20s ann hangs up
+    30s survey [2-5]XXX in island
 
 A line is `up`, `busy` or `down`, and starts up. Without `every`, the keys all come at once. Events
 may be written in any order, and those at the same instant keep the file's, except that a line's
@@ -108,7 +109,7 @@ and a very quick one at a menu looks cut off.
 
 ## The tables
 
-The report ends with up to three tables, each in the order of the calls. An empty one isn't printed.
+The calls' summary is followed by up to three tables, each in the order of the calls. An empty one isn't printed.
 
 | Table | What it lists |
 |-|-|
@@ -119,10 +120,45 @@ The report ends with up to three tables, each in the order of the calls. An empt
 A call may be in both of the last two. Its story shows both kinds of key as `too late to count`, the
 goto's first.
 
+## Surveys
+
+`TIME survey PATTERN in CONTEXT` tries each number that the pattern matches. Each is a call of its
+own, whose caller lifts there at that time, presses all the keys at once and never hangs up. To see
+that the island's old numbers all still work, and which of them pause:
+
+    echo '0s survey [2-5]XXX in island' | tmp/main examples/island.plan -
+
+That prints:
+
+    Survey of [2-5]XXX in island at 0s
+    4,000 numbers, 4,000 connected, 40 with a needless pause, 0 with keys unused
+    numbers       count  result                         matched                                   pause  rivals
+    2000 to 5219  3,220  sent 522000 to 525219 on town  [2-5]XXX (plan:15), 52[2-5]XXX (plan:12)  -      -
+    5220 to 5259  40     sent 525220 to 525259 on town  [2-5]XXX (plan:15), 52[2-5]XXX (plan:12)  4s     52[2-5]XXX (plan:12)
+    5260 to 5999  740    sent 525260 to 525999 on town  [2-5]XXX (plan:15), 52[2-5]XXX (plan:12)  -      -
+
+| Column | What it shows |
+|-|-|
+| numbers, count | The row's first and last numbers, and how many of the survey's it covers. |
+| result | What those two sent, and on which line, with any keys that were left over or too late, as in `2 keys unused`. Or else `announcement only`, `no line`, `dial tone`, or `refused:` with `no pattern`, `too short`, `no rules`, `loop` or `too many returns`. |
+| matched | The rules that took the call, in order. One that comes several times running is named once, as in `0 (plan:6) 3 times`. |
+| pause, rivals | The call's needless pause, even if it came after a goto. |
+
+Numbers are ordered key by key: 0 to 9, then `*`, then `#`. A number shares the row of the one
+before it exactly when both have the same result (apart from the number sent), matched rules, pause
+and rivals, and what it sent is no earlier in that order. So all that a row's numbers send lies
+between the two that it shows.
+
+Surveys come last in the report, in order of time and then of the file. They don't count as calls,
+and `--trace` doesn't change them. If there are surveys and no calls, there's no summary of calls.
+It's a mistake if the pattern ends in `+` or matches more than 1,000,000 numbers, but a survey that
+finds broken numbers exits with 0.
+
 ## How far it can be trusted
 
 Most of the proofs begin once both files have been read, and end at the record of a call from which
-its report is printed. [src/audit.stet](src/audit.stet) says what makes that record true.
+its report is printed, or at a survey's rows. [src/audit.stet](src/audit.stet) says what makes a
+call's record true.
 
 Proved, for any plan, key presses and line changes:
 - A caller has their own context's rules first and then those around it, and the nearest timer.
@@ -153,26 +189,38 @@ Proved, for any plan, key presses and line changes:
   a count.
 - A call that's refused as a loop would go round for ever if it weren't stopped.
 - Each call's lift, keys and hang-up are played in order of time.
+- A survey's rows have each number that its pattern matches once, in order, and no others. Each
+  row's count is exact, and each number lies between the first and last of just one row.
+- A row's result, matched rules, pause and rivals are those of a true record of each of its numbers,
+  dialled at once in the survey's context at its time. No such call has a second needless pause.
+- What a row's numbers send never goes back, and runs from the first that it shows to the last. A new
+  row begins only where that would go back, or the result, rules, pause or rivals change.
 
 Only tested, by examples and by comparing whole reports with a separate model's on random plans with
 several callers:
 - Reading the plan, such as which keys a place in a pattern allows, which context a rule is in, and
   which line or context a name stands for.
 - Reading the events, and giving each key to the right caller's call.
+- Printing a survey's rows and totals, and the order of the surveys.
+- That a survey changes nothing that's reported about a call or another survey.
 - Printing the records with all their keys and rivals, leaving out repeated waits, and the summary,
   including which calls go in which table.
 - That a key pressed afterwards changes nothing in the report but its own line.
 - That a context with no rules gives a first dial tone, but not a second after a goto.
 - That a rule is accepted if its strips do fit.
 
-Tested by examples alone: the messages for mistakes, and the exit codes. That an announcement is
-printed as written is tested on random texts.
+Tested by examples alone: the messages for mistakes, the limit on a survey's size, and the exit
+codes. That an announcement is printed as written is tested on random texts.
 
 Checked as it runs: that a context begins after the one around it, that times are within their
-limits, and that the ids of lines and contexts are in range. It isn't proved that the program never
-panics, though that's tested on damaged and on large input.
+limits, that a survey's pattern isn't endless, and that the ids of lines and contexts are in range.
+It isn't proved that a survey ends, or that the program never panics, though both are tested on
+damaged and on large input.
 
 A call's work grows with the number of rules in its context. 100,000 calls against 10,000 rules
 take about a minute, and a million calls against one rule take 5 seconds and 1 GB. Looking up a name
 is slower the more lines or contexts there are: 200,000 calls take 3 seconds with 10,000 contexts,
 and 20 with 50,000.
+
+A survey plays every number, and keeps only its rows. A million numbers on the island plan take about
+a second and under 15 MB. If each of them needs its own row, they take 2 seconds and 650 MB.
