@@ -1,11 +1,15 @@
 # Notes
 
 ## Open questions about the spec
-None.
+- **Should `#` end a wait even where the plan has a longer number with `#` in that place?** With the
+  rules `12` and `12#4`, ending the wait would put a caller through to 12 while they're dialling
+  12#4, which nobody could then reach. That breaks rule 1, which the ticket for `#` doesn't name. So
+  there `#` stays an ordinary key, and a caller who wants 12 still has to sit through the timer.
 
 ## Rules that must always hold
 1. My call isn't put through while I could still be dialling a longer number, unless its rule is
-   marked immediate or the timer has expired.
+   marked immediate or the timer has expired. A `#` shows that I've finished only if it can't be the
+   next key of a longer number.
 2. I'm never kept waiting unless a longer number really could match, and the report names every
    pattern that it could match.
 3. My call follows only a rule that matches the whole number, and my own context's rules come first.
@@ -20,18 +24,20 @@ None.
 12. Every number that I survey is in exactly one row, in order, with its leading zeros.
 13. A row says of each of its numbers just what would happen if a caller really dialled it that way.
 14. Adding a survey changes nothing that's reported about any call, or any other survey.
+15. The `#` that ends my wait is never sent, and my call moves on at that instant.
+16. A wait that I end with `#` is never listed as a needless pause.
 
 ## Other rules
 - If several rules match a number, the one in the innermost context wins, and there the one that is
   written first. Only the winner's `immediate` counts.
-- If a waiting caller presses a key that fits nothing, the call is refused. It doesn't go back to
-  the shorter number, which the caller didn't mean to dial.
+- If a waiting caller presses a key other than `#` that fits nothing, the call is refused. It doesn't
+  go back to the shorter number, which the caller didn't mean to dial.
 - A pause is needless if the caller had dialled a whole number, and then sat through the wait until
   the timer expired or they hung up. A caller who was only slow, and was still dialling after the
   call had gone, isn't counted. If it was connected, they're listed as cut off.
-- A rewritten number doesn't wait again if the timer has just expired and the number is whole in its
-  new context. One that a goto leaves too short does wait for a second timer, so that the caller can
-  add to it.
+- A rewritten number doesn't wait again if the timer or a `#` has just ended a wait and the number is
+  whole in its new context. One that a goto leaves too short does wait for a second timer, so that
+  the caller can add to it.
 - Calls don't use up lines. A line is up, busy or down only because the events say so.
 - A key or a hang-up at the very instant that the timer expires is too late. A line's change counts
   from its own instant, and lines are tried as they are when the call is committed.
@@ -42,7 +48,8 @@ None.
 - Announcements, rewrites and attempts take no time.
 - An announcement is printed exactly as written, with any spaces at its ends. Only a control
   character, such as a tab or an escape, is shown as U+FFFD, so that it can't reach the terminal.
-- `#` is an ordinary key, and doesn't end a wait.
+- A `#` that the caller presses while a whole number is kept waiting ends the wait, as if the timer
+  had expired then, unless one of the rivals has `#` as its next key. Any other `#` is an ordinary key.
 - After a goto the number is taken a key at a time, so a rule may commit partway through it. The
   keys that it leaves are left over, even those that the caller had pressed before the goto.
 - Lifting again hangs up the caller's last call. Pressing a key or hanging up with the receiver
