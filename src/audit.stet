@@ -17,7 +17,8 @@ pub spec data Audit {
   presses: List<Press>,  // The caller's keys that haven't been taken yet.
   hung_up_at: Time?,
   now: Duration,              // The time of the last press, or the end of the last wait.
-  has_expired: Bool = false,  // Whether the timer expired at that time.
+  has_expired: Bool = false,  // Whether the timer expired at that time,
+  has_hash: Bool = false,     // or a # ended a wait.
   context: ContextId,
   number: List<Key> = [],        // The keys that this context has taken.
   pending: List<Key> = [],       // The keys that a goto put back, which come before any press.
@@ -50,10 +51,12 @@ pub spec fn Audit.rivals(self) -> [Rule] {
   @rules().filter(rule => rule.pattern.matches_longer(@number))
 }
 
-// A whole number goes if no longer one could match, its rule is immediate or the timer has expired.
+pub spec fn Audit.is_final(self) -> Bool { @has_expired or @has_hash }
+
+// A whole number goes if no longer one could match, its rule is immediate or its wait has ended.
 pub spec fn Audit.is_due(self) -> Bool {
   @winner() is some(rule)
-    and (@rivals().is_empty() or rule.is_immediate or (@has_expired and @pending.is_empty()))
+    and (@rivals().is_empty() or rule.is_immediate or (@is_final() and @pending.is_empty()))
 }
 
 // Whether the call needs another key.
@@ -87,11 +90,18 @@ pub spec fn Audit.skips_to(self, at: Duration, end: WaitEnd) -> Bool {
   @idles_until(at, end) and (@winner() is none or at == @now)
 }
 
+// Whether this key ends the wait, if the caller presses it while the call is idle.
+pub spec fn Audit.is_ended_by(self, key: Key) -> Bool {
+  key is :hash
+    and @winner() is not none
+    and every rule in @rules() { not rule.pattern.is_possible(@number + [key]) }
+}
+
 // Keys are taken in order, and each at its own time.
 pub spec fn Audit.may_take(self, key: Key, at: Duration) -> Bool {
   match @pending.first() {
     some(next) => key == next and at == @now and @is_open()
-    none => @presses.first()?.key == key and @skips_to(at, :next_key)
+    none => @presses.first()?.key == key and @skips_to(at, :next_key) and not @is_ended_by(key)
   }
 }
 
@@ -130,6 +140,8 @@ pub spec fn Audit.allows(self, entry: Entry) -> Bool {
       and @idles_until(@now + wait.length, wait.end)
       and @winner() == wait.rule
       and wait.rivals == @rivals()
+    :ended_by_hash =>
+      @presses.first() is some(press) and @skips_to(entry.at, :next_key) and @is_ended_by(press.key)
     :matched(rule, number) => entry.at == @now and @is_due_at(rule, :admitted) and number == @number
     :acted(_) => @running is not none and entry.at == @now
     :entered(context, number) => @running is some(rule)
@@ -150,6 +162,7 @@ pub spec fn Audit.after(self, entry: Entry) -> Audit {
         presses,
         now: entry.at,
         has_expired: false,
+        has_hash: false,
         visits: [],
       }
     } else {
@@ -159,8 +172,15 @@ pub spec fn Audit.after(self, entry: Entry) -> Audit {
       ..self,
       now: @now + wait.length,
       has_expired: wait.end is :timer,
+      has_hash: false,
       visits: [],
       sat_through: if wait.end is :next_key { @sat_through } else { @sat_through + [wait] },
+    }
+    :ended_by_hash => Audit {
+      ..self,
+      presses: @presses[min(1, @presses.size)..],
+      has_hash: true,
+      visits: [],
     }
     :matched(rule, _) => Audit { ..self, running: rule, actions: [] }
     :acted(action) => Audit { ..self, actions: @actions + [action] }

@@ -30,6 +30,7 @@ pub data Entry { at: Duration, event: Event }
 pub type Event =
   | took_key(Key, possible: List<Rule>)
   | waited(Wait)
+  | ended_by_hash  // The caller's # ended a wait, and isn't part of the number.
   | matched(Rule, Number)
   | acted(Action)
   | entered(ContextId, Number)
@@ -128,7 +129,7 @@ fn Exchange.run_timer(edit self, until: Duration?, has_more_keys: Bool) {
 
     wait = @end_wait(now, :timer)
       else return @end(now, :incomplete(@dialling.number, @dialling.possible))
-    @advance(now, has_timer_expired: true)
+    @advance(now, is_final: true)
 
     // A caller who goes on dialling after the call has gone hadn't finished, and was only slow.
     was_slow = @call.ending is not none
@@ -174,8 +175,9 @@ fn Exchange.press(edit self, key: Key, now: Duration) {
 
   @to_come = proof_only(@to_come[1..])
   _ = @end_wait(now, :next_key)
-  @take_key(key, now)
-  @advance(now, has_timer_expired: false)
+  is_final = @dialling.is_ended_by(key)
+  if is_final { @log(now, :ended_by_hash) } else { @take_key(key, now) }
+  @advance(now, is_final)
 }
 
 fn Exchange.take_key(edit self, key: Key, now: Duration) {
@@ -229,16 +231,15 @@ fn Exchange.end_wait(edit self, now: Duration, end: WaitEnd) -> Wait? {
 }
 
 // Follows rules until the call ends or has to wait. A goto puts its number in a queue, so that the
-// new context sees it just as if it were being dialled.
-fn Exchange.advance(edit self, now: Duration, has_timer_expired: Bool) {
+// new context sees it just as if it were being dialled. `is_final` says that the timer has just
+// expired, or that a # has ended the wait as if it had.
+fn Exchange.advance(edit self, now: Duration, is_final: Bool) {
   proved require @is_at([]) and @call.ending is none and is_in_range(@audit)
   proved require not @dialling.number.is_empty()
-  proved require now == @audit.now
-    and has_timer_expired == @audit.has_expired
-    and @audit.visits.is_empty()
+  proved require now == @audit.now and is_final == @audit.is_final() and @audit.visits.is_empty()
   claim @is_settled() and @to_come == old @to_come
   claim is_same_instant(@audit, old @audit) and if @call.ending is some(ending) { ending.at == now }
-  claim if has_timer_expired { not @is_held_back() }
+  claim if is_final { not @is_held_back() }
 
   var queue = Queue([]), visited = Map<RuleId, Visits>()
   @since = now
@@ -258,7 +259,7 @@ fn Exchange.advance(edit self, now: Duration, has_timer_expired: Bool) {
       queue.size,
     )
 
-    match @dialling.verdict(has_timer_expired and queue.is_empty()) {
+    match @dialling.verdict(is_final and queue.is_empty()) {
       :pause(_, _) | :incomplete => if queue.is_empty() { return }
       :no_match if @dialling.number.is_empty() => @end(now, :no_rules(@context))
       :no_match => @end(now, :no_match(@dialling.number))

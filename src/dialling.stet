@@ -76,6 +76,14 @@ pub fn Dialling.verdict(self, has_timer_expired: Bool) -> Verdict {
   }
 }
 
+// Whether the key ends a wait. A # that a rival has next doesn't, since the caller could still be
+// dialling that number.
+pub fn Dialling.is_ended_by(self, key: Key) -> Bool {
+  key is :hash
+    and @verdict(has_timer_expired: false) is :pause(_, rivals)
+    and not rivals.any(rival => rival.pattern.allows(@number.size, key))
+}
+
 // A caller who is partway through a number that the plan knows is never refused, and while the
 // timer runs, only an immediate rule can send them somewhere else.
 pub proof fn lets_the_caller_finish(dialling: Dialling, wanted: Rule, rest: [Key]) {

@@ -520,6 +520,13 @@ fn Model.press(edit self, key: Str, now: Duration) {
   }
 
   _ = @stop_waiting(now, "the next key")
+  could_go_on =
+    @rules().any(rule => rule.matches("{@number}#") or rule.matches_longer("{@number}#"))
+  if key == "#" and @winner() is not none and not could_go_on {
+    @say(now, "# ends the wait")
+    return @dial("", now, is_final: true, followed: [])
+  }
+
   @dial(key, now, is_final: false, followed: [])
 }
 

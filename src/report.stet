@@ -63,6 +63,7 @@ fn describe_event(plan: Plan, event: Event) -> Text {
   match event {
     :took_key(key, possible) => "key {digits([key])} leaves {list_rules(possible)}"
     :waited(wait) => describe_wait(wait)
+    :ended_by_hash => "# ends the wait"
     :matched(rule, number) => "{digits(number)} matches {name_rule(rule)}"
     :acted(action) => describe_action(plan, action)
     :entered(context, number) => "goes to {plan.contexts[context].name} with {digits(number)}"
