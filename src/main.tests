@@ -987,6 +987,33 @@ test "# doesn't cut short a number that has # as its next key" with scenarios {
   })
 }
 
+test "# ends the wait of a rewritten number, and lets the call come back afresh" with scenarios {
+  with_tool(() => {
+    rules = `1 { strip 1 prefix 2; goto c }; 2 { strip 1 prefix 1; goto c }; 22 { try a }`
+    expect story(rules, "1s ann presses 1# every 1s")[3..] == [
+      "1s  waits 1s until the next key: 2 (plan:1) has the rival 22 (plan:1)",
+      "2s  # ends the wait",
+      "2s  2 matches 2 (plan:1)",
+      "2s  rewritten to 1",
+      "2s  goes to c with 1",
+      "2s  1 matches 1 (plan:1)",
+      "2s  rewritten to 2",
+      "2s  goes to c with 2",
+      "2s  refused: the plan loops back to 2 (plan:1)",
+    ]
+  })
+}
+
+test "a key just after # doesn't hide an earlier needless pause" with scenarios {
+  plan = `line a; context c { 9 { strip 1; goto c }; 9* { try a }; 0X+ { try a } }`
+  with_tool(() => {
+    lines = report_for(plan, "0s ann lifts in c; 1s ann presses 9; 9s ann presses 01#2").lines()
+    expect lines.has("1 call, 1 connected, 1 needless pause")
+    expect lines.has("ann     0s      901#2    4s     9 (plan:1)  9* (plan:1)")
+    expect lines.last() == "ann     0s      901#2    01    2"
+  })
+}
+
 test "the command prints the model's report" (seed: u64, is_trace: Bool) with scenarios {
   sample = model.sample(seed, is_trace, has_surveys: each(false, true))
   with_tool(() => {

@@ -139,6 +139,34 @@ fn random_world(seed: u64) -> World {
   World { layout: layouts[0], rules: random_rules(edit rng, binary), timers, script }
 }
 
+// One long call with # among its keys. Most rules send it on, so that it often waits again. Half of
+// the plans have # in their numbers too.
+fn hash_world(seed: u64) -> World {
+  var rng = random.new(seed +% 2), rules = List<Rule>()
+  keys = binary.keys + ["#"]
+  alphabet = if rng.below(2) == 0 { binary } else { Alphabet { keys, places: keys + ["[02-5#]"] } }
+  for context in 0..3 {
+    for _ in 0..3 + rng.below(4) {
+      rule = random_rule(edit rng, alphabet, rules.size + 2, context)
+      steps: List<Step> = [Step { line: none, strip: rule.places.size, prefix: "" }]
+      rules.push(if rng.below(2) == 0 { Rule { ..rule, steps, goto: rng.below(3) } } else { rule })
+    }
+  }
+
+  world = random_world(seed)
+  var script = world.script.filter(order => order.deed is :lifts(_) | :becomes(_)), now = 0s
+  for _ in 0..2 + rng.below(8) {
+    now += 1s * if rng.below(4) == 0 { rng.below(6) } else { rng.below(2) }
+    script.push(Order { at: now, name: "ann", deed: :presses(pick(edit rng, keys), 0s) })
+  }
+
+  if rng.below(3) == 0 {
+    script.push(Order { at: now + 1s * rng.below(3), name: "ann", deed: :hangs_up })
+  }
+
+  World { ..world, rules, script }
+}
+
 // A multiple of half a second, or now and then a microsecond either side of one.
 fn random_time(edit rng: Rng, halves: Int) -> Duration {
   error = if rng.below(4) == 0 { 1us * (rng.below(3) - 1) } else { 0s }
@@ -769,6 +797,7 @@ test "a report agrees with the model's" (seed: u64) {
     _ = compare(forwarding_world(seed), is_trace)
     _ = compare(crowded_world(seed), is_trace)
     _ = compare(surveyed_world(seed), is_trace)
+    _ = compare(hash_world(seed), is_trace)
   }
 }
 
@@ -809,6 +838,39 @@ test "the crowded worlds reach mistakes, waits and every kind of place" {
   for place in wildcards.keys() + ["* (", "# ("] {
     expect reports.any(text => text.contains("matches {place}"))
   }
+}
+
+test "the worlds with # reach every way for it to be taken, and for the call to go on" {
+  var before: List<Str> = ["until the next key", "until the timer", "goes to", "key # leaves"]
+  var after: List<Str> = [
+    "committed: sent",
+    "no line could",
+    "no pattern fits",
+    "too short for",
+    "loops back",
+    "left with a dial tone",
+    "# ends the wait",
+    "until the timer",
+    "key # leaves",
+    "Cut off",
+    "Needless pauses",
+  ]
+  var has_kept_hash = false
+  for seed in 0..4000 {
+    text = compare(hash_world(u64(seed)), is_trace: seed % 2 == 0)
+    lines = text.lines()
+    for at in 1..lines.size {
+      if lines[at - 1].contains("until the next key") and lines[at].contains("key # leaves") {
+        has_kept_hash = true
+      }
+    }
+
+    (first, some(rest)) = text.cut_text("# ends the wait") else continue
+    before.retain(words => not first.contains(words))
+    after.retain(words => not rest.contains(words))
+  }
+
+  expect before == [] and after == [] and has_kept_hash
 }
 
 test "the surveyed worlds reach every result, and every kind of cell" {
@@ -866,6 +928,29 @@ test "keys pressed afterwards change only their own line" (seed: u64, is_trace: 
     longer = World { ..world, script: world.script + [menu] }
     expect longer.input() + actual(longer, is_trace) == longer.input() + wanted.join("\n\n")
   }
+}
+
+// This doesn't use the model. With the lines left up, only the times and the waits can differ.
+test "after # a call goes just as it would after the timer" (seed: u64) {
+  drawn = random_world(seed)
+  lift = drawn.script[0]
+  for keys in ["0", "1", "00", "01", "10", "11", "010", "101"] {
+    [slow, quick] = [Text(keys), "{keys}#"].map(pressed => {
+      press = Order { at: 0s, name: "ann", deed: :presses(pressed, 0s) }
+      actual(World { ..drawn, script: [lift, press] }, is_trace: true)
+    }) else panic("there are two")
+
+    expect quick.contains("# ends the wait") == slow.contains("until the timer expires")
+    if not quick.contains("# ends the wait") { continue }
+    expect untimed(quick, without: "# ends the wait") == untimed(slow, without: "waits ")
+    expect quick.contains(" 0 needless pauses") and slow.contains(" 1 needless pause")
+  }
+}
+
+// The first story's lines, without its heading and its times.
+fn untimed(text: Str, without: Str) -> List<Text> {
+  lines = text.cut_text("\n\n").0.lines()[1..].map(line => Text(line[10..]))
+  lines.filter(line => not line.starts_with(without))
 }
 
 // The world with only its first few presses.
