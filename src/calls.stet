@@ -187,7 +187,7 @@ fn Exchange.take_key(edit self, key: Key, now: Duration) {
   claim if (old @audit).pending.is_empty() {
     @audit.pending.is_empty()
       and @audit.presses == (old @audit).presses[1..]
-      and not @audit.has_expired
+      and not @audit.is_final()
       and @audit.visits.is_empty()
       and @audit.sat_through == old @audit.sat_through
   } else {

@@ -37,6 +37,7 @@ spec fn Exchange.has_listed_pauses(self) -> Bool {
 spec fn is_same_instant(audit: Audit, earlier: Audit) -> Bool {
   audit.now == earlier.now
     and audit.has_expired == earlier.has_expired
+    and audit.has_hash == earlier.has_hash
     and audit.presses == earlier.presses
     and audit.sat_through == earlier.sat_through
 }

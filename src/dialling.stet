@@ -79,6 +79,11 @@ pub fn Dialling.verdict(self, has_timer_expired: Bool) -> Verdict {
 // Whether the key ends a wait. A # that a rival has next doesn't, since the caller could still be
 // dialling that number.
 pub fn Dialling.is_ended_by(self, key: Key) -> Bool {
+  claim result
+    == (key is :hash
+      and @verdict(has_timer_expired: false) is :pause(_, _)
+      and every rule in @rules { not rule.pattern.is_possible(@number + [key]) })
+
   key is :hash
     and @verdict(has_timer_expired: false) is :pause(_, rivals)
     and not rivals.any(rival => rival.pattern.allows(@number.size, key))

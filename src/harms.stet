@@ -13,17 +13,38 @@ spec fn never_strips(plan: Plan) -> Bool {
   every rule in plan.all_rules() { not rule.steps.any(step => routing.strips(step)) }
 }
 
-// If the plan strips nothing, every key that was pressed is sent or shown as unsent, in order.
+// The keys that were pressed, apart from each # that the log shows ending a wait.
+spec fn keys_meant(start: Audit, log: [Entry]) -> [Key] {
+  last = log.last() else return keys_of(start.presses)
+  before = log[..log.size - 1]
+  meant = keys_meant(start, before)
+  if last.event is :ended_by_hash {
+    without_next_hash(meant, start.after_all(before))
+  } else {
+    meant
+  }
+}
+
+spec fn without_next_hash(pressed: [Key], audit: Audit) -> [Key] {
+  at = pressed.size - audit.presses.size
+  if pressed.get(at) is some(:hash) { pressed[..at] + pressed[at + 1..] } else { pressed }
+}
+
+// If the plan strips nothing, every key that was pressed is sent or shown as unsent, in order,
+// unless it's a # that ended a wait.
 pub proof fn no_key_is_lost(plan: Plan, lines: Availability, session: Session) {
+  spec start = audit.start(plan, lines, session)
   claim if calls.play(plan, lines, session) returns call {
     if never_strips(plan) and call.ending?.outcome is some(:connected(_, sent)) {
-      ends_with(sent + call.left_over + call.too_late + call.afterwards, keys_of(session.presses))
+      ends_with(
+        sent + call.left_over + call.too_late + call.afterwards,
+        keys_meant(start, call.log),
+      )
     }
   }
 
   if calls.play(plan, lines, session) returns call {
     if never_strips(plan) and call.ending?.outcome is some(:connected(_, sent)) {
-      start = audit.start(plan, lines, session)
       last = start.after_all(call.log)
       a_log_keeps_keys(start, call.log)
       if last.running is some(rule) {
@@ -36,22 +57,27 @@ pub proof fn no_key_is_lost(plan: Plan, lines: Availability, session: Session) {
 spec fn has_keys(audit: Audit, pressed: [Key]) -> Bool {
   never_strips(audit.plan)
     and ends_with(audit.number + audit.keys_left(), pressed)
+    and ends_with(pressed, keys_of(audit.presses))
     and if audit.running is some(rule) { audit.plan.all_rules().has(rule) }
 }
 
 proof fn a_log_keeps_keys(start: Audit, log: [Entry]) {
   require start.allows_all(log) and has_keys(start, keys_of(start.presses))
-  claim has_keys(start.after_all(log), keys_of(start.presses))
+  claim has_keys(start.after_all(log), keys_meant(start, log))
 
   if log.last() is some(entry) {
-    a_log_keeps_keys(start, log[..log.size - 1])
-    an_entry_keeps_keys(start.after_all(log[..log.size - 1]), entry, keys_of(start.presses))
+    before = log[..log.size - 1]
+    a_log_keeps_keys(start, before)
+    an_entry_keeps_keys(start.after_all(before), entry, keys_meant(start, before))
   }
 }
 
 proof fn an_entry_keeps_keys(audit: Audit, entry: Entry, pressed: [Key]) {
   require audit.allows(entry) and has_keys(audit, pressed)
-  claim has_keys(audit.after(entry), pressed)
+  claim has_keys(
+    audit.after(entry),
+    if entry.event is :ended_by_hash { without_next_hash(pressed, audit) } else { pressed },
+  )
 
   if entry.event is :entered(_, number) and audit.running is some(rule) {
     routing.keeps_keys(rule.steps, audit.number, audit.lines, audit.now)
@@ -66,13 +92,25 @@ spec fn was_silent(plan: Plan, presses: [Press], until: Duration) -> Bool {
   }
 }
 
-// A number that could still grow is given to a rule only if that's immediate, or after a silence.
+// The log shows a # ending a wait, and since then no time has passed and no key has been pressed.
+spec fn follows_hash(start: Audit, log: [Entry], now: Duration) -> Bool {
+  last = log.last() else return false
+  before = log[..log.size - 1]
+  last.at == now
+    and (last.event is :ended_by_hash
+      or (start.after_all(log).presses.size == start.after_all(before).presses.size
+        and follows_hash(start, before, now)))
+}
+
+// A number that could still grow is given to a rule only if that's immediate, after a silence, or
+// straight after a # has ended a wait.
 pub proof fn nobody_is_cut_short(plan: Plan, lines: Availability, session: Session, at: Size) {
   spec start = audit.start(plan, lines, session)
   claim if calls.play(plan, lines, session) returns call {
     if at < call.log.size and call.log[at].event is :matched(rule, number) {
       rule.is_immediate
         or was_silent(plan, session.presses, call.log[at].at)
+        or follows_hash(start, call.log[..at], call.log[at].at)
         or every other in plan.reach(start.after_all(call.log[..at]).context) {
           not other.pattern.matches_longer(number)
         }
@@ -84,8 +122,18 @@ pub proof fn nobody_is_cut_short(plan: Plan, lines: Availability, session: Sessi
       a_start_of_a_log_is_allowed(start, call.log, at + 1)
       prove call.log[..at + 1][..at] == call.log[..at]
       a_log_keeps_time(start, call.log[..at])
+      a_log_shows_its_hash(start, call.log[..at])
     }
   }
+}
+
+proof fn a_log_shows_its_hash(start: Audit, log: [Entry]) {
+  require start.allows_all(log) and not start.has_hash
+
+  spec last = start.after_all(log)
+  claim if last.has_hash { follows_hash(start, log, last.now) }
+
+  if not log.is_empty() { a_log_shows_its_hash(start, log[..log.size - 1]) }
 }
 
 proof fn a_start_of_a_log_is_allowed(start: Audit, log: [Entry], size: Int) {
