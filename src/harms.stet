@@ -4,7 +4,7 @@ import ./audit { Audit, keys_of }
 import ./availability { Availability }
 import ./calls { Entry }
 import ./events { Press, Session }
-import ./keys { Key }
+import ./keys { Key, hashes }
 import ./plans { ContextId, Plan }
 import ./routing { ends_with }
 import ./source
@@ -249,4 +249,130 @@ proof fn a_log_passes_no_press(start: Audit, log: [Entry]) {
 proof fn an_entry_passes_no_press(audit: Audit, entry: Entry) {
   require audit.allows(entry) and passes_no_press(audit)
   claim passes_no_press(audit.after(entry))
+}
+
+// A # ends a wait only if no number that the plan knows goes on with it. The very next thing is
+// that a rule takes the number, without the #, at the time that it was pressed.
+pub proof fn a_hash_moves_the_call_on(plan: Plan, lines: Availability, session: Session, at: Size) {
+  spec start = audit.start(plan, lines, session)
+  claim if calls.play(plan, lines, session) returns call {
+    if at < call.log.size and call.log[at].event is :ended_by_hash {
+      before = start.after_all(call.log[..at])
+      before.presses.first() is some(press)
+        and press.key is :hash
+        and call.log.get(at + 1) is some(next)
+        and next.at == press.at
+        and next.event is :matched(_, number)
+        and number == before.number
+        and every other in plan.reach(before.context) {
+          not other.pattern.matches(number + [press.key])
+            and not other.pattern.matches_longer(number + [press.key])
+        }
+    }
+  }
+
+  if calls.play(plan, lines, session) returns call {
+    if at < call.log.size {
+      a_start_of_a_log_is_allowed(start, call.log, at + 1)
+      prove call.log[..at + 1][..at] == call.log[..at]
+      a_log_keeps_time(start, call.log[..at])
+      if at + 1 < call.log.size {
+        a_start_of_a_log_is_allowed(start, call.log, at + 2)
+        prove call.log[..at + 2][..at + 1] == call.log[..at + 1]
+      } else {
+        prove call.log[..at + 1] == call.log
+      }
+    }
+  }
+}
+
+// A wait that the caller ended with # isn't among the needless pauses.
+pub proof fn a_hash_spares_the_pause(plan: Plan, lines: Availability, session: Session, at: Size) {
+  claim if calls.play(plan, lines, session) returns call {
+    if at + 1 < call.log.size
+        and call.log[at].event is :waited(wait)
+        and call.log[at + 1].event is :ended_by_hash {
+      not call.needless_pauses.has(wait)
+    }
+  }
+
+  if calls.play(plan, lines, session) returns call {
+    start = audit.start(plan, lines, session)
+    if at + 1 < call.log.size {
+      a_start_of_a_log_is_allowed(start, call.log, at + 2)
+      prove call.log[..at + 2][..at + 1] == call.log[..at + 1]
+      prove call.log[..at + 1][..at] == call.log[..at]
+      no_key_ends_a_needless_pause(start, call.log)
+    }
+  }
+}
+
+proof fn no_key_ends_a_needless_pause(start: Audit, log: [Entry]) {
+  require start.sat_through.is_empty()
+  claim every wait in start.after_all(log).sat_through { wait.end is not :next_key }
+
+  if not log.is_empty() { no_key_ends_a_needless_pause(start, log[..log.size - 1]) }
+}
+
+spec fn never_adds_hash(plan: Plan) -> Bool {
+  every rule in plan.all_rules() { not rule.steps.any(step => routing.adds_hash(step)) }
+}
+
+// Unless the plan puts in a # of its own, a # that ended a wait is neither sent nor shown as
+// unsent.
+pub proof fn a_spent_hash_is_never_sent(plan: Plan, lines: Availability, session: Session) {
+  claim if calls.play(plan, lines, session) returns call {
+    if never_adds_hash(plan) and call.ending?.outcome is some(:connected(_, sent)) {
+      hashes(sent + call.left_over + call.too_late + call.afterwards)
+          + call.log.count(entry => entry.event is :ended_by_hash)
+        <= hashes(keys_of(session.presses))
+    }
+  }
+
+  if calls.play(plan, lines, session) returns call {
+    if never_adds_hash(plan) and call.ending?.outcome is some(:connected(_, _)) {
+      start = audit.start(plan, lines, session)
+      last = start.after_all(call.log)
+      a_log_spends_hashes(start, call.log)
+      if last.running is some(rule) {
+        routing.adds_no_hash(rule.steps, last.number, last.lines, last.now)
+      }
+    }
+  }
+}
+
+spec fn has_hashes(audit: Audit, most: Int) -> Bool {
+  never_adds_hash(audit.plan)
+    and hashes(audit.number + audit.keys_left()) <= most
+    and if audit.running is some(rule) { audit.plan.all_rules().has(rule) }
+}
+
+proof fn a_log_spends_hashes(start: Audit, log: [Entry]) {
+  spec pressed = hashes(keys_of(start.presses))
+
+  require start.allows_all(log) and has_hashes(start, pressed)
+
+  claim has_hashes(
+    start.after_all(log),
+    pressed - log.count(entry => entry.event is :ended_by_hash),
+  )
+
+  if log.last() is some(entry) {
+    before = log[..log.size - 1]
+    a_log_spends_hashes(start, before)
+    an_entry_spends_hashes(
+      start.after_all(before),
+      entry,
+      pressed - before.count(each => each.event is :ended_by_hash),
+    )
+  }
+}
+
+proof fn an_entry_spends_hashes(audit: Audit, entry: Entry, most: Int) {
+  require audit.allows(entry) and has_hashes(audit, most)
+  claim has_hashes(audit.after(entry), if entry.event is :ended_by_hash { most - 1 } else { most })
+
+  if entry.event is :entered(_, _) and audit.running is some(rule) {
+    routing.adds_no_hash(rule.steps, audit.number, audit.lines, audit.now)
+  }
 }

@@ -46,6 +46,8 @@ pub fn spell(number: [Key]) -> Text {
   text
 }
 
+pub spec fn hashes(number: [Key]) -> Int { number.count(key => key is :hash) }
+
 // How many keys the two numbers begin with in common.
 spec fn shared_keys(a: [Key], b: [Key]) -> Int {
   claim 0 <= result <= min(a.size, b.size) and every at in 0..result { a[at] == b[at] }

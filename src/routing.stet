@@ -1,6 +1,6 @@
 // Runs the steps of a rule: its rewrites, its announcements and its attempts on lines.
 import ./availability { Availability, Status }
-import ./keys { Key, Number }
+import ./keys { Key, Number, hashes }
 import ./plans { LineId, Rewrite, Rule, Step }
 
 // What happened on the way to a line.
@@ -128,4 +128,22 @@ fn apply(rewrite: Rewrite, number: [Key]) -> Number {
 pub proof fn keeps_keys(steps: [Step], dialled: [Key], lines: Availability, now: Duration) {
   require not steps.any(step => strips(step))
   claim ends_with(number_out(steps, dialled, lines, now), dialled)
+}
+
+pub spec fn adds_hash(step: Step) -> Bool {
+  step is :rewrite(rewrite) | :attempt(_, rewrite) and hashes(rewrite.prefix) > 0
+}
+
+pub proof fn adds_no_hash(steps: [Step], dialled: [Key], lines: Availability, now: Duration) {
+  require not steps.any(step => adds_hash(step))
+  claim hashes(number_out(steps, dialled, lines, now)) <= hashes(dialled)
+
+  rewrites_add_no_hash(steps[..steps_passed(steps, lines, now)], dialled)
+}
+
+proof fn rewrites_add_no_hash(steps: [Step], dialled: [Key]) {
+  require not steps.any(step => adds_hash(step))
+  claim hashes(number_after(steps, dialled)) <= hashes(dialled)
+
+  if not steps.is_empty() { rewrites_add_no_hash(steps[..steps.size - 1], dialled) }
 }
