@@ -84,3 +84,18 @@ echo 'line town; context island { X+ { try town strip 1 } }' > plan
 echo "0s survey $(cat zeros)[12] in island" | "$PROGRAM" plan - > out
 expect_line '2 numbers, 2 connected, 2 with a needless pause, 0 with keys unused'
 tail -n 1 out | cut -d ' ' -f 1 | tr -d '1\n' | cmp - zeros
+
+# A million numbers each end their wait with #.
+echo 'line town; context island { X+ { try town } }' > plan
+echo '0s survey XXXXXX# in island' | "$PROGRAM" plan - > out
+expect_line '1,000,000 numbers, 1,000,000 connected, 0 with a needless pause, 0 with keys unused'
+expect_line '000000# to 999999#  1,000,000  sent 000000 to 999999 on town'
+
+# One call has 500,000 waits that # ends, and then sends a million zeros without their #.
+echo 'line town; context island { 1 { strip 1; goto island }; 11 { try town }; 0+ { try town } }' > plan
+echo "0s ann lifts in island
+  1s ann presses $(head -c 500000 zeros | sed 's/0/1#/g')$(cat zeros)# every 0.1s" > events
+"$PROGRAM" plan events > out
+[ "$(grep -c '# ends the wait' out)" = 500001 ]
+expect_line '1 call, 1 connected, 0 needless pauses'
+sed -n 's/.*committed: sent \(.*\) on town/\1/p' out | tr -d '\n' | cmp - zeros
