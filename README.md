@@ -60,7 +60,8 @@ A **pattern** has a place for each key: `0` to `9`, `*` or `#` for that key, `X`
 for 1 to 9, `N` for 2 to 9, or a set such as `[02-5#]`. A final `+` lets the last place repeat.
 
 When a number matches, the first such **rule** takes it. The call waits while a longer number could
-still match, unless that rule is `immediate` or the timer expires. Then its steps run in order:
+still match, unless that rule is `immediate`, the timer expires or the caller
+[ends the wait with `#`](#ending-a-wait-with-the-hash-key). Then its steps run in order:
 
 | Step | What it does |
 |-|-|
@@ -93,6 +94,38 @@ keys still to be taken are shown as too late.
 A line is `up`, `busy` or `down`, and starts up. Without `every`, the keys all come at once. Events
 may be written in any order, and those at the same instant keep the file's, except that a line's
 changes come before any caller's move.
+
+## Ending a wait with the hash key
+
+A caller whose whole number is being kept waiting can press `#` to say that they've finished. Plans
+need no change for this.
+
+    echo '0s cy lifts in island; 1s cy presses 5234# every 0.5s' | tmp/main examples/island.plan -
+
+That prints:
+
+    cy lifts in island at 0s and dials 5234#
+        2.5s  waits 0.5s until the next key: [2-5]XXX (plan:15) has the rival 52[2-5]XXX (plan:12)
+          3s  # ends the wait
+          3s  5234 matches [2-5]XXX (plan:15)
+          3s  hears "This number now begins with 52"
+          3s  rewritten to 525234
+          3s  goes to island with 525234
+          3s  525234 matches 52[2-5]XXX (plan:12)
+          3s  committed: sent 525234 on town
+
+    1 call, 1 connected, 0 needless pauses
+
+The call goes on just as if the timer had expired at that instant. The `#` is shown as dialled, but
+it isn't part of the number and isn't sent. The wait isn't a needless pause, and in a survey the `#`
+isn't a key unused. `# ends the wait` is printed even if the wait took no time, and in a trace it
+takes the place of that key's `leaves` line.
+
+A `#` is an ordinary key:
+- at a dial tone, after a number that's too short, or after the call has ended.
+- if a goto brings it.
+- if it could be the next key of a longer number. With the rules `12` and `12#4`, a caller can still
+  dial 12#4, and one who wants 12 has to wait for the timer.
 
 ## Keys after a call has ended
 
@@ -164,7 +197,12 @@ Proved, for any plan, key presses and line changes:
 - A caller has their own context's rules first and then those around it, and the nearest timer.
 - A pattern stays possible exactly as long as the keys so far can lead to a match.
 - A number goes only to the first rule that matches all of it. It goes as soon as no longer number
-  can match, the rule is immediate or the timer has expired, and never before.
+  can match, the rule is immediate, the timer has expired or a `#` has ended the wait, and never
+  before.
+- A `#` ends a wait exactly when the caller presses it while a whole number is kept waiting, and no
+  pattern goes on with `#` there. A rule then takes the number at that instant, without the `#`, and
+  the wait isn't a needless pause. If no prefix in the plan has a `#`, a connected call sends no more
+  of them than the caller pressed as ordinary keys.
 - The timer starts again at each key or expiry, and doesn't run at a dial tone. It expires exactly
   when its time is up, unless the caller has pressed a key or hung up before that.
 - Whenever a whole number is kept waiting, the wait is recorded with its start, its length and what
@@ -174,8 +212,8 @@ Proved, for any plan, key presses and line changes:
 - A rule sends its call on the first of its lines that is up at that time. Each line that it tries
   is offered the rule's rewrites so far and its own, and none from a failed attempt.
 - Every key is taken in order, also after a goto, or else is recorded as left over, too late or
-  pressed afterwards, by the rules above. If the plan strips nothing, every key of a connected call
-  is either sent or recorded in one of those ways, in order.
+  pressed afterwards, or as a `#` that ended a wait, by the rules above. If the plan strips nothing,
+  every key of a connected call is either sent or recorded in one of those ways, in order.
 - Every key that's pressed is recorded once, in order, as dialled or as pressed afterwards.
 - The keys that are recorded as too late for a connected call are the last that its caller dialled,
   and the first of them came after the call had gone, by less than one timer.
