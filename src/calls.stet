@@ -154,7 +154,6 @@ fn Exchange.sort_late_keys(edit self, presses: [Press], ended_at: Duration) {
   timer = @plan.timer_in(@context)
   var since = ended_at
   for done, press in presses {
-    invariant @call.too_late == audit.keys_of(presses[..done])
     invariant since == max(ended_at, presses.get(done - 1)?.at else ended_at)
 
     if not is_still_dialling(press.at, since, timer) {

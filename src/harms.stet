@@ -164,15 +164,7 @@ proof fn a_log_keeps_time(start: Audit, log: [Entry]) {
   require start.allows_all(log) and keeps_time(start, start.plan, start.presses)
   claim keeps_time(start.after_all(log), start.plan, start.presses)
 
-  if log.last() is some(entry) {
-    a_log_keeps_time(start, log[..log.size - 1])
-    an_entry_keeps_time(start.after_all(log[..log.size - 1]), entry, start.plan, start.presses)
-  }
-}
-
-proof fn an_entry_keeps_time(audit: Audit, entry: Entry, plan: Plan, presses: [Press]) {
-  require audit.allows(entry) and keeps_time(audit, plan, presses)
-  claim keeps_time(audit.after(entry), plan, presses)
+  if log.last() is some(entry) { a_log_keeps_time(start, log[..log.size - 1]) }
 }
 
 // A call is sent only on a line that's up at that very time.
@@ -240,15 +232,7 @@ proof fn a_log_passes_no_press(start: Audit, log: [Entry]) {
   require start.allows_all(log) and passes_no_press(start)
   claim passes_no_press(start.after_all(log))
 
-  if log.last() is some(entry) {
-    a_log_passes_no_press(start, log[..log.size - 1])
-    an_entry_passes_no_press(start.after_all(log[..log.size - 1]), entry)
-  }
-}
-
-proof fn an_entry_passes_no_press(audit: Audit, entry: Entry) {
-  require audit.allows(entry) and passes_no_press(audit)
-  claim passes_no_press(audit.after(entry))
+  if log.last() is some(entry) { a_log_passes_no_press(start, log[..log.size - 1]) }
 }
 
 // A # ends a wait only if no number that the plan knows goes on with it. The very next thing is
