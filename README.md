@@ -191,48 +191,58 @@ finds broken numbers exits with 0.
 
 Most of the proofs begin once both files have been read, and end at the record of a call from which
 its report is printed, or at a survey's rows. [src/audit.stet](src/audit.stet) says what makes a
-call's record true.
+call's record true. What's proved holds for any plan, key presses and line changes.
 
-Proved, for any plan, key presses and line changes:
+Proved about dialling:
 - A caller has their own context's rules first and then those around it, and the nearest timer.
 - A pattern stays possible exactly as long as the keys so far can lead to a match.
 - A number goes only to the first rule that matches all of it. It goes as soon as no longer number
   can match, the rule is immediate, the timer has expired or a `#` has ended the wait, and never
-  before.
-- A `#` ends a wait exactly when the caller presses it while a whole number is kept waiting, and no
-  pattern goes on with `#` there. A rule then takes the number at that instant, without the `#`, and
-  the wait isn't a needless pause. If no prefix in the plan has a `#`, a connected call sends no more
-  of them than the caller pressed as ordinary keys.
+  before. After the timer or a `#`, a whole number that a goto brings doesn't wait again.
+- A `#` ends a wait exactly when the caller presses it while a whole number is kept waiting, and none
+  of the rivals allows `#` next. So it ends no wait where a catch-all such as `[0-9*#]+` is a rival.
+- When a `#` ends a wait, a rule takes the number at that instant. That `#` isn't sent, and the wait
+  isn't a needless pause.
 - The timer starts again at each key or expiry, and doesn't run at a dial tone. It expires exactly
   when its time is up, unless the caller has pressed a key or hung up before that.
 - Whenever a whole number is kept waiting, the wait is recorded with its start, its length and what
-  ended it. Its rivals are exactly the patterns that match some longer number. The needless pauses
-  are those that NOTES.md describes.
+  ended it. Its rivals are exactly the patterns that match some longer number.
+- A wait is a needless pause exactly when a hang-up or the timer ends it, unless the timer ended the
+  call too, while the caller was [still dialling](#keys-after-a-call-has-ended). So a slow caller's
+  wait does count if a goto then asks for more keys.
+- Each call's lift, keys and hang-up are played in order of time.
+
+Proved about lines and keys:
 - A line has the status of its latest change, whatever order the changes are given in.
 - A rule sends its call on the first of its lines that is up at that time. Each line that it tries
   is offered the rule's rewrites so far and its own, and none from a failed attempt.
-- Every key is taken in order, also after a goto, or else is recorded as left over, too late or
-  pressed afterwards, or as a `#` that ended a wait, by the rules above. If the plan strips nothing,
-  every key of a connected call is either sent or recorded in one of those ways, in order.
 - Every key that's pressed is recorded once, in order, as dialled or as pressed afterwards.
-- The keys that are recorded as too late for a connected call are the last that its caller dialled,
-  and the first of them came after the call had gone, by less than one timer.
-- A call is refused for having no rules only if its context reaches none, and no keys are left. "No
-  pattern fits" is never said of an empty number.
+- Keys are taken in order, also after a goto. Any that isn't taken is recorded as left over, too
+  late, pressed afterwards or a `#` that ended a wait. If the plan strips nothing, a connected call
+  sends all its other keys, in order.
+- If a connected call's caller pressed keys too late, those are the last that they dialled, and the
+  first came less than one timer after the call had gone. Keys that a goto left over are recorded
+  apart from them, though the story prints both on one line.
 - No plan that's accepted can strip more keys than a number has.
 - Turning a written number into keys and back leaves it unchanged, leading zeros included.
+
+Proved about refusals and loops:
+- A call is refused for having no rules only if its context reaches none, and no keys are left. "No
+  pattern fits" is never said of an empty number.
 - Playing a call always comes to an end.
 - A return to a rule is refused as a loop exactly when it repeats a visit since the last key press
   or timer expiry, and otherwise exactly when it's the tenth that counts. Two rules never share
   a count.
-- A call that's refused as a loop would go round for ever if it weren't stopped.
-- Each call's lift, keys and hang-up are played in order of time.
+- A call that's refused as a loop would go round for ever, with the lines as they are at that
+  instant. Steps take no time, so a rule can't keep trying a busy line until it comes up.
+
+Proved about surveys:
 - A survey's rows have each number that its pattern matches once, in order, and no others. Each
   row's count is exact, and each number lies between the first and last of just one row.
-- A row's result, matched rules, pause and rivals are those of a true record of each of its numbers,
-  dialled at once in the survey's context at its time. No such call has a second needless pause.
-- What a row's numbers send never goes back, and runs from the first that it shows to the last. A new
-  row begins only where that would go back, or the result, rules, pause or rivals change.
+- A row's result, matched rules, pause and rivals are true of each of its numbers, when all its keys
+  are pressed at once, in the survey's context at its time. No such call has a second needless pause.
+- The numbers that a row sends are in order, from the first that it shows to the last. A new row
+  begins only where that order would break, or the result, rules, pause or rivals change.
 
 Only tested, by examples and by comparing whole reports with a separate model's on random plans with
 several callers:
@@ -248,7 +258,8 @@ several callers:
 - That a rule is accepted if its strips do fit.
 
 Tested by examples alone: the messages for mistakes, the limit on a survey's size, and the exit
-codes. That an announcement is printed as written is tested on random texts.
+codes. That an announcement is printed as written is tested on random texts, though a control
+character or a direction mark is shown as U+FFFD.
 
 Checked as it runs: that a context begins after the one around it, that times are within their
 limits, that a survey's pattern isn't endless, and that the ids of lines and contexts are in range.
@@ -261,4 +272,5 @@ is slower the more lines or contexts there are: 200,000 calls take 3 seconds wit
 and 20 with 50,000.
 
 A survey plays every number, and keeps only its rows. A million numbers on the island plan take about
-a second and under 15 MB. If each of them needs its own row, they take 2 seconds and 650 MB.
+a second and under 15 MB. If each of them needs its own row, they take 2 seconds and 650 MB. Against
+2,000 to 10,000 rules, a million numbers take one to two minutes.
