@@ -43,3 +43,45 @@ An owner could have wanted each of these, but they could hurt a user. The worst 
    though t comes up at 1.5s. That's because announcements take no time.
 6. **A direction mark in an announcement is printed as U+FFFD.** So are U+2028 and U+202E. NOTES.md
    names only control characters. U+200E and U+200F are usual in Hebrew and Arabic text.
+
+## 2027-01-09, a second look, where the review above didn't go
+
+**No bug found.**
+
+### What was tried
+- 25,404 short patterns and sets, most of them malformed, against regular expressions. Each was
+  accepted or refused as README.md says, and the accepted ones took the right numbers.
+- 60,000 overlapping calls, written a key to a line and interleaved, with thousands of events at each
+  instant and line changes among them. Every call kept its keys, its place and its line.
+- 1,500 random plans, each run compared with another run and not with a model: keys at once or paced,
+  `#` or the timer, with or without a trace, at 0s or near 10,000 years, and a survey or real calls.
+- Input a byte at a time, from a terminal, or 70s late through a pipe or a FIFO. Non-blocking pipes, a
+  reader that stalls, a limit on the output's size, closed input, and misplaced or doubled options.
+- Large inputs in new directions: a million line changes, 100,000 surveys, 2,000 rivals for each
+  wait, 200,000 steps in a rule, 10 million keys after a goto, 200,000 calls on one line, and the
+  largest survey of a plan that goes round. None took over 10s.
+- The hotel's rules with `#`, rules that hide each other, and announcements with joiners and a URL.
+
+### For the owner to decide
+Each follows the rules as they're written, but could hurt a user. The worst is first. All use the
+island plan.
+
+1. **An inner rule can hide 999 without warning.** Give the hotel a usual rule for an outside line,
+   `9X+ { strip 1; goto island }`. A guest who dials 999 waits 6s, and is refused because 99 is too
+   short. The island's `999 immediate` doesn't count, since the caller's own context comes first. The
+   plan is accepted, and only a call or a survey of 999 in the hotel shows it.
+2. **A rewrite on the line after its `try` goes to the wrong carrier.** Break
+   `try cable strip 2 prefix 011` in two after `cable`, and dial `00441234#`. The cable is sent
+   00441234, and if it's down the satellite is sent 0011441234, where 000441234 was meant. That looks
+   like what SPEC.md forbids of a fallback, but the second line is a step of its own. A rewrite at
+   the very end of a rule, which can affect nothing, is accepted too.
+3. **`every` runs on into the caller's next call.** With
+   `0s a lifts in island; 1s a presses 523456 every 1s; 2.5s a lifts in island`, the second call
+   dials 3456 and is connected. If the caller hangs up at 2.5s instead, the whole file is a mistake.
+   A call that's pasted twice, with no hang-up, dials 55223344 for `5234 every 0.5s`, and is sent to
+   525522.
+4. **A range of two-digit numbers is accepted, and means something else.** `52[20-59]XX` is read as
+   a five-key pattern whose set is 2, 0 to 5 and 9. Put in place of `52[2-5]XXX`, it sends 523456 as
+   52345. Regular expressions read it that way too, and the caller is listed as cut off.
+5. **One stuck key widens every row of a table.** 100,000 calls to 5234 give a report of 46 MB. Add
+   one overseas call of 10,000 keys, and it's 1 GB of mostly spaces, and needs 2 GB of memory.
