@@ -401,6 +401,63 @@ test "the timer after a call is that of the context it was last in" with scenari
   })
 }
 
+test "a caller whom the timer cuts off is listed, even if the call wasn't connected"
+    with scenarios {
+  plan = """
+    line town
+    context island \{
+      timer 4s
+      52[2-5]XXX \{ try town }
+      [2-5]XXX \{ announce "This number now begins with 52" }
+    }
+    """
+  given = """
+    0s ann lifts in island; 1s ann presses 523; 6s ann presses 456 every 0.5s
+    0s bob lifts in island; 1s bob presses 5234; 5s bob presses 56
+    0s cy lifts in island; 1s cy presses 523; 9s cy presses 456
+    0s di lifts in island; 1s di presses 723456 every 0.5s
+    0s ed lifts in island; 1s ed presses 5234#56 every 0.5s
+    """
+  with_tool(() => {
+    expect report_for(plan, given) == """
+      ann lifts in island at 0s and dials 523456
+            5s  refused: the timer expired with 523 too short for 52[2-5]XXX (plan:4), [2-5]XXX (plan:5)
+                too late to count: 456
+
+      bob lifts in island at 0s and dials 523456
+            1s  waits 4s until the timer expires: [2-5]XXX (plan:5) has the rival 52[2-5]XXX (plan:4)
+            5s  5234 matches [2-5]XXX (plan:5)
+            5s  hears "This number now begins with 52"
+            5s  committed: an announcement only
+                too late to count: 56
+
+      cy lifts in island at 0s and dials 523
+            5s  refused: the timer expired with 523 too short for 52[2-5]XXX (plan:4), [2-5]XXX (plan:5)
+                pressed afterwards: 456
+
+      di lifts in island at 0s and dials 723456
+            1s  refused: no pattern fits 7
+                too late to count: 23456
+
+      ed lifts in island at 0s and dials 5234#56
+          2.5s  waits 0.5s until the next key: [2-5]XXX (plan:5) has the rival 52[2-5]XXX (plan:4)
+            3s  # ends the wait
+            3s  5234 matches [2-5]XXX (plan:5)
+            3s  hears "This number now begins with 52"
+            3s  committed: an announcement only
+                too late to count: 56
+
+      5 calls, 0 connected, 0 needless pauses
+
+      Cut off while still dialling
+      caller  lifted  dialled  sent  too late
+      ann     0s      523456   -     456
+      bob     0s      523456   -     56
+
+      """
+  })
+}
+
 const six_for_emergencies = """
   line a
   context c \{
