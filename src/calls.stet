@@ -25,6 +25,10 @@ pub fn Call.dialled(self, session: Session) -> Number {
   session.presses[..session.presses.size - @afterwards.size].map(press => press.key)
 }
 
+pub fn Call.is_cut_off(self) -> Bool {
+  not @too_late.is_empty() and @ending?.outcome is some(:connected(_, _))
+}
+
 pub data Entry { at: Duration, event: Event }
 
 pub type Event =

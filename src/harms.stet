@@ -222,6 +222,88 @@ pub proof fn nobody_who_had_finished_is_cut_off(plan: Plan, lines: Availability,
   }
 }
 
+// The caller pressed this key, and each from `first` up to it, without a whole timer of silence
+// since the call ended.
+spec fn dials_on(
+  presses: [Press],
+  first: Int,
+  last: Int,
+  ended_at: Duration,
+  timer: Duration,
+) -> Bool {
+  every at in first..=last {
+    presses.get(at) is some(press)
+      and press.at - max(ended_at, presses.get(at - 1)?.at else ended_at) < timer
+  }
+}
+
+spec fn came_before(press: Press?, at: Duration) -> Bool {
+  press is some(earlier) and earlier.at < at
+}
+
+// A caller is listed as cut off exactly when they were still dialling after their call was
+// connected, or after it ended with no key to end it, which only the timer can do.
+pub proof fn exactly_those_still_dialling_are_cut_off(
+  plan: Plan,
+  lines: Availability,
+  session: Session,
+) {
+  require session.is_in_order(source.max_time)
+
+  spec presses = session.presses
+  claim if calls.play(plan, lines, session) returns call {
+    last = audit.start(plan, lines, session).after_all(call.log)
+    taken = presses.size - last.presses.size
+    call.is_cut_off()
+      == (call.ending is some(ending)
+        and (ending.outcome is :connected(_, _) or came_before(presses.get(taken - 1), ending.at))
+        and dials_on(presses, taken, taken, ending.at, plan.nearest_timer(last.context)))
+  }
+
+  if calls.play(plan, lines, session) returns call {
+    start = audit.start(plan, lines, session)
+    a_log_keeps_time(start, call.log)
+    a_log_passes_no_press(start, call.log)
+    a_log_lets_only_the_timer_act(start, call.log)
+  }
+}
+
+// While keys are left, the call is later than the last one that it took only if the timer has
+// expired, or if it's idle with a whole number and the next key is due.
+spec fn only_the_timer_acts(audit: Audit, presses: [Press]) -> Bool {
+  if audit.presses.is_empty() { return true }
+  last = presses.get(presses.size - audit.presses.size - 1) else return not audit.has_expired
+  if audit.has_expired {
+    last.at < audit.now
+  } else {
+    last.at == audit.now
+      or (last.at < audit.now
+        and audit.is_idle()
+        and audit.winner() is not none
+        and audit.next_move() == audit.now)
+  }
+}
+
+proof fn a_log_lets_only_the_timer_act(start: Audit, log: [Entry]) {
+  require start.allows_all(log) and keeps_time(start, start.plan, start.presses)
+  require passes_no_press(start) and not start.has_expired
+  claim only_the_timer_acts(start.after_all(log), start.presses)
+
+  if log.last() is some(entry) {
+    before = log[..log.size - 1]
+    a_log_lets_only_the_timer_act(start, before)
+    a_log_keeps_time(start, before)
+    a_log_passes_no_press(start, before)
+    an_entry_lets_only_the_timer_act(start.after_all(before), entry, start.presses)
+  }
+}
+
+proof fn an_entry_lets_only_the_timer_act(audit: Audit, entry: Entry, presses: [Press]) {
+  require audit.allows(entry) and keeps_time(audit, audit.plan, presses) and passes_no_press(audit)
+  require only_the_timer_acts(audit, presses)
+  claim only_the_timer_acts(audit.after(entry), presses) by { cases entry.event }
+}
+
 // The presses that are left are in order, and none is in the past.
 spec fn passes_no_press(audit: Audit) -> Bool {
   audit.presses.sorted((a, b) => a.at < b.at)

@@ -416,6 +416,7 @@ type Model {
   since: Duration = 0s,
   lines: List<Line> = [],
   has_ended: Bool = false,
+  has_timed_out: Bool = false,         // It ended as its timer expired.
   has_just_sat_through: Bool = false,  // The last pause ended the call, and no key has come since.
   sent: Text? = none,
   pauses: List<List<Text>> = [],
@@ -535,6 +536,8 @@ fn Model.check_timer(edit self, now: Duration) {
   } else {
     @end(now, "refused: the timer expired with {@number} too short for {labels(@rivals())}")
   }
+
+  @has_timed_out = @has_ended
 }
 
 fn Model.press(edit self, key: Str, now: Duration) {
@@ -605,9 +608,14 @@ fn summary(models: [Model]) -> Text {
   for model in models {
     who: List<Text> = [model.lift.name, seconds(model.lift.at), shown(model.dialled)]
     for pause in model.pauses { pauses.push(who + pause) }
-    sent = model.sent else continue
-    if model.too_late != "" { cut_off.push(who + [shown(sent), model.too_late]) }
-    if model.left_over != "" { left_over.push(who + [shown(sent), model.left_over]) }
+    sent = model.sent.map(number => shown(number))
+    if model.too_late != "" and (sent is not none or model.has_timed_out) {
+      cut_off.push(who + [sent else "-", model.too_late])
+    }
+
+    if model.left_over != "" and sent is some(number) {
+      left_over.push(who + [number, model.left_over])
+    }
   }
 
   connected = models.count(model => model.sent is not none)

@@ -117,6 +117,8 @@ pub type Summary {
 pub fn Summary.new() -> Summary { Summary {} }
 
 pub fn Summary.add(edit self, session: Session, call: Call) {
+  claim @cut_off.size == (old @cut_off).size + if call.is_cut_off() { 1 } else { 0 }
+
   who: List<Text> = [session.caller, seconds(session.lifted_at), digits(call.dialled(session))]
   @calls += 1
   for wait in call.needless_pauses {
@@ -126,7 +128,7 @@ pub fn Summary.add(edit self, session: Session, call: Call) {
 
   if call.ending?.outcome is some(:connected(_, number)) {
     @connected += 1
-    if not call.too_late.is_empty() { @cut_off.push(who + [digits(number), digits(call.too_late)]) }
+    if call.is_cut_off() { @cut_off.push(who + [digits(number), digits(call.too_late)]) }
     if not call.left_over.is_empty() {
       @left_over.push(who + [digits(number), digits(call.left_over)])
     }
