@@ -20,7 +20,8 @@
 8. The report says that the plan loops only if my call really would go round for ever.
 9. A key that I press afterwards changes nothing in the report but my "pressed afterwards" line.
 10. Every key that I press is shown once, in order, under "dials" or "pressed afterwards".
-11. I'm listed as cut off only if I was still dialling after my call had gone.
+11. I'm listed as cut off exactly when, after my call was connected or the timer ended it, I was
+    still dialling.
 12. Every number that I survey is in exactly one row, in order, with its leading zeros.
 13. A row says of each of its numbers just what would happen if a caller really dialled it that way.
 14. Adding a survey changes nothing that's reported about any call, or any other survey.
@@ -34,7 +35,7 @@
   go back to the shorter number, which the caller didn't mean to dial.
 - A pause is needless if the caller had dialled a whole number, and then sat through the wait until
   the timer expired or they hung up. A caller who was only slow, and was still dialling after the
-  call had gone, isn't counted. If it was connected, they're listed as cut off.
+  call had gone, isn't counted. They're listed as cut off instead.
 - A rewritten number doesn't wait again if the timer or a `#` has just ended a wait and the number is
   whole in its new context. One that a goto leaves too short does wait for a second timer, so that
   the caller can add to it.

@@ -147,7 +147,7 @@ The calls' summary is followed by up to three tables, each in the order of the c
 | Table | What it lists |
 |-|-|
 | Needless pauses | Each wait that a caller sat through after dialling a whole number. |
-| Cut off while still dialling | Each connected call whose caller was still dialling after it had gone, with those keys. |
+| Cut off while still dialling | Each call whose caller was still dialling after it was connected, or after its timer ended it in any way, with those keys. If it wasn't connected, `-` stands for the number sent. |
 | Sent with keys left over | Each connected call that ended with keys from a goto still to be taken, which is a fault in the plan. |
 
 A call may be in both of the last two. Its story shows both kinds of key as `too late to count`, the

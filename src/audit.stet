@@ -257,6 +257,15 @@ pub spec fn Audit.allows_late_keys(self, call: Call, ended_at: Duration) -> Bool
     and not @comes_soon(call.too_late.size, ended_at)
 }
 
+// Whether the timer ended the call, because its number was too short or by ending its wait.
+pub spec fn Audit.has_timed_out(self, ending: Ending?) -> Bool {
+  match ending?.outcome {
+    some(:incomplete(_, _)) => true
+    some(:hung_up) | none => false
+    else => @has_expired
+  }
+}
+
 // A caller who goes on dialling after the timer has ended the call's wait, and the call with it,
 // was only slow. Any other wait that no key ended was needless.
 pub spec fn Audit.needless_pauses(self, ending: Ending?) -> [Wait] {
@@ -270,6 +279,7 @@ pub spec fn Audit.passes(self, call: Call) -> Bool {
   @allows_all(call.log)
     and call.left_over == last.pending
     and call.too_late + call.afterwards == keys_of(last.presses)
+    and call.has_timed_out == last.has_timed_out(call.ending)
     and call.needless_pauses == last.needless_pauses(call.ending)
     and match call.ending {
       some(ending) => last.allows_ending(ending) and last.allows_late_keys(call, ending.at)

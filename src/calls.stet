@@ -14,9 +14,10 @@ import ./visits { Visit, Visits }
 
 pub data Call {
   log: List<Entry> = [],
-  ending: Ending? = none,   // This stays none if the caller is left listening to a dial tone.
-  left_over: Number = [],   // The keys from a goto that were still to be taken when the call ended.
-  too_late: Number = [],    // The keys that the caller pressed after that, while still dialling.
+  ending: Ending? = none,  // This stays none if the caller is left listening to a dial tone.
+  has_timed_out: Bool = false,  // Whether it ended as its timer expired.
+  left_over: Number = [],  // The keys from a goto that were still to be taken when the call ended.
+  too_late: Number = [],  // The keys that the caller pressed after that, while still dialling.
   afterwards: Number = [],  // The keys that the caller pressed when they had finished dialling.
   needless_pauses: List<Wait> = [],
 }
@@ -25,8 +26,9 @@ pub fn Call.dialled(self, session: Session) -> Number {
   session.presses[..session.presses.size - @afterwards.size].map(press => press.key)
 }
 
+// A call that a key ended without connecting it isn't cut off, whatever keys follow.
 pub fn Call.is_cut_off(self) -> Bool {
-  not @too_late.is_empty() and @ending?.outcome is some(:connected(_, _))
+  not @too_late.is_empty() and (@has_timed_out or @ending?.outcome is some(:connected(_, _)))
 }
 
 pub data Entry { at: Duration, event: Event }
@@ -96,7 +98,7 @@ pub fn play(plan: Plan, lines: Availability, session: Session) -> Call {
 
   for done, press in session.presses {
     // Between presses, the call is where the audit of its log says.
-    invariant exchange.is_settled() and exchange.has_listed_pauses()
+    invariant exchange.is_settled() and exchange.has_noted_waits()
     invariant exchange.to_come == session.presses[done..]
 
     exchange.run_timer(until: press.at, has_more_keys: true)
@@ -122,21 +124,25 @@ fn Exchange.deadline(self) -> Duration? {
 // Lets time pass. A timer that's due at the same instant as a key or a hang-up comes first.
 fn Exchange.run_timer(edit self, until: Duration?, has_more_keys: Bool) {
   proved require @is_settled() and until == (@to_come.first()?.at else @start.hung_up_at)
-  proved require @has_listed_pauses() and has_more_keys == not @to_come.is_empty()
-  claim @is_settled() and @has_listed_pauses() and @to_come == old @to_come
+  proved require @has_noted_waits() and has_more_keys == not @to_come.is_empty()
+  claim @is_settled() and @has_noted_waits() and @to_come == old @to_come
   claim if @call.ending is none { @audit.expiry() is none }
 
   while @deadline() is some(now) and now <= (until else now) {
     decreases if @is_held_back() { 1 } else { 0 }
-    invariant @is_settled() and @has_listed_pauses()
+    invariant @is_settled() and @has_noted_waits()
     invariant @to_come == old @to_come and identical(@start, old @start)
 
-    wait = @end_wait(now, :timer)
-      else return @end(now, :incomplete(@dialling.number, @dialling.possible))
+    wait = @end_wait(now, :timer) else {
+      @call.has_timed_out = true
+      return @end(now, :incomplete(@dialling.number, @dialling.possible))
+    }
+
     @advance(now, is_final: true)
+    @call.has_timed_out = @call.ending is not none
 
     // A caller who goes on dialling after the call has gone hadn't finished, and was only slow.
-    was_slow = @call.ending is not none
+    was_slow = @call.has_timed_out
       and has_more_keys
       and until is some(next_key)
       and is_still_dialling(next_key, since: now, @plan.timer_in(@context))
@@ -171,10 +177,10 @@ fn Exchange.sort_late_keys(edit self, presses: [Press], ended_at: Duration) {
 }
 
 fn Exchange.press(edit self, key: Key, now: Duration) {
-  proved require @is_settled() and @has_listed_pauses()
+  proved require @is_settled() and @has_noted_waits()
   proved require @to_come.first() is some(press) and press.key == key and press.at == now
   proved require @call.ending is none and @audit.expiry() is none
-  claim @is_settled() and @has_listed_pauses() and @to_come == (old @to_come)[1..]
+  claim @is_settled() and @has_noted_waits() and @to_come == (old @to_come)[1..]
 
   @to_come = proof_only(@to_come[1..])
   _ = @end_wait(now, :next_key)
@@ -204,10 +210,10 @@ fn Exchange.take_key(edit self, key: Key, now: Duration) {
 }
 
 fn Exchange.hang_up(edit self, now: Duration) {
-  proved require @is_settled() and @has_listed_pauses()
+  proved require @is_settled() and @has_noted_waits()
   proved require @to_come.is_empty() and @start.hung_up_at == now
   proved require if @call.ending is none { @audit.expiry() is none }
-  claim @is_settled() and @has_listed_pauses() and @call.ending is not none
+  claim @is_settled() and @has_noted_waits() and @call.ending is not none
 
   if @call.ending is not none { return }
   if @end_wait(now, :hang_up) is some(wait) { @call.needless_pauses.push(wait) }
@@ -241,7 +247,7 @@ fn Exchange.advance(edit self, now: Duration, is_final: Bool) {
   proved require not @dialling.number.is_empty()
   proved require now == @audit.now and is_final == @audit.is_final() and @audit.visits.is_empty()
   claim @is_settled() and @to_come == old @to_come
-  claim is_same_instant(@audit, old @audit) and if @call.ending is some(ending) { ending.at == now }
+  claim is_same_instant(@audit, old @audit) and @ends_only_at(now)
   claim if is_final { not @is_held_back() }
 
   var queue = Queue([]), visited = Map<RuleId, Visits>()
@@ -254,7 +260,7 @@ fn Exchange.advance(edit self, now: Duration, is_final: Bool) {
     invariant if @call.ending is none { has_visits(@audit, visited) }
     invariant if @call.ending is none and @dialling.number.is_empty() { queue.is_empty() }
     invariant is_same_instant(@audit, old @audit)
-    invariant if @call.ending is some(ending) { ending.at == now }
+    invariant @ends_only_at(now)
     decreases (
       if @call.ending is none { 1 } else { 0 },
       visits.unvisited(@plan.all_rules(), visited),
@@ -288,7 +294,7 @@ fn Exchange.commit(
   proved require has_visits(@audit, visited)
   proved require every _, each in visited { each.has_any() }
   claim @is_at(queue.keys()) and @call.left_over.is_empty() and @to_come == old @to_come
-  claim is_same_instant(@audit, old @audit) and if @call.ending is some(ending) { ending.at == now }
+  claim is_same_instant(@audit, old @audit) and @ends_only_at(now)
   claim if @call.ending is none { @audit.is_open() and has_visits(@audit, visited) }
   claim every _, each in visited { each.has_any() }
 

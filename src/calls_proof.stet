@@ -29,8 +29,15 @@ spec fn Exchange.is_settled(self) -> Bool {
     }
 }
 
-spec fn Exchange.has_listed_pauses(self) -> Bool {
+// The call's record says what came of its waits so far.
+spec fn Exchange.has_noted_waits(self) -> Bool {
   @call.needless_pauses == @audit.needless_pauses(@call.ending)
+    and @call.has_timed_out == @audit.has_timed_out(@call.ending)
+}
+
+// If the call has ended, it was the plan that ended it, at this instant.
+spec fn Exchange.ends_only_at(self, now: Duration) -> Bool {
+  if @call.ending is some(ending) { ending.at == now and ending.outcome is not :hung_up }
 }
 
 // No time has passed between these, and no key has been pressed.

@@ -458,6 +458,15 @@ test "a caller whom the timer cuts off is listed, even if the call wasn't connec
   })
 }
 
+test "a key that ends a call just as the timer expires isn't taken for the timer" with scenarios {
+  plan = `line a; context c { 9 { strip 1; goto c }; 9* { try a } }`
+  with_tool(() => {
+    text = report_for(plan, "0s ann lifts in c; 1s ann presses 9; 5s ann presses 12")
+    expect text.contains("5s  refused: no pattern fits 1\n          too late to count: 2\n")
+    expect not text.contains("Cut off")
+  })
+}
+
 const six_for_emergencies = """
   line a
   context c \{

@@ -978,7 +978,8 @@ test "a caller is cut off only by keys that they pressed after the call had gone
     (stories, some(rows)) =
       actual(world, is_trace: false).cut_text("Cut off while still dialling\n") else continue
     [_, _, dialled, _, too_late] = rows.lines()[1].words().list() else panic("it has five columns")
-    ending = try stories.lines().first_where(line => line.contains("committed: sent"))
+    ending = try stories.lines()
+      .first_where(line => line.contains("  committed") or line.contains("  refused: "))
     expect dialled.ends_with(too_late)
 
     finished = actual(world.stopping_after(dialled.size - too_late.size), is_trace: false)

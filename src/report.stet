@@ -126,13 +126,14 @@ pub fn Summary.add(edit self, session: Session, call: Call) {
     @pauses.push(who + [length, name_rule(wait.rule), list_rules(wait.rivals)])
   }
 
+  var sent = "-"
   if call.ending?.outcome is some(:connected(_, number)) {
     @connected += 1
-    if call.is_cut_off() { @cut_off.push(who + [digits(number), digits(call.too_late)]) }
-    if not call.left_over.is_empty() {
-      @left_over.push(who + [digits(number), digits(call.left_over)])
-    }
+    sent = digits(number)
+    if not call.left_over.is_empty() { @left_over.push(who + [sent, digits(call.left_over)]) }
   }
+
+  if call.is_cut_off() { @cut_off.push(who + [sent, digits(call.too_late)]) }
 }
 
 pub fn Summary.text(self) -> Text {
