@@ -1080,6 +1080,200 @@ test "a key just after # doesn't hide an earlier needless pause" with scenarios 
   })
 }
 
+test "a caller whose only late keys are # had finished" with scenarios {
+  plan = """
+    line town
+    context island \{
+      timer 4s
+      52[2-5]XXX \{ try town }
+      [2-5]XXX \{ prefix 52; goto island }
+      00ZXXXXX+ \{ try town strip 2 }
+    }
+    """
+  given = """
+    0s ann lifts in island; 1s ann presses 523456# every 0.5s
+    0s bob lifts in island; 1s bob presses 00441234## every 0.5s
+    0s cy lifts in island; 1s cy presses 5234; 6s cy presses #; 10s cy presses 1
+    0s di lifts in island; 1s di presses 5234; 6s di presses #; 9s di presses 1
+    0s ed lifts in island; 1s ed presses 5234; 6s ed presses 56#
+    """
+  with_tool(() => {
+    expect report_for(plan, given) == """
+      ann lifts in island at 0s and dials 523456
+          2.5s  waits 0.5s until the next key: [2-5]XXX (plan:5) has the rival 52[2-5]XXX (plan:4)
+          3.5s  523456 matches 52[2-5]XXX (plan:4)
+          3.5s  committed: sent 523456 on town
+                pressed afterwards: #
+
+      bob lifts in island at 0s and dials 00441234#
+          4.5s  waits 0.5s until the next key: 00ZXXXXX+ (plan:6) has the rival 00ZXXXXX+ (plan:6)
+            5s  # ends the wait
+            5s  00441234 matches 00ZXXXXX+ (plan:6)
+            5s  committed: sent 441234 on town
+                pressed afterwards: #
+
+      cy lifts in island at 0s and dials 5234
+            1s  waits 4s until the timer expires: [2-5]XXX (plan:5) has the rival 52[2-5]XXX (plan:4)
+            5s  5234 matches [2-5]XXX (plan:5)
+            5s  rewritten to 525234
+            5s  goes to island with 525234
+            5s  525234 matches 52[2-5]XXX (plan:4)
+            5s  committed: sent 525234 on town
+                pressed afterwards: #1
+
+      di lifts in island at 0s and dials 5234#1
+            1s  waits 4s until the timer expires: [2-5]XXX (plan:5) has the rival 52[2-5]XXX (plan:4)
+            5s  5234 matches [2-5]XXX (plan:5)
+            5s  rewritten to 525234
+            5s  goes to island with 525234
+            5s  525234 matches 52[2-5]XXX (plan:4)
+            5s  committed: sent 525234 on town
+                too late to count: #1
+
+      ed lifts in island at 0s and dials 523456#
+            1s  waits 4s until the timer expires: [2-5]XXX (plan:5) has the rival 52[2-5]XXX (plan:4)
+            5s  5234 matches [2-5]XXX (plan:5)
+            5s  rewritten to 525234
+            5s  goes to island with 525234
+            5s  525234 matches 52[2-5]XXX (plan:4)
+            5s  committed: sent 525234 on town
+                too late to count: 56#
+
+      5 calls, 5 connected, 1 needless pause
+
+      Needless pauses
+      caller  lifted  dialled  pause  matched            rivals
+      cy      0s      5234     4s     [2-5]XXX (plan:5)  52[2-5]XXX (plan:4)
+
+      Cut off while still dialling
+      caller  lifted  dialled  sent    too late
+      di      0s      5234#1   525234  #1
+      ed      0s      523456#  525234  56#
+
+      """
+  })
+}
+
+test "a slow caller is cut off however the timer ended the call, but not by # alone"
+    with scenarios {
+  plan = """
+    line a
+    line b
+    context c \{
+      1 \{ try b }
+      2 \{ prefix 99; goto d }
+      3 \{ try a }
+      [1-3]XX \{ try a }
+    }
+    context d \{ 99 \{ announce "Closed" } }
+    """
+  given = """
+    0s b is down
+    0s ann lifts in c; 1s ann presses 1; 6s ann presses 23
+    0s bob lifts in c; 1s bob presses 2; 6s bob presses 34
+    0s cy lifts in c; 1s cy presses 3; 6s cy presses 45
+    0s di lifts in c; 1s di presses 1; 6s di presses #
+    0s ed lifts in c; 1s ed presses 12; 6s ed presses #
+    """
+  with_tool(() => {
+    expect report_for(plan, given) == """
+      ann lifts in c at 0s and dials 123
+            1s  waits 4s until the timer expires: 1 (plan:4) has the rival [1-3]XX (plan:7)
+            5s  1 matches 1 (plan:4)
+            5s  can't send 1 on b, which is down
+            5s  committed, but no line could take it
+                too late to count: 23
+
+      bob lifts in c at 0s and dials 234
+            1s  waits 4s until the timer expires: 2 (plan:5) has the rival [1-3]XX (plan:7)
+            5s  2 matches 2 (plan:5)
+            5s  rewritten to 992
+            5s  goes to d with 992
+            5s  99 matches 99 (plan:9)
+            5s  hears "Closed"
+            5s  committed: an announcement only
+                too late to count: 234
+
+      cy lifts in c at 0s and dials 345
+            1s  waits 4s until the timer expires: 3 (plan:6) has the rival [1-3]XX (plan:7)
+            5s  3 matches 3 (plan:6)
+            5s  committed: sent 3 on a
+                too late to count: 45
+
+      di lifts in c at 0s and dials 1
+            1s  waits 4s until the timer expires: 1 (plan:4) has the rival [1-3]XX (plan:7)
+            5s  1 matches 1 (plan:4)
+            5s  can't send 1 on b, which is down
+            5s  committed, but no line could take it
+                pressed afterwards: #
+
+      ed lifts in c at 0s and dials 12
+            5s  refused: the timer expired with 12 too short for [1-3]XX (plan:7)
+                pressed afterwards: #
+
+      5 calls, 1 connected, 1 needless pause
+
+      Needless pauses
+      caller  lifted  dialled  pause  matched     rivals
+      di      0s      1        4s     1 (plan:4)  [1-3]XX (plan:7)
+
+      Cut off while still dialling
+      caller  lifted  dialled  sent  too late
+      ann     0s      123      -     23
+      bob     0s      234      -     34
+      cy      0s      345      3     45
+
+      """
+  })
+}
+
+test "a late # isn't a key unused, but one that a goto leaves over is" with scenarios {
+  plan = """
+    line a
+    context c \{
+      6 \{ prefix 999; goto c }
+      7 \{ strip 1 prefix 999#; goto c }
+      999 \{ try a }
+    }
+    """
+  given = """
+    0s ann lifts in c; 1s ann presses 7#
+    0s survey [67]# in c
+    0s survey 999[1#][1#] in c
+    """
+  with_tool(() => {
+    expect report_for(plan, given) == """
+      ann lifts in c at 0s and dials 7
+            1s  7 matches 7 (plan:4)
+            1s  rewritten to 999#
+            1s  goes to c with 999#
+            1s  999 matches 999 (plan:5)
+            1s  committed: sent 999 on a
+                too late to count: #
+                pressed afterwards: #
+
+      1 call, 1 connected, 0 needless pauses
+
+      Sent with keys left over
+      caller  lifted  dialled  sent  left over
+      ann     0s      7        999   #
+
+      Survey of [67]# in c at 0s
+      2 numbers, 2 connected, 0 with a needless pause, 2 with keys unused
+      numbers  count  result                       matched                   pause  rivals
+      6#       1      sent 999 on a, 1 key unused  6 (plan:3), 999 (plan:5)  -      -
+      7#       1      sent 999 on a, 1 key unused  7 (plan:4), 999 (plan:5)  -      -
+
+      Survey of 999[1#][1#] in c at 0s
+      4 numbers, 4 connected, 0 with a needless pause, 3 with keys unused
+      numbers         count  result                        matched       pause  rivals
+      99911 to 999#1  3      sent 999 on a, 2 keys unused  999 (plan:5)  -      -
+      999##           1      sent 999 on a                 999 (plan:5)  -      -
+
+      """
+  })
+}
+
 test "the command prints the model's report" (seed: u64, is_trace: Bool) with scenarios {
   sample = model.sample(seed, is_trace, has_surveys: each(false, true))
   with_tool(() => {
