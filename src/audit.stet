@@ -250,9 +250,17 @@ pub spec fn Audit.comes_soon(self, at: Int, ended_at: Duration) -> Bool {
   @presses.get(at) is some(press) and press.at - since < @plan.nearest_timer(@context)
 }
 
-// The presses that are left are too late, up to the first that doesn't come soon. That one and all
-// the rest are pressed afterwards.
+// Whether the caller gets to a key other than # before any press fails to come soon.
+pub spec fn Audit.is_still_dialling(self, ended_at: Duration) -> Bool {
+  any last, press in @presses {
+    press.key is not :hash and every at in 0..=last { @comes_soon(at, ended_at) }
+  }
+}
+
+// If the caller is still dialling, the presses that are left are too late, up to the first that
+// doesn't come soon. All the rest are pressed afterwards.
 pub spec fn Audit.allows_late_keys(self, call: Call, ended_at: Duration) -> Bool {
+  if not @is_still_dialling(ended_at) { return call.too_late.is_empty() }
   (every at in 0..call.too_late.size { @comes_soon(at, ended_at) })
     and not @comes_soon(call.too_late.size, ended_at)
 }
@@ -269,7 +277,10 @@ pub spec fn Audit.has_timed_out(self, ending: Ending?) -> Bool {
 // A caller who goes on dialling after the timer has ended the call's wait, and the call with it,
 // was only slow. Any other wait that no key ended was needless.
 pub spec fn Audit.needless_pauses(self, ending: Ending?) -> [Wait] {
-  was_slow = @has_expired and ending?.at == @now and @comes_soon(0, @now)
+  was_slow = @has_expired
+    and ending is some(end)
+    and end.outcome is not :incomplete(_, _)
+    and @is_still_dialling(end.at)
   if was_slow { @sat_through[..max(@sat_through.size - 1, 0)] } else { @sat_through }
 }
 

@@ -241,8 +241,8 @@ spec fn came_before(press: Press?, at: Duration) -> Bool {
   press is some(earlier) and earlier.at < at
 }
 
-// A caller is listed as cut off exactly when they were still dialling after their call was
-// connected, or after it ended with no key to end it, which only the timer can do.
+// A caller is listed as cut off exactly when they were still dialling a key other than # after
+// their call was connected, or after it ended with no key to end it, which only the timer can do.
 pub proof fn exactly_those_still_dialling_are_cut_off(
   plan: Plan,
   lines: Availability,
@@ -257,7 +257,10 @@ pub proof fn exactly_those_still_dialling_are_cut_off(
     call.is_cut_off()
       == (call.ending is some(ending)
         and (ending.outcome is :connected(_, _) or came_before(presses.get(taken - 1), ending.at))
-        and dials_on(presses, taken, taken, ending.at, plan.nearest_timer(last.context)))
+        and any at in taken..presses.size {
+          presses[at].key is not :hash
+            and dials_on(presses, taken, at, ending.at, plan.nearest_timer(last.context))
+        })
   }
 
   if calls.play(plan, lines, session) returns call {

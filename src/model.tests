@@ -417,7 +417,7 @@ type Model {
   lines: List<Line> = [],
   has_ended: Bool = false,
   has_timed_out: Bool = false,         // It ended as its timer expired.
-  has_just_sat_through: Bool = false,  // The last pause ended the call, and no key has come since.
+  has_just_sat_through: Bool = false,  // The last pause ended the call, and no key was too late.
   sent: Text? = none,
   pauses: List<List<Text>> = [],
   left_over: Text = "",
@@ -541,15 +541,20 @@ fn Model.check_timer(edit self, now: Duration) {
 }
 
 fn Model.press(edit self, key: Str, now: Duration) {
-  has_finished = @has_ended and (now - @since >= @timer() or not @afterwards.is_empty())
-  if has_finished { return @afterwards.add(key) }
-  @dialled += key
-  if replace(edit @has_just_sat_through, false) { _ = @pauses.pop() }  // The caller was only slow.
   if @has_ended {
+    @afterwards.add(key)
+    if now - @since >= @timer() { return }  // Every later key is further still from `since`.
     @since = now
-    return @too_late.add(key)
+    if key == "#" and @too_late.is_empty() { return }  // That's all, unless another key follows.
+    @dialled += @afterwards
+    @too_late += replace(edit @afterwards, "")
+
+    // The caller was only slow.
+    if replace(edit @has_just_sat_through, false) { _ = @pauses.pop() }
+    return
   }
 
+  @dialled += key
   _ = @stop_waiting(now, "the next key")
   could_go_on =
     @rules().any(rule => rule.matches("{@number}#") or rule.matches_longer("{@number}#"))

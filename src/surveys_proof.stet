@@ -91,7 +91,7 @@ spec fn Result.tells_of(self, call: Call) -> Bool {
 }
 
 // A row has room for one pause, and for keys that were left over or too late. No call of a survey
-// has more than that to tell.
+// has more than that to tell, unless it's a # that the caller had finished with.
 pub proof fn a_row_hides_nothing(
   plan: Plan,
   lines: Availability,
@@ -105,7 +105,11 @@ pub proof fn a_row_hides_nothing(
 
   claim call.needless_pauses.size <= 1
   claim call.ending?.outcome is not some(:hung_up)
-  claim if call.ending?.outcome is some(:connected(_, _)) { call.afterwards.is_empty() }
+  claim if call.ending?.outcome is some(:connected(_, _)) {
+    every key in call.afterwards { key is :hash }
+  }
+
+  claim call.too_late.is_empty() or any key in call.too_late { key is not :hash }
 
   a_log_waits_once(start, call.log, survey.at)
 }
