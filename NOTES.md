@@ -21,7 +21,7 @@
 9. A key that I press afterwards changes nothing in the report but my "pressed afterwards" line.
 10. Every key that I press is shown once, in order, under "dials" or "pressed afterwards".
 11. I'm listed as cut off exactly when, after my call was connected or the timer ended it, I was
-    still dialling.
+    still dialling a key other than `#`.
 12. Every number that I survey is in exactly one row, in order, with its leading zeros.
 13. A row says of each of its numbers just what would happen if a caller really dialled it that way.
 14. Adding a survey changes nothing that's reported about any call, or any other survey.

@@ -137,8 +137,12 @@ The first key that comes a whole timer later or more, and every key after it, is
 `pressed afterwards`, as at a menu. Such keys get the last line of the call's story, and count for
 nothing else in the report.
 
-This rule is a guess at what the caller meant. A very slow caller looks like one who has finished,
-and a very quick one at a menu looks cut off.
+If every key that would be too late is a `#`, the caller had finished, so those are
+`pressed afterwards` too. If any is another key, they all stay too late. A `#` that a goto leaves
+over stays left over.
+
+These rules are a guess at what the caller meant. A very slow caller looks like one who has finished,
+and so does someone whose number really ends in `#`. A very quick one at a menu looks cut off.
 
 ## The tables
 
@@ -173,7 +177,7 @@ That prints:
 | Column | What it shows |
 |-|-|
 | numbers, count | The row's first and last numbers, and how many of the survey's it covers. |
-| result | What those two sent, and on which line, with any keys that were left over or too late, as in `2 keys unused`. Or else `announcement only`, `no line`, `dial tone`, or `refused:` with `no pattern`, `too short`, `no rules`, `loop` or `too many returns`. |
+| result | What those two sent, and on which line, with any keys that were left over or too late, as in `2 keys unused`. A `#` that's pressed afterwards isn't one. Or else `announcement only`, `no line`, `dial tone`, or `refused:` with `no pattern`, `too short`, `no rules`, `loop` or `too many returns`. |
 | matched | The rules that took the call, in order. One that comes several times running is named once, as in `0 (plan:6) 3 times`. |
 | pause, rivals | The call's needless pause, even if it came after a goto. |
 
@@ -217,6 +221,8 @@ Proved about lines and keys:
 - A rule sends its call on the first of its lines that is up at that time. Each line that it tries
   is offered the rule's rewrites so far and its own, and none from a failed attempt.
 - Every key that's pressed is recorded once, in order, as dialled or as pressed afterwards.
+- A caller is listed as cut off exactly when, after their call was connected or the timer ended it,
+  they were still dialling a key other than `#`.
 - Keys are taken in order, also after a goto. Any that isn't taken is recorded as left over, too
   late, pressed afterwards or a `#` that ended a wait. If the plan strips nothing, a connected call
   sends all its other keys, in order.
@@ -252,7 +258,7 @@ several callers:
 - Printing a survey's rows and totals, and the order of the surveys.
 - That a survey changes nothing that's reported about a call or another survey.
 - Printing the records with all their keys and rivals, leaving out repeated waits, and the summary,
-  including which calls go in which table.
+  including what each row shows, and which calls go in the tables of pauses and of keys left over.
 - That a key pressed afterwards changes nothing in the report but its own line.
 - That a context with no rules gives a first dial tone, but not a second after a goto.
 - That a rule is accepted if its strips do fit.

@@ -6,7 +6,7 @@ import ./availability { Availability }
 import ./dialling { Dialling }
 import ./events { Press, Session }
 import ./keys { Key, Number }
-import ./plans { ContextId, LineId, Plan, Rule, RuleId, Timer }
+import ./plans { ContextId, LineId, Plan, Rule, RuleId }
 import ./queues { Queue }
 import ./routing { Action }
 import ./source { max_time }
@@ -101,16 +101,16 @@ pub fn play(plan: Plan, lines: Availability, session: Session) -> Call {
     invariant exchange.is_settled() and exchange.has_noted_waits()
     invariant exchange.to_come == session.presses[done..]
 
-    exchange.run_timer(until: press.at, has_more_keys: true)
+    exchange.run_timer(until: press.at)
     if exchange.call.ending is some(ending) {
-      exchange.sort_late_keys(session.presses[done..], ending.at)
+      exchange.sort_late_keys(session.presses[done..], ending)
       return take exchange.call
     }
 
     exchange.press(press.key, press.at)
   }
 
-  exchange.run_timer(until: session.hung_up_at, has_more_keys: false)
+  exchange.run_timer(until: session.hung_up_at)
   if session.hung_up_at is some(at) { exchange.hang_up(at) }
   take exchange.call
 }
@@ -122,9 +122,9 @@ fn Exchange.deadline(self) -> Duration? {
 }
 
 // Lets time pass. A timer that's due at the same instant as a key or a hang-up comes first.
-fn Exchange.run_timer(edit self, until: Duration?, has_more_keys: Bool) {
+fn Exchange.run_timer(edit self, until: Duration?) {
   proved require @is_settled() and until == (@to_come.first()?.at else @start.hung_up_at)
-  proved require @has_noted_waits() and has_more_keys == not @to_come.is_empty()
+  proved require @has_noted_waits()
   claim @is_settled() and @has_noted_waits() and @to_come == old @to_come
   claim if @call.ending is none { @audit.expiry() is none }
 
@@ -140,40 +140,48 @@ fn Exchange.run_timer(edit self, until: Duration?, has_more_keys: Bool) {
 
     @advance(now, is_final: true)
     @call.has_timed_out = @call.ending is not none
-
-    // A caller who goes on dialling after the call has gone hadn't finished, and was only slow.
-    was_slow = @call.has_timed_out
-      and has_more_keys
-      and until is some(next_key)
-      and is_still_dialling(next_key, since: now, @plan.timer_in(@context))
-    if not was_slow { @call.needless_pauses.push(wait) }
+    @call.needless_pauses.push(wait)
   }
 }
 
-// This is a guess at what a caller means by a key that comes after their call has ended.
-fn is_still_dialling(pressed_at: Duration, since: Duration, timer: Timer) -> Bool {
-  pressed_at - since < timer
+// The keys that follow the end of the call are too late, until the caller has finished dialling.
+fn Exchange.sort_late_keys(edit self, presses: [Press], ending: Ending) {
+  proved require @is_at([])
+    and @has_noted_waits()
+    and presses == @to_come
+    and @call.ending == ending
+  claim @call.too_late + @call.afterwards == audit.keys_of(presses)
+  claim @audit.allows_late_keys(@call, ending.at)
+  claim @call.needless_pauses == @audit.needless_pauses(@call.ending)
+
+  soon = presses[..@count_soon(presses, ending.at)]
+  late = if soon.all(press => press.key is :hash) { 0 } else { soon.size }
+  @call.too_late = presses[..late].map(press => press.key)
+  @call.afterwards = presses[late..].map(press => press.key)
+
+  // If the timer ended a wait and the call with it, a caller who dials on was only slow.
+  if late > 0 and @call.has_timed_out and ending.outcome is not :incomplete(_, _) {
+    _ = @call.needless_pauses.pop()
+  }
 }
 
-// The keys that follow the end of the call are too late, until the caller has finished dialling.
-fn Exchange.sort_late_keys(edit self, presses: [Press], ended_at: Duration) {
+// How many of the presses come before a whole timer passes with no key. This is a guess at what a
+// caller means by a key that comes after their call has ended.
+fn Exchange.count_soon(self, presses: [Press], ended_at: Duration) -> Size {
   proved require @is_at([]) and presses == @to_come
-  claim @call.too_late + @call.afterwards == audit.keys_of(presses)
-  claim @audit.allows_late_keys(@call, ended_at)
+  claim result <= presses.size and not @audit.comes_soon(result, ended_at)
+  claim every at in 0..result { @audit.comes_soon(at, ended_at) }
 
   timer = @plan.timer_in(@context)
   var since = ended_at
   for done, press in presses {
     invariant since == max(ended_at, presses.get(done - 1)?.at else ended_at)
 
-    if not is_still_dialling(press.at, since, timer) {
-      @call.afterwards = presses[done..].map(each => each.key)
-      return
-    }
-
-    @call.too_late.push(press.key)
+    if press.at - since >= timer { return done }
     since = max(ended_at, press.at)
   }
+
+  presses.size
 }
 
 fn Exchange.press(edit self, key: Key, now: Duration) {

@@ -31,7 +31,7 @@ spec fn Exchange.is_settled(self) -> Bool {
 
 // The call's record says what came of its waits so far.
 spec fn Exchange.has_noted_waits(self) -> Bool {
-  @call.needless_pauses == @audit.needless_pauses(@call.ending)
+  @call.needless_pauses == @audit.sat_through
     and @call.has_timed_out == @audit.has_timed_out(@call.ending)
 }
 

@@ -988,14 +988,14 @@ test "# is an ordinary key when no whole number is waiting" with scenarios {
       bob lifts in island at 0s and dials 523#
             1s  refused: no pattern fits 523#
 
-      cy lifts in island at 0s and dials 5234#
+      cy lifts in island at 0s and dials 5234
             1s  waits 4s until the timer expires: [2-5]XXX (plan:6) has the rival 52[2-5]XXX (plan:5)
             5s  5234 matches [2-5]XXX (plan:6)
             5s  rewritten to 525234
             5s  goes to island with 525234
             5s  525234 matches 52[2-5]XXX (plan:5)
             5s  committed: sent 525234 on town
-                too late to count: #
+                pressed afterwards: #
 
       di lifts in island at 0s and dials 5234#6
           2.5s  waits 0.5s until the next key: [2-5]XXX (plan:6) has the rival 52[2-5]XXX (plan:5)
@@ -1007,11 +1007,14 @@ test "# is an ordinary key when no whole number is waiting" with scenarios {
             3s  committed: sent 525234 on town
                 too late to count: 6
 
-      4 calls, 2 connected, 0 needless pauses
+      4 calls, 2 connected, 1 needless pause
+
+      Needless pauses
+      caller  lifted  dialled  pause  matched            rivals
+      cy      0s      5234     4s     [2-5]XXX (plan:6)  52[2-5]XXX (plan:5)
 
       Cut off while still dialling
       caller  lifted  dialled  sent    too late
-      cy      0s      5234#    525234  #
       di      0s      5234#6   525234  6
 
       """

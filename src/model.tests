@@ -867,6 +867,8 @@ test "the worlds with # reach every way for it to be taken, and for the call to 
     "key # leaves",
     "Cut off",
     "Needless pauses",
+    "too late to count: #1",
+    "pressed afterwards: #",
   ]
   var has_kept_hash = false
   for seed in 0..4000 {
