@@ -63,6 +63,22 @@ test "a mistake is reported with its line" {
   expect mistake(each("1s", "}", "1s cable is fine", "1s ann lifts island")) == "1: {usage}"
 }
 
+test "what interrupts a presses goes by the order of play, and not by the lines" {
+  lift = "0s a lifts in hotel"
+  keys = "1s a presses 12 every 1s"
+  move = each("presses 3", "lifts in hotel")
+  expect mistake("{lift}; {keys}; 1.5s a {move}") == "1: a is still pressing keys at 1.5s"
+  expect mistake("{lift}\n{keys}\n1s a {move}") == "3: a is still pressing keys at 1s"
+  expect mistake("{lift}\n2s a {move}\n{keys}") == "2: a is still pressing keys at 2s"
+  expect mistake("{lift}\n1s a {move}\n{keys}\n2s a {move}") == "no mistake"
+}
+
+test "hanging up doesn't let the rest of a presses into another call" {
+  start = "0s a lifts in hotel\n1s a presses 12 every 1s\n1.2s a hangs up"
+  expect mistake("{start}\n1.5s a lifts in hotel") == "4: a is still pressing keys at 1.5s"
+  expect mistake("{start}\n1.5s a presses 3") == "4: a's receiver is down at 1.5s"
+}
+
 test "surveys are in order of time, and then of the file" {
   plan = island()
   text = "2s survey 9 in hotel; 1s survey 5X in island; 2s survey [#1] in island"

@@ -1469,6 +1469,68 @@ test "control characters don't reach the terminal" with scenarios {
   })
 }
 
+test "it's a mistake to lift or press while a caller is still pressing keys" with scenarios {
+  with_tool(() => {
+    expect run_command(
+      "island -",
+      input: "0s ann lifts in island\n1s ann presses 523456 every 1s\n2.5s ann lifts in island",
+    )
+      == CommandResult {
+        exit_code: 1,
+        stderr: "one-digit: -:3: ann is still pressing keys at 2.5s\n",
+      }
+
+    pasted = "\n1s ann presses 5234 every 0.5s"
+    expect run_command("island -", input: "0s ann lifts in island{pasted}{pasted}")
+      == CommandResult {
+        exit_code: 1,
+        stderr: "one-digit: -:3: ann is still pressing keys at 1s\n",
+      }
+  })
+}
+
+test "a caller may go on at the instant of their last key, and others at any time" with scenarios {
+  plan = """
+    line town
+    context island \{
+      timer 4s
+      52[2-5]XXX \{ try town }
+      [2-5]XXX \{ prefix 52; goto island }
+      00ZXXXXX+ \{ try town strip 2 }
+    }
+    """
+  given = """
+    0s ann lifts in island; 0s bob lifts in island
+    1s ann presses 34 every 1s
+    1.5s bob presses 3457 every 0.5s
+    2s ann presses 56 every 1s
+    3s ann lifts in island
+    """
+  with_tool(() => {
+    expect report_for(plan, given) == """
+      ann lifts in island at 0s and dials 3456
+            3s  3456 matches [2-5]XXX (plan:5)
+            3s  rewritten to 523456
+            3s  goes to island with 523456
+            3s  523456 matches 52[2-5]XXX (plan:4)
+            3s  committed: sent 523456 on town
+
+      bob lifts in island at 0s and dials 3457
+            3s  3457 matches [2-5]XXX (plan:5)
+            3s  rewritten to 523457
+            3s  goes to island with 523457
+            3s  523457 matches 52[2-5]XXX (plan:4)
+            3s  committed: sent 523457 on town
+
+      ann lifts in island at 3s and dials nothing
+                left with a dial tone
+
+      3 calls, 2 connected, 0 needless pauses
+
+      """
+  })
+}
+
 test "bad input prints no report, and each kind has its exit code" with scenarios {
   with_tool(() => {
     expect run_command("morning island") == CommandResult {
