@@ -1,3 +1,4 @@
+import random
 import ./plan_parser
 
 fn island() -> Plan {
@@ -77,6 +78,27 @@ test "hanging up doesn't let the rest of a presses into another call" {
   start = "0s a lifts in hotel\n1s a presses 12 every 1s\n1.2s a hangs up"
   expect mistake("{start}\n1.5s a lifts in hotel") == "4: a is still pressing keys at 1.5s"
   expect mistake("{start}\n1.5s a presses 3") == "4: a's receiver is down at 1.5s"
+}
+
+// Each presses repeats a key that no other has, so its keys can be told wherever they end up.
+test "all the keys of one presses go to one call, with no other key between them" (seed: u64) {
+  var rng = random.new(seed), text = "0s a lifts in hotel; 0s b lifts in hotel", runs = List<Text>()
+  for digit in 0..2 + rng.below(5) {
+    text += "{["\n", "; "][rng.below(2)]}{rng.below(8)}s {["a", "b"][rng.below(2)]} "
+    match rng.below(6) {
+      0 => text += "hangs up"
+      1 => text += "lifts in hotel"
+      else => {
+        run = "{digit}".repeat(1 + rng.below(3))
+        text += "presses {run} every {rng.below(3)}s"
+        runs.push(run)
+      }
+    }
+  }
+
+  given = parse(text, island()) catch _ { return }  // The model says which files are mistakes.
+  dialled = given.sessions.map(session => keys.spell(session.presses.map(press => press.key)))
+  expect (text, runs.filter(run => not dialled.any(number => number.contains(run)))) == (text, [])
 }
 
 test "surveys are in order of time, and then of the file" {

@@ -1283,7 +1283,7 @@ test "the command prints the model's report" (seed: u64, is_trace: Bool) with sc
     write_file("plan", sample.plan)
     result = run_command(if is_trace { "plan - --trace" } else { "plan -" }, input: sample.events)
     expect result
-      == if sample.report.contains("receiver is down") {
+      == if sample.is_mistake() {
         CommandResult { exit_code: 1, stderr: "one-digit: -:{sample.report}\n" }
       } else {
         CommandResult { stdout: sample.report }
@@ -1295,7 +1295,7 @@ test "the command prints the model's report" (seed: u64, is_trace: Bool) with sc
 test "a survey changes nothing about any call or any other survey" (seed: u64, is_trace: Bool)
     with scenarios {
   sample = model.sample(seed, is_trace, has_surveys: true)
-  if sample.report.contains("receiver is down") { return }
+  if sample.is_mistake() { return }
   given = sample.events.lines()
   options = if is_trace { "--trace" } else { "" }
   with_tool(() => {

@@ -210,6 +210,24 @@ fn crowded_world(seed: u64) -> World {
   World { layout: layouts[rng.below(layouts.size)], rules, timers, script }
 }
 
+// Two callers whose moves come at any time, so that they often fall among the keys of a presses.
+fn tangled_world(seed: u64) -> World {
+  var rng = random.new(seed +% 3)
+  names: List<Text> = ["ann", "bo"]
+  var script = names.map(name => Order { at: 0s, name, deed: :lifts(0) })
+  for _ in 0..2 + rng.below(5) {
+    deed: Deed = match rng.below(6) {
+      0 => :hangs_up
+      1 => :lifts(rng.below(3))
+      else => :presses(random_text(edit rng, 1 + rng.below(3), binary.keys), 1s * rng.below(3))
+    }
+
+    script.push(Order { at: 1s * rng.below(8), name: pick(edit rng, names), deed })
+  }
+
+  World { ..random_world(seed), script }
+}
+
 // A rule that replaces `strip` keys and nearly always sends the call on.
 fn forwarding_rule(edit rng: Rng, name: Int, context: Int, places: [Text], strip: Int) -> Rule {
   size = if rng.below(4) == 0 { rng.below(strip + 3) } else { strip }
@@ -354,6 +372,21 @@ fn Order.keys_at(self, now: Duration) -> List<Text> {
   }
 
   due
+}
+
+// Whether the order's move at this time comes between two keys of another by the same caller.
+fn World.interrupts(self, index: Int, now: Duration) -> Bool {
+  for other, order in @script {
+    :presses(keys, gap) = order.deed else continue
+    if order.name == @script[index].name
+        and (order.at, other) < (now, index)
+        and (now, index) < (order.at + gap * (keys.size - 1), other)
+        and other != index {
+      return true
+    }
+  }
+
+  false
 }
 
 // Every instant at which anything could happen: a move, or one or two timers after it.
@@ -745,6 +778,11 @@ fn expected(world: World, is_trace: Bool, stops_loops: Bool = true) -> Text {
         continue
       }
 
+      is_heard = order.deed is :lifts(_) or (off_hook.has(order.name) and not keys.is_empty())
+      if is_heard and world.interrupts(index, now) {
+        return "{index + 1}: {order.name} is still pressing keys at {now}"
+      }
+
       if off_hook.has(order.name) {
         edit model = models.last_where(each => each.lift.name == order.name) else panic("it lifted")
         for key in keys { model.press(key, now) }
@@ -792,6 +830,10 @@ fn World.input(self) -> Text { "{@plan_text()}\n{@events_text()}\n" }
 // A world's two files, and its report or its mistake, for a test of the whole command.
 pub data Sample { plan: Text, events: Text, report: Text }
 
+pub fn Sample.is_mistake(self) -> Bool {
+  @report.contains("receiver is down") or @report.contains("still pressing keys")
+}
+
 pub fn sample(seed: u64, is_trace: Bool, has_surveys: Bool = false) -> Sample {
   world = if has_surveys { surveyed_world(seed) } else { crowded_world(seed) }
   Sample { plan: world.plan_text(), events: world.events_text(), report: expected(world, is_trace) }
@@ -811,6 +853,7 @@ test "a report agrees with the model's" (seed: u64) {
     _ = compare(crowded_world(seed), is_trace)
     _ = compare(surveyed_world(seed), is_trace)
     _ = compare(hash_world(seed), is_trace)
+    _ = compare(tangled_world(seed), is_trace)
   }
 }
 
@@ -850,6 +893,13 @@ test "the crowded worlds reach mistakes, waits and every kind of place" {
   expect reports.count(text => text.contains("until the next key")) > 50
   for place in wildcards.keys() + ["* (", "# ("] {
     expect reports.any(text => text.contains("matches {place}"))
+  }
+}
+
+test "the tangled worlds reach both mistakes, and reports" {
+  reports = List.filled_by(500, seed => compare(tangled_world(u64(seed)), is_trace: false))
+  for words in ["still pressing keys", "receiver is down", " connected, "] {
+    expect reports.count(text => text.contains(words)) > 50
   }
 }
 
