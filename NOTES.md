@@ -27,6 +27,7 @@
 14. Adding a survey changes nothing that's reported about any call, or any other survey.
 15. The `#` that ends my wait is never sent, and my call moves on at that instant.
 16. A wait that I end with `#` is never listed as a needless pause.
+17. All the keys of one `presses` go to one call, with no other key between them.
 
 ## Other rules
 - If several rules match a number, the one in the innermost context wins, and there the one that is
@@ -54,7 +55,8 @@
 - After a goto the number is taken a key at a time, so a rule may commit partway through it. The
   keys that it leaves are left over, even those that the caller had pressed before the goto.
 - Lifting again hangs up the caller's last call. Pressing a key or hanging up with the receiver
-  down is a mistake in the events.
+  down is a mistake in the events. That's the one reported for a key after a hang-up, even if it
+  also interrupts a `presses`.
 - Calls are reported in the order that they began. Of a run of waits with the same rule and rivals,
   only the last is shown, except in a trace. A wait that takes no time isn't shown.
 - No two lines, and no two contexts, may have the same name. A rule needs a try, an announce or a

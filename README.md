@@ -95,6 +95,9 @@ A line is `up`, `busy` or `down`, and starts up. Without `every`, the keys all c
 may be written in any order, and those at the same instant keep the file's, except that a line's
 changes come before any caller's move.
 
+It's a mistake if, in that order, a caller lifts or presses another key between two keys of one
+`presses`. It's reported at the line that interrupts, as `ann is still pressing keys at 2.5s`.
+
 ## Ending a wait with the hash key
 
 A caller whose whole number is being kept waiting can press `#` to say that they've finished. Plans
@@ -254,7 +257,8 @@ Only tested, by examples and by comparing whole reports with a separate model's 
 several callers:
 - Reading the plan, such as which keys a place in a pattern allows, which context a rule is in, and
   which line or context a name stands for.
-- Reading the events, and giving each key to the right caller's call.
+- Reading the events, giving each key to the right caller's call, and that the keys of one `presses`
+  stay together.
 - Printing a survey's rows and totals, and the order of the surveys.
 - That a survey changes nothing that's reported about a call or another survey.
 - Printing the records with all their keys and rivals, leaving out repeated waits, and the summary,

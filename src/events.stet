@@ -33,7 +33,21 @@ pub spec fn Session.is_in_order(self, by: Duration) -> Bool {
 pub data Survey { at: Time, pattern: Pattern, context: ContextId } where not pattern.repeats
 
 type Move = lift(ContextId) | press(Key) | hang_up
-type CallerEvent { at: Time, caller: Str, move: Move, line_number: Int }
+
+// A presses makes an event for each key. `is_first` and `is_last` say where one is in its
+// statement.
+type CallerEvent {
+  at: Time,
+  caller: Str,
+  move: Move,
+  line_number: Int,
+  is_first: Bool,
+  is_last: Bool,
+}
+
+fn CallerEvent.mistake(self, take message: Text) -> source.Mistake {
+  source.Mistake { line_number: @line_number, message }
+}
 
 const usage = "expected a time, and then CALLER lifts in CONTEXT, CALLER presses KEYS [every TIME], CALLER hangs up, survey PATTERN in CONTEXT, or LINE is up, busy or down"
 
@@ -53,12 +67,15 @@ pub fn parse(text: Str, plan: Plan) -> Events {
     } else if statement.words[1..] is ["survey", pattern, "in", context] and pattern != "lifts" {
       surveys.push(parse_survey(statement, plan, at, pattern, context))
     } else {
-      for (delay, move) in parse_moves(statement, plan, longest: source.max_time - at) {
+      moves = parse_moves(statement, plan, longest: source.max_time - at)
+      for index, (delay, move) in moves {
         events.push(CallerEvent {
           at: at + delay,
           caller: name,
           move,
           line_number: statement.line_number,
+          is_first: index == 0,
+          is_last: index == moves.size - 1,
         })
       }
     }
@@ -109,6 +126,7 @@ fn gather_sessions(events: [CallerEvent]) -> List<Session> {
   }
 
   var sessions = List<Session>(), off_hook = Map<Text, Size>()
+  var pressing = Set<Text>()  // Who is between two keys of one presses, even if they've hung up.
   for done, event in events {
     invariant every session in sessions { done > 0 and session.is_in_order(events[done - 1].at) }
     invariant every caller, index in off_hook {
@@ -130,11 +148,15 @@ fn gather_sessions(events: [CallerEvent]) -> List<Session> {
         sessions[index].hung_up_at = event.at
         _ = off_hook.swap_remove(event.caller)
       }
-      (_, none) => {
-        message = "{event.caller}'s receiver is down at {event.at}"
-        fail source.Mistake { line_number: event.line_number, message }
-      }
+      (_, none) => fail event.mistake("{event.caller}'s receiver is down at {event.at}")
     }
+
+    if event.is_first and event.move is not :hang_up and pressing.has(event.caller) {
+      fail event.mistake("{event.caller} is still pressing keys at {event.at}")
+    }
+
+    if event.is_first and not event.is_last { pressing.add(event.caller) }
+    if event.is_last and not event.is_first { _ = pressing.swap_remove(event.caller) }
   }
 
   sessions

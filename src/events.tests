@@ -26,10 +26,10 @@ test "callers' events may be interleaved, and needn't be in order" {
     3s ann presses 007 every 1.5s
     1s bo lifts in hotel
     4s bo presses *#
-    5s ann presses 1
+    7s ann presses 1
     """
   expect sessions(text)
-    == ["bo hotel from 1s *@4s #@4s", "ann island from 2s 0@3s 0@4.5s 1@5s 7@6s to 9s"]
+    == ["bo hotel from 1s *@4s #@4s", "ann island from 2s 0@3s 0@4.5s 7@6s 1@7s to 9s"]
 }
 
 test "lifting again ends the caller's last call" {
