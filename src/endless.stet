@@ -57,17 +57,23 @@ spec fn Spot.lasts(self, turns: Int) -> Bool {
 pub spec data Turns { count: Int }
 
 // However many turns the call is given from where it was refused, it neither ends nor waits.
-pub proof fn a_loop_never_ends(plan: Plan, lines: Availability, session: Session, turns: Turns) {
-  claim if calls.play(plan, lines, session) returns call {
-    if call.ending?.outcome is some(:looped(_)) {
-      spot_of(audit.start(plan, lines, session).after_all(call.log)).lasts(turns.count)
-    }
+pub proof fn a_loop_never_ends(
+  plan: Plan,
+  lines: Availability,
+  session: Session,
+  call: Call,
+  turns: Turns,
+) {
+  spec start = audit.start(plan, lines, session)
+
+  require start.passes(call)
+
+  claim if call.ending?.outcome is some(:looped(_)) {
+    spot_of(start.after_all(call.log)).lasts(turns.count)
   }
 
-  if calls.play(plan, lines, session) returns call {
-    if call.ending?.outcome is some(:looped(rule)) {
-      a_repeat_lasts(audit.start(plan, lines, session), call.log, rule, turns.count)
-    }
+  if call.ending?.outcome is some(:looped(rule)) {
+    a_repeat_lasts(start, call.log, rule, turns.count)
   }
 }
 

@@ -1,13 +1,15 @@
-// Proves that the worst things never happen to a caller. The claims here are worded without the
-// audit's rules, so they'd catch a mistake that it shared with the code. None of this runs.
+// Proves that the worst things never happen in a call that passes its audit, as every result of
+// calls.play does. The claims here are worded without the audit's rules, so they'd catch a mistake
+// that it shared with the code. None of this runs.
 import ./audit { Audit, keys_of }
 import ./availability { Availability }
-import ./calls { Entry }
+import ./calls { Call, Entry }
 import ./events { Press, Session }
 import ./keys { Key, hashes }
 import ./plans { ContextId, Plan }
 import ./routing { ends_with }
 import ./source
+import ./visits
 
 spec fn never_strips(plan: Plan) -> Bool {
   every rule in plan.all_rules() { not rule.steps.any(step => routing.strips(step)) }
@@ -32,24 +34,20 @@ spec fn without_next_hash(pressed: [Key], audit: Audit) -> [Key] {
 
 // If the plan strips nothing, every key that was pressed is sent or shown as unsent, in order,
 // unless it's a # that ended a wait.
-pub proof fn no_key_is_lost(plan: Plan, lines: Availability, session: Session) {
+pub proof fn no_key_is_lost(plan: Plan, lines: Availability, session: Session, call: Call) {
   spec start = audit.start(plan, lines, session)
-  claim if calls.play(plan, lines, session) returns call {
-    if never_strips(plan) and call.ending?.outcome is some(:connected(_, sent)) {
-      ends_with(
-        sent + call.left_over + call.too_late + call.afterwards,
-        keys_meant(start, call.log),
-      )
-    }
+
+  require start.passes(call)
+
+  claim if never_strips(plan) and call.ending?.outcome is some(:connected(_, sent)) {
+    ends_with(sent + call.left_over + call.too_late + call.afterwards, keys_meant(start, call.log))
   }
 
-  if calls.play(plan, lines, session) returns call {
-    if never_strips(plan) and call.ending?.outcome is some(:connected(_, sent)) {
-      last = start.after_all(call.log)
-      a_log_keeps_keys(start, call.log)
-      if last.running is some(rule) {
-        routing.keeps_keys(rule.steps, last.number, last.lines, last.now)
-      }
+  if never_strips(plan) and call.ending?.outcome is some(:connected(_, sent)) {
+    last = start.after_all(call.log)
+    a_log_keeps_keys(start, call.log)
+    if last.running is some(rule) {
+      routing.keeps_keys(rule.steps, last.number, last.lines, last.now)
     }
   }
 }
@@ -104,26 +102,31 @@ spec fn follows_hash(start: Audit, log: [Entry], now: Duration) -> Bool {
 
 // A number that could still grow is given to a rule only if that's immediate, after a silence, or
 // straight after a # has ended a wait.
-pub proof fn nobody_is_cut_short(plan: Plan, lines: Availability, session: Session, at: Size) {
+pub proof fn nobody_is_cut_short(
+  plan: Plan,
+  lines: Availability,
+  session: Session,
+  call: Call,
+  at: Size,
+) {
   spec start = audit.start(plan, lines, session)
-  claim if calls.play(plan, lines, session) returns call {
-    if at < call.log.size and call.log[at].event is :matched(rule, number) {
-      rule.is_immediate
-        or was_silent(plan, session.presses, call.log[at].at)
-        or follows_hash(start, call.log[..at], call.log[at].at)
-        or every other in plan.reach(start.after_all(call.log[..at]).context) {
-          not other.pattern.matches_longer(number)
-        }
-    }
+
+  require start.passes(call)
+
+  claim if at < call.log.size and call.log[at].event is :matched(rule, number) {
+    rule.is_immediate
+      or was_silent(plan, session.presses, call.log[at].at)
+      or follows_hash(start, call.log[..at], call.log[at].at)
+      or every other in plan.reach(start.after_all(call.log[..at]).context) {
+        not other.pattern.matches_longer(number)
+      }
   }
 
-  if calls.play(plan, lines, session) returns call {
-    if at < call.log.size {
-      a_start_of_a_log_is_allowed(start, call.log, at + 1)
-      prove call.log[..at + 1][..at] == call.log[..at]
-      a_log_keeps_time(start, call.log[..at])
-      a_log_shows_its_hash(start, call.log[..at])
-    }
+  if at < call.log.size {
+    a_start_of_a_log_is_allowed(start, call.log, at + 1)
+    prove call.log[..at + 1][..at] == call.log[..at]
+    a_log_keeps_time(start, call.log[..at])
+    a_log_shows_its_hash(start, call.log[..at])
   }
 }
 
@@ -168,16 +171,21 @@ proof fn a_log_keeps_time(start: Audit, log: [Entry]) {
 }
 
 // A call is sent only on a line that's up at that very time.
-pub proof fn no_call_goes_into_a_dead_line(plan: Plan, lines: Availability, session: Session) {
-  claim if calls.play(plan, lines, session) returns call {
-    if call.ending is some(ending) and ending.outcome is :connected(line, _) {
-      lines.given_status(line, ending.at) is :up
-    }
+pub proof fn no_call_goes_into_a_dead_line(
+  plan: Plan,
+  lines: Availability,
+  session: Session,
+  call: Call,
+) {
+  spec start = audit.start(plan, lines, session)
+
+  require start.passes(call)
+
+  claim if call.ending is some(ending) and ending.outcome is :connected(line, _) {
+    lines.given_status(line, ending.at) is :up
   }
 
-  if calls.play(plan, lines, session) returns call {
-    a_log_keeps_lines(audit.start(plan, lines, session), call.log)
-  }
+  a_log_keeps_lines(start, call.log)
 }
 
 proof fn a_log_keeps_lines(start: Audit, log: [Entry]) {
@@ -185,15 +193,20 @@ proof fn a_log_keeps_lines(start: Audit, log: [Entry]) {
 }
 
 // Every key that was pressed is recorded once, in order, as dialled or as pressed afterwards.
-pub proof fn every_key_is_shown_once(plan: Plan, lines: Availability, session: Session) {
-  claim if calls.play(plan, lines, session) returns call {
-    call.afterwards.size <= session.presses.size
-      and call.dialled(session) + call.afterwards == keys_of(session.presses)
-  }
+pub proof fn every_key_is_shown_once(
+  plan: Plan,
+  lines: Availability,
+  session: Session,
+  call: Call,
+) {
+  spec start = audit.start(plan, lines, session)
 
-  if calls.play(plan, lines, session) returns call {
-    a_log_keeps_time(audit.start(plan, lines, session), call.log)
-  }
+  require start.passes(call)
+
+  claim call.afterwards.size <= session.presses.size
+    and call.dialled(session) + call.afterwards == keys_of(session.presses)
+
+  a_log_keeps_time(start, call.log)
 }
 
 // The caller pressed this key once the call had gone, and before a whole timer had passed.
@@ -204,22 +217,26 @@ spec fn comes_just_after(plan: Plan, press: Press, gone_at: Duration) -> Bool {
 
 // The keys that list a caller as cut off are the last that they dialled, and never a goto's. The
 // first of them came just after the call had gone.
-pub proof fn nobody_who_had_finished_is_cut_off(plan: Plan, lines: Availability, session: Session) {
+pub proof fn nobody_who_had_finished_is_cut_off(
+  plan: Plan,
+  lines: Availability,
+  session: Session,
+  call: Call,
+) {
+  spec start = audit.start(plan, lines, session)
+
+  require start.passes(call)
   require session.is_in_order(source.max_time)
-  claim if calls.play(plan, lines, session) returns call {
-    first = session.presses.size - call.afterwards.size - call.too_late.size
-    if not call.too_late.is_empty() and call.ending?.outcome is some(:connected(_, _)) {
-      ends_with(keys_of(session.presses), call.too_late + call.afterwards)
-        and call.ending is some(ending)
-        and comes_just_after(plan, session.presses[first], ending.at)
-    }
+
+  spec first = session.presses.size - call.afterwards.size - call.too_late.size
+  claim if not call.too_late.is_empty() and call.ending?.outcome is some(:connected(_, _)) {
+    ends_with(keys_of(session.presses), call.too_late + call.afterwards)
+      and call.ending is some(ending)
+      and comes_just_after(plan, session.presses[first], ending.at)
   }
 
-  if calls.play(plan, lines, session) returns call {
-    start = audit.start(plan, lines, session)
-    a_log_keeps_time(start, call.log)
-    a_log_passes_no_press(start, call.log)
-  }
+  a_log_keeps_time(start, call.log)
+  a_log_passes_no_press(start, call.log)
 }
 
 // The caller pressed this key, and each from `first` up to it, without a whole timer of silence
@@ -247,28 +264,27 @@ pub proof fn exactly_those_still_dialling_are_cut_off(
   plan: Plan,
   lines: Availability,
   session: Session,
+  call: Call,
 ) {
+  spec start = audit.start(plan, lines, session)
+
+  require start.passes(call)
   require session.is_in_order(source.max_time)
 
   spec presses = session.presses
-  claim if calls.play(plan, lines, session) returns call {
-    last = audit.start(plan, lines, session).after_all(call.log)
-    taken = presses.size - last.presses.size
-    call.is_cut_off()
-      == (call.ending is some(ending)
-        and (ending.outcome is :connected(_, _) or came_before(presses.get(taken - 1), ending.at))
-        and any at in taken..presses.size {
-          presses[at].key is not :hash
-            and dials_on(presses, taken, at, ending.at, plan.nearest_timer(last.context))
-        })
-  }
+  spec last = start.after_all(call.log)
+  spec taken = presses.size - last.presses.size
+  claim call.is_cut_off()
+    == (call.ending is some(ending)
+      and (ending.outcome is :connected(_, _) or came_before(presses.get(taken - 1), ending.at))
+      and any at in taken..presses.size {
+        presses[at].key is not :hash
+          and dials_on(presses, taken, at, ending.at, plan.nearest_timer(last.context))
+      })
 
-  if calls.play(plan, lines, session) returns call {
-    start = audit.start(plan, lines, session)
-    a_log_keeps_time(start, call.log)
-    a_log_passes_no_press(start, call.log)
-    a_log_lets_only_the_timer_act(start, call.log)
-  }
+  a_log_keeps_time(start, call.log)
+  a_log_passes_no_press(start, call.log)
+  a_log_lets_only_the_timer_act(start, call.log)
 }
 
 // While keys are left, the call is later than the last one that it took only if the timer has
@@ -322,57 +338,74 @@ proof fn a_log_passes_no_press(start: Audit, log: [Entry]) {
 
 // A # ends a wait only if no number that the plan knows goes on with it. The very next thing is
 // that a rule takes the number, without the #, at the time that it was pressed.
-pub proof fn a_hash_moves_the_call_on(plan: Plan, lines: Availability, session: Session, at: Size) {
+pub proof fn a_hash_moves_the_call_on(
+  plan: Plan,
+  lines: Availability,
+  session: Session,
+  call: Call,
+  at: Size,
+) {
   spec start = audit.start(plan, lines, session)
-  claim if calls.play(plan, lines, session) returns call {
-    if at < call.log.size and call.log[at].event is :ended_by_hash {
-      before = start.after_all(call.log[..at])
-      before.presses.first() is some(press)
-        and press.key is :hash
-        and call.log.get(at + 1) is some(next)
-        and next.at == press.at
-        and next.event is :matched(_, number)
-        and number == before.number
-        and every other in plan.reach(before.context) {
-          not other.pattern.matches(number + [press.key])
-            and not other.pattern.matches_longer(number + [press.key])
-        }
-    }
+
+  require start.passes(call)
+
+  claim if at < call.log.size and call.log[at].event is :ended_by_hash {
+    before = start.after_all(call.log[..at])
+    before.presses.first() is some(press)
+      and press.key is :hash
+      and call.log.get(at + 1) is some(next)
+      and next.at == press.at
+      and next.event is :matched(_, number)
+      and number == before.number
+      and every other in plan.reach(before.context) {
+        not other.pattern.matches(number + [press.key])
+          and not other.pattern.matches_longer(number + [press.key])
+      }
   }
 
-  if calls.play(plan, lines, session) returns call {
-    if at < call.log.size {
-      a_start_of_a_log_is_allowed(start, call.log, at + 1)
-      prove call.log[..at + 1][..at] == call.log[..at]
-      a_log_keeps_time(start, call.log[..at])
-      if at + 1 < call.log.size {
-        a_start_of_a_log_is_allowed(start, call.log, at + 2)
-        prove call.log[..at + 2][..at + 1] == call.log[..at + 1]
-      } else {
-        prove call.log[..at + 1] == call.log
+  if at < call.log.size {
+    a_start_of_a_log_is_allowed(start, call.log, at + 1)
+    prove call.log[..at + 1][..at] == call.log[..at]
+    a_log_keeps_time(start, call.log[..at])
+    if at + 1 < call.log.size {
+      a_start_of_a_log_is_allowed(start, call.log, at + 2)
+      prove call.log[..at + 2][..at + 1] == call.log[..at + 1]
+    } else {
+      // The log can't stop here, since the number is due and its rule can't refuse a first visit.
+      last = start.after_all(call.log)
+      prove call.log[..at + 1] == call.log
+      prove if call.log[at].event is :ended_by_hash {
+        last.is_due() and last.running is none and last.visits.is_empty()
       }
+
+      prove visits.admission(last.arrival(), []) is :admitted
     }
   }
 }
 
 // A wait that the caller ended with # isn't among the needless pauses.
-pub proof fn a_hash_spares_the_pause(plan: Plan, lines: Availability, session: Session, at: Size) {
-  claim if calls.play(plan, lines, session) returns call {
-    if at + 1 < call.log.size
-        and call.log[at].event is :waited(wait)
-        and call.log[at + 1].event is :ended_by_hash {
-      not call.needless_pauses.has(wait)
-    }
+pub proof fn a_hash_spares_the_pause(
+  plan: Plan,
+  lines: Availability,
+  session: Session,
+  call: Call,
+  at: Size,
+) {
+  spec start = audit.start(plan, lines, session)
+
+  require start.passes(call)
+
+  claim if at + 1 < call.log.size
+      and call.log[at].event is :waited(wait)
+      and call.log[at + 1].event is :ended_by_hash {
+    not call.needless_pauses.has(wait)
   }
 
-  if calls.play(plan, lines, session) returns call {
-    start = audit.start(plan, lines, session)
-    if at + 1 < call.log.size {
-      a_start_of_a_log_is_allowed(start, call.log, at + 2)
-      prove call.log[..at + 2][..at + 1] == call.log[..at + 1]
-      prove call.log[..at + 1][..at] == call.log[..at]
-      no_key_ends_a_needless_pause(start, call.log)
-    }
+  if at + 1 < call.log.size {
+    a_start_of_a_log_is_allowed(start, call.log, at + 2)
+    prove call.log[..at + 2][..at + 1] == call.log[..at + 1]
+    prove call.log[..at + 1][..at] == call.log[..at]
+    no_key_ends_a_needless_pause(start, call.log)
   }
 }
 
@@ -389,23 +422,27 @@ spec fn never_adds_hash(plan: Plan) -> Bool {
 
 // Unless the plan puts in a # of its own, a # that ended a wait is neither sent nor shown as
 // unsent.
-pub proof fn a_spent_hash_is_never_sent(plan: Plan, lines: Availability, session: Session) {
-  claim if calls.play(plan, lines, session) returns call {
-    if never_adds_hash(plan) and call.ending?.outcome is some(:connected(_, sent)) {
-      hashes(sent + call.left_over + call.too_late + call.afterwards)
-          + call.log.count(entry => entry.event is :ended_by_hash)
-        <= hashes(keys_of(session.presses))
-    }
+pub proof fn a_spent_hash_is_never_sent(
+  plan: Plan,
+  lines: Availability,
+  session: Session,
+  call: Call,
+) {
+  spec start = audit.start(plan, lines, session)
+
+  require start.passes(call)
+
+  claim if never_adds_hash(plan) and call.ending?.outcome is some(:connected(_, sent)) {
+    hashes(sent + call.left_over + call.too_late + call.afterwards)
+        + call.log.count(entry => entry.event is :ended_by_hash)
+      <= hashes(keys_of(session.presses))
   }
 
-  if calls.play(plan, lines, session) returns call {
-    if never_adds_hash(plan) and call.ending?.outcome is some(:connected(_, _)) {
-      start = audit.start(plan, lines, session)
-      last = start.after_all(call.log)
-      a_log_spends_hashes(start, call.log)
-      if last.running is some(rule) {
-        routing.adds_no_hash(rule.steps, last.number, last.lines, last.now)
-      }
+  if never_adds_hash(plan) and call.ending?.outcome is some(:connected(_, _)) {
+    last = start.after_all(call.log)
+    a_log_spends_hashes(start, call.log)
+    if last.running is some(rule) {
+      routing.adds_no_hash(rule.steps, last.number, last.lines, last.now)
     }
   }
 }
