@@ -276,11 +276,12 @@ limits, that a survey's pattern isn't endless, and that the ids of lines and con
 It isn't proved that a survey ends, or that the program never panics, though both are tested on
 damaged and on large input.
 
-A call's work grows with the number of rules in its context. 100,000 calls against 10,000 rules
-take about a minute, and a million calls against one rule take 5 seconds and 1 GB. Looking up a name
+Numbers that begin alike share the work of finding their rules. 200,000 calls against 10,000 rules
+take about a second, and a million calls against one rule take 5 seconds and 1 GB. Looking up a name
 is slower the more lines or contexts there are: 200,000 calls take 3 seconds with 10,000 contexts,
 and 20 with 50,000.
 
 A survey plays every number, and keeps only its rows. A million numbers on the island plan take about
 a second and under 15 MB. If each of them needs its own row, they take 2 seconds and 650 MB. Against
-2,000 to 10,000 rules, a million numbers take one to two minutes.
+2,000 to 10,000 rules they take one to four seconds, and no more memory. They take about a minute if
+2,000 rules are still possible after every number's last key, or if the timer is 3,000 contexts out.

@@ -134,12 +134,12 @@ spec fn Audit.has_run(self, rule: Rule, number: [Key]) -> Bool {
 pub spec fn Audit.allows(self, entry: Entry) -> Bool {
   match entry.event {
     :took_key(key, possible) => @may_take(key, entry.at)
-      and possible == @rules().filter(rule => rule.pattern.is_possible(@number + [key]))
+      and possible.value == @rules().filter(rule => rule.pattern.is_possible(@number + [key]))
     :waited(wait) => entry.at == @now
       and wait.length != 0s
       and @idles_until(@now + wait.length, wait.end)
       and @winner() == wait.rule
-      and wait.rivals == @rivals()
+      and wait.rivals.value == @rivals()
     :ended_by_hash =>
       @presses.first() is some(press) and @skips_to(entry.at, :next_key) and @is_ended_by(press.key)
     :matched(rule, number) => entry.at == @now and @is_due_at(rule, :admitted) and number == @number
@@ -230,7 +230,7 @@ pub spec fn Audit.allows_ending(self, ending: Ending) -> Bool {
       and @pending.is_empty()
     :incomplete(number, possible) => @skips_to(ending.at, :timer)
       and number == @number
-      and possible == @rules().filter(rule => rule.pattern.is_possible(@number))
+      and possible.value == @rules().filter(rule => rule.pattern.is_possible(@number))
     :looped(rule) => ending.at == @now and @is_due_at(rule, :repeated)
     :too_many_returns(rule) => ending.at == @now and @is_due_at(rule, :too_many_returns)
     :hung_up => @skips_to(ending.at, :hang_up)

@@ -6,7 +6,8 @@ import ./availability { Availability }
 import ./dialling { Dialling }
 import ./events { Press, Session }
 import ./keys { Key, Number }
-import ./plans { ContextId, LineId, Plan, Rule, RuleId }
+import ./memo { Memo }
+import ./plans { ContextId, LineId, Plan, Rule, RuleId, Rules }
 import ./queues { Queue }
 import ./routing { Action }
 import ./source { max_time }
@@ -34,7 +35,7 @@ pub fn Call.is_cut_off(self) -> Bool {
 pub data Entry { at: Duration, event: Event }
 
 pub type Event =
-  | took_key(Key, possible: List<Rule>)
+  | took_key(Key, possible: Rules)
   | waited(Wait)
   | ended_by_hash  // The caller's # ended a wait, and isn't part of the number.
   | matched(Rule, Number)
@@ -42,7 +43,7 @@ pub type Event =
   | entered(ContextId, Number)
 
 // A time for which the number matched `rule`, and was held back because of `rivals`.
-pub data Wait { rule: Rule, rivals: List<Rule>, length: Duration, end: WaitEnd }
+pub data Wait { rule: Rule, rivals: Rules, length: Duration, end: WaitEnd }
 pub type WaitEnd = next_key | timer | hang_up
 
 pub data Ending { at: Duration, outcome: Outcome }
@@ -53,7 +54,7 @@ pub type Outcome =
   | no_line
   | no_match(Number)
   | no_rules(ContextId)  // A goto with no keys left led to a context that reaches no rules.
-  | incomplete(Number, possible: List<Rule>)
+  | incomplete(Number, possible: Rules)
   | looped(Rule)
   | too_many_returns(Rule)
   | hung_up
@@ -64,6 +65,7 @@ type Exchange {
   lines: read Availability,
   context: ContextId,
   dialling: Dialling,
+  memo: Memo,
   since: Duration,
   call: Call = Call {},
   start: ProofOnly<Audit>,          // Where the call began.
@@ -73,23 +75,27 @@ type Exchange {
   claim every rule in @dialling.rules { @plan.all_rules().has(rule) }
   claim @start.allows_all(@call.log) and identical(@audit, @start.after_all(@call.log))
   claim identical(@audit.plan, @plan) and identical(@audit.lines, @lines)
+  claim identical(@memo.plan, @plan)
   claim @audit.hung_up_at == @start.hung_up_at
   claim every method {
     identical(@start, old @start) and identical(@plan, old @plan) and identical(@lines, old @lines)
   }
 
-pub fn play(plan: Plan, lines: Availability, session: Session) -> Call {
+pub fn play(plan: Plan, lines: Availability, session: Session, edit memo: Memo) -> Call {
+  proved require identical(memo.plan, plan)
+  claim identical(memo.plan, plan)
   claim terminates                                        // No plan can hold a call for ever.
   claim audit.start(plan, lines, session).passes(result)  // All that the result says is true.
 
   context = session.context
-  dialling = Dialling(plan.rules_in(context))
+  dialling = memo.start(plan, context)
   spec start = audit.start(plan, lines, session)
   var exchange = Exchange {
     plan,
     lines,
     context,
     dialling,
+    memo: replace(edit memo, Memo(plan)),  // It's given back when the call is over.
     since: session.lifted_at,
     start: proof_only(start),
     audit: proof_only(start),
@@ -104,6 +110,7 @@ pub fn play(plan: Plan, lines: Availability, session: Session) -> Call {
     exchange.run_timer(until: press.at)
     if exchange.call.ending is some(ending) {
       exchange.sort_late_keys(session.presses[done..], ending)
+      memo = take exchange.memo
       return take exchange.call
     }
 
@@ -112,6 +119,7 @@ pub fn play(plan: Plan, lines: Availability, session: Session) -> Call {
 
   exchange.run_timer(until: session.hung_up_at)
   if session.hung_up_at is some(at) { exchange.hang_up(at) }
+  memo = take exchange.memo
   take exchange.call
 }
 
@@ -213,7 +221,7 @@ fn Exchange.take_key(edit self, key: Key, now: Duration) {
       and identical(@audit.visits, old @audit.visits)
   }
 
-  @dialling.press(key)
+  @memo.press(@context, edit @dialling, key)
   @log(now, :took_key(key, @dialling.possible))
 }
 
@@ -364,7 +372,7 @@ fn Exchange.follow(edit self, rule: Rule, now: Duration) -> Number? {
     @end(now, :connected(line, route.number))
   } else if rule.goto is some(context) {
     @context = context
-    @dialling = Dialling(@plan.rules_in(context))
+    @dialling = @memo.start(@plan, context)
     @log(now, :entered(context, route.number))
     return route.number
   } else {

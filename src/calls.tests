@@ -32,7 +32,8 @@ const island = """
 fn summary(text: Str, context: Str = "island") -> Text {
   plan = plan_parser.parse(island)
   given = events.parse("0s ann lifts in {context}; {text}", plan)
-  call = play(plan, given.lines, given.sessions[0])
+  var memo = Memo(plan)
+  call = play(plan, given.lines, given.sessions[0], edit memo)
   ending = call.ending else return "dial tone"
   var words = match ending.outcome {
     :connected(line, number) => "{keys.spell(number)} on {plan.lines[line]}"

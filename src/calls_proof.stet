@@ -8,7 +8,7 @@ spec fn Exchange.is_dialling(self) -> Bool {
     and @audit.running is none
     and @audit.context == @context
     and @audit.number == @dialling.number
-    and identical(@audit.rules(), @dialling.rules)
+    and identical(@audit.rules(), @dialling.rules.value)
 }
 
 // The call is where its log says, with these keys in its queue.

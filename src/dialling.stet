@@ -1,27 +1,32 @@
 // Follows a number a key at a time, and decides whether its call goes now or waits.
 import ./keys { Key, Number }
 import ./patterns
-import ./plans { Rule }
+import ./plans { Rule, Rules }
 
 // `rules` is those of the caller's context, in order of precedence.
 pub type Dialling {
-  pub readonly rules: List<Rule>,
+  pub readonly rules: Rules,
   pub readonly number: Number,
-  pub readonly possible: List<Rule>,
+  pub readonly possible: Rules,
+  whole: Rule?,  // These two are kept so that a verdict doesn't have to look through the rules.
+  rivals: Rules,
 }
   // A pattern is dropped exactly when the number can no longer become one that it matches.
-  claim @possible == @rules.filter(rule => rule.pattern.is_possible(@number))
+  claim @possible.value == @rules.filter(rule => rule.pattern.is_possible(@number))
+  claim @whole == @possible.first_where(rule => rule.pattern.min_size() <= @number.size)
+  claim @rivals.value == @possible.filter(rule => rule.pattern.has_room_after(@number.size))
 
 pub type Verdict =
   | commit(Rule)
-  | pause(Rule, rivals: List<Rule>)  // The number is whole, but a longer one could match.
-  | incomplete                       // Only a longer number could match.
+  | pause(Rule, rivals: Rules)  // The number is whole, but a longer one could match.
+  | incomplete                  // Only a longer number could match.
   | no_match
 
 pub fn Dialling.new(take rules: List<Rule>) -> Dialling {
-  claim result.number.is_empty() and result.rules == old rules
+  claim result.number.is_empty() and result.rules.value == old rules
 
-  Dialling { rules, number: [], possible: rules }
+  all = Frozen.of(rules)
+  Dialling { rules: all, number: [], possible: all, whole: none, rivals: all }
 }
 
 pub fn Dialling.press(edit self, key: Key) {
@@ -33,8 +38,10 @@ pub fn Dialling.press(edit self, key: Key) {
     rule => rule.pattern.allows(@number.size, key),
     rule => rule.pattern.is_possible(@number + [key]),
   )
-  @possible = @possible.filter(rule => rule.pattern.allows(@number.size, key))
+  @possible = Frozen.of(@possible.filter(rule => rule.pattern.allows(@number.size, key)))
   @number.push(key)
+  @whole = @possible.first_where(rule => rule.pattern.min_size() <= @number.size)
+  @rivals = Frozen.of(@possible.filter(rule => rule.pattern.has_room_after(@number.size)))
 }
 
 pub fn Dialling.verdict(self, has_timer_expired: Bool) -> Verdict {
@@ -44,7 +51,7 @@ pub fn Dialling.verdict(self, has_timer_expired: Bool) -> Verdict {
     :commit(rule) =>
       winner == rule and (longer.is_empty() or rule.is_immediate or has_timer_expired)
     :pause(rule, rivals) => winner == rule
-      and rivals == longer
+      and rivals.value == longer
       and not (longer.is_empty() or rule.is_immediate or has_timer_expired)
     :incomplete => winner is none and not longer.is_empty()
     :no_match => winner is none and longer.is_empty()
@@ -66,13 +73,11 @@ pub fn Dialling.verdict(self, has_timer_expired: Bool) -> Verdict {
     rule => rule.pattern.has_room_after(dialled),
     rule => rule.pattern.matches_longer(@number),
   )
-  rivals = @possible.filter(rule => rule.pattern.has_room_after(dialled))
-  whole = @possible.first_where(rule => rule.pattern.min_size() <= dialled)
-    else return if rivals.is_empty() { :no_match } else { :incomplete }
-  if rivals.is_empty() or whole.is_immediate or has_timer_expired {
+  whole = @whole else return if @rivals.is_empty() { :no_match } else { :incomplete }
+  if @rivals.is_empty() or whole.is_immediate or has_timer_expired {
     :commit(whole)
   } else {
-    :pause(whole, rivals)
+    :pause(whole, @rivals)
   }
 }
 

@@ -6,6 +6,7 @@ import io
 import system
 import ./calls
 import ./events { Events }
+import ./memo { Memo }
 import ./plan_parser
 import ./plans { Plan }
 import ./report
@@ -38,9 +39,9 @@ fn mistake_in(name: Str, mistake: source.Mistake) -> Failure {
 
 fn print_report(plan: Plan, given: Events, is_trace: Bool) {
   io.with_stdout(add => {
-    var summary = report.Summary()
+    var summary = report.Summary(), memo = Memo(plan)
     for session in given.sessions {
-      call = calls.play(plan, given.lines, session)
+      call = calls.play(plan, given.lines, session, edit memo)
       add(report.story(plan, session, call, is_trace) + "\n")
       summary.add(session, call)
     }

@@ -3,6 +3,7 @@
 import random { Rng }
 import ./calls
 import ./events
+import ./memo { Memo }
 import ./plan_parser
 import ./report
 import ./surveys
@@ -277,6 +278,18 @@ fn surveyed_world(seed: u64) -> World {
   }
 
   world
+}
+
+// A surveyed world with so many more rules that its calls and numbers go through the memo.
+fn long_world(seed: u64) -> World {
+  var rng = random.new(seed +% 4), rules = List<Rule>()
+  for context in 0..3 {
+    for _ in 0..15 + rng.below(20) {
+      rules.push(random_rule(edit rng, binary, rules.size + 2, context))
+    }
+  }
+
+  World { ..surveyed_world(seed), rules }
 }
 
 // The keys are mostly those that the rules name. Only one place is wide, since the model is slow.
@@ -809,9 +822,9 @@ fn expected(world: World, is_trace: Bool, stops_loops: Bool = true) -> Text {
 fn actual(world: World, is_trace: Bool) -> Text {
   plan = plan_parser.parse(world.plan_text())
   given = events.parse(world.events_text(), plan) catch e { return "{e.line_number}: {e.message}" }
-  var text = "", totals = report.Summary()
+  var text = "", totals = report.Summary(), memo = Memo(plan)
   for session in given.sessions {
-    call = calls.play(plan, given.lines, session)
+    call = calls.play(plan, given.lines, session, edit memo)
     text += report.story(plan, session, call, is_trace) + "\n"
     totals.add(session, call)
   }
@@ -855,6 +868,10 @@ test "a report agrees with the model's" (seed: u64) {
     _ = compare(hash_world(seed), is_trace)
     _ = compare(tangled_world(seed), is_trace)
   }
+}
+
+test "a report on a long plan agrees with the model's" {
+  for seed in 0..60 { _ = compare(long_world(u64(seed)), is_trace: seed % 2 == 0) }
 }
 
 test "the random worlds reach every way for a call or a wait to end" {

@@ -27,8 +27,9 @@ pub data Context {
   rules: List<Rule> = [],
 }
 
-// Every call holds lists of rules, so they're shared and not copied.
+// Every call holds lists of rules, so both are shared and not copied.
 pub type Rule = Frozen<RuleBody>
+pub type Rules = Frozen<List<Rule>>
 
 // Where a rule is in the plan. This tells apart rules that are written alike.
 pub data RuleId { context: Size, position: Size }

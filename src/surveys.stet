@@ -6,8 +6,9 @@ import ./availability { Availability }
 import ./calls { Call, Entry }
 import ./events { Press, Session, Survey }
 import ./keys { Key, Number, precedes }
+import ./memo { Memo }
 import ./patterns { Pattern }
-import ./plans { LineId, Plan, Rule }
+import ./plans { LineId, Plan, Rule, Rules }
 import ./source { Time }
 
 // A run of a survey's numbers. If they aren't connected, what they sent is empty.
@@ -29,7 +30,7 @@ pub data Span { first: Number, last: Number }
 
 // All that a row says about a call, apart from the number that it sent.
 pub data Finding { result: Result, matched: List<Rule>, pause: Pause? }
-pub data Pause { length: Duration, rivals: List<Rule> }
+pub data Pause { length: Duration, rivals: Rules }
 
 pub type Result =
   | connected(LineId, unused_keys: Int)
@@ -58,11 +59,11 @@ pub fn run(plan: Plan, lines: Availability, survey: Survey) -> List<Row> {
 
   claim has_no_needless_break(result)
 
-  var rows = List<Row>(), next: Number? = survey.pattern.first_number()
+  var rows = List<Row>(), next: Number? = survey.pattern.first_number(), memo = Memo(plan)
   while next is some(number) {
     invariant has_reached(survey.pattern, trials_in(rows), next)
 
-    call = calls.play(plan, lines, session_for(survey, number))
+    call = calls.play(plan, lines, session_for(survey, number), edit memo)
     following = survey.pattern.number_after(number)
     proof one_more_number(survey.pattern, trials_in(rows), Trial { number, call }, following)
     add(edit rows, number, call)
