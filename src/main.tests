@@ -1462,6 +1462,35 @@ test "an announcement is printed exactly as written" (seed: u64) with scenarios 
   })
 }
 
+test "an announcement keeps its direction marks" with scenarios {
+  plan = """
+    context c \{
+      1 \{ announce "\u{5e9}\u{5dc}\u{5d5}\u{5dd}\u{200f} 52\u{200e} \u{61c}1" }
+      2 \{ announce "a\u{202e}b\u{2028}c\u{2066}d\u{9}e" }
+    }
+    """
+  given = """
+    0s ann lifts in c; 1s ann presses 1
+    0s bob lifts in c; 1s bob presses 2
+    """
+  with_tool(() => {
+    expect report_for(plan, given) == """
+      ann lifts in c at 0s and dials 1
+            1s  1 matches 1 (plan:2)
+            1s  hears "\u{5e9}\u{5dc}\u{5d5}\u{5dd}\u{200f} 52\u{200e} \u{61c}1"
+            1s  committed: an announcement only
+
+      bob lifts in c at 0s and dials 2
+            1s  2 matches 2 (plan:3)
+            1s  hears "a\u{fffd}b\u{fffd}c\u{fffd}d\u{fffd}e"
+            1s  committed: an announcement only
+
+      2 calls, 0 connected, 0 needless pauses
+
+      """
+  })
+}
+
 test "control characters don't reach the terminal" with scenarios {
   with_tool(() => {
     expect story("1 \{ announce \"\u{1b}[2J\" }", "1s ann presses 1")[1]
