@@ -1,4 +1,5 @@
 // These tests run the real main on a simulated machine.
+import printf
 import random { Rng }
 import tasks
 import server/scenarios { CommandResult, run_command, start_command, write_file }
@@ -1488,6 +1489,38 @@ test "an announcement keeps its direction marks" with scenarios {
       2 calls, 0 connected, 0 needless pauses
 
       """
+  })
+}
+
+test "of all characters, an announcement hides only those that are unsafe and aren't marks"
+    with scenarios {
+  plane = each(0..17)
+  var written = "", shown = ""
+  for code in plane << 16..(plane + 1) << 16 {
+    char = Char.of(u32(code)) else continue
+    if char is '"' | '\n' | '\r' { continue }  // These can't be written in one.
+    written.push_char(char)
+    if code is 0x200e | 0x200f | 0x61c {
+      shown.push_char(char)
+    } else {
+      shown += printf.replace_control_chars("{char}")
+    }
+  }
+
+  with_tool(() => {
+    expect story("1 \{ announce \"{written}\" }", "1s ann presses 1")[1] == "1s  hears \"{shown}\""
+  })
+}
+
+test "no name in a story keeps a direction mark or a control character" with scenarios {
+  odd = each("\u{200e}", "\u{200f}", "\u{61c}", "\u{202e}", "\u{1b}")
+  plan = "line a{odd}; line b{odd}; context e{odd} \{ }; context c{odd} \{"
+    + " 1 \{ try a{odd}; try b{odd} }; 2 \{ strip 1; goto e{odd} } }"
+  given = "0s a{odd} is down; 0s x{odd} lifts in c{odd}; 1s x{odd} presses 1"
+    + "; 9s x{odd} lifts in c{odd}; 9s x{odd} presses 2; 0s survey 0 in c{odd}"
+  with_tool(() => {
+    expect report_for(plan, given)
+      == report_for(plan.replace(odd, "\u{fffd}"), given.replace(odd, "\u{fffd}"))
   })
 }
 
