@@ -48,8 +48,10 @@
   rules at all. Then the call ends at once, with `refused: CONTEXT has no rules`.
 - A number that's still too short when the timer expires is refused.
 - Announcements, rewrites and attempts take no time.
-- An announcement is printed exactly as written, with any spaces at its ends. Only a control
-  character, such as a tab or an escape, is shown as U+FFFD, so that it can't reach the terminal.
+- An announcement is printed exactly as written, with any spaces at its ends and the direction marks
+  U+200E, U+200F and U+061C. Only a control character, such as a tab or an escape, a line or
+  paragraph separator, or a direction override, embedding or isolate is shown as U+FFFD, so that it
+  can't reach the terminal. In a story, a name has those three marks replaced as well.
 - A `#` that the caller presses while a whole number is kept waiting ends the wait, as if the timer
   had expired then, unless one of the rivals has `#` as its next key. Any other `#` is an ordinary key.
 - After a goto the number is taken a key at a time, so a rule may commit partway through it. The

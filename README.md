@@ -268,8 +268,9 @@ several callers:
 - That a rule is accepted if its strips do fit.
 
 Tested by examples alone: the messages for mistakes, the limit on a survey's size, and the exit
-codes. That an announcement is printed as written is tested on random texts, though a control
-character or a direction mark is shown as U+FFFD.
+codes. That an announcement is printed as written, with the direction marks U+200E, U+200F and
+U+061C, is tested on random texts and on every character. A control character, a line or paragraph
+separator, or any other change of direction, such as U+202E, is shown as U+FFFD.
 
 Checked as it runs: that a context begins after the one around it, that times are within their
 limits, that a survey's pattern isn't endless, and that the ids of lines and contexts are in range.

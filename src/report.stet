@@ -16,14 +16,17 @@ pub fn story(plan: Plan, session: Session, call: Call, is_trace: Bool) -> Text {
   context = plan.contexts[session.context].name
   dialled = digits(call.dialled(session))
   var lines: List<Text> = [
-    "{session.caller} lifts in {context} at {seconds(session.lifted_at)} and dials {dialled}",
+    printable(
+      "{session.caller} lifts in {context} at {seconds(session.lifted_at)} and dials {dialled}"
+    ),
   ]
   for entry in if is_trace { call.log } else { decisions(call.log) } {
-    lines.push(timed(entry.at, describe_event(plan, entry.event)))
+    text = describe_event(plan, entry.event)
+    lines.push(timed(entry.at, printable(text, keeps_marks: entry.event is :acted(:announced(_)))))
   }
 
   if call.ending is some(ending) {
-    lines.push(timed(ending.at, describe_outcome(plan, ending.outcome)))
+    lines.push(timed(ending.at, printable(describe_outcome(plan, ending.outcome))))
   } else {
     lines.push(indented("", "left with a dial tone"))
   }
@@ -37,7 +40,21 @@ pub fn story(plan: Plan, session: Session, call: Call, is_trace: Bool) -> Text {
     lines.push(indented("", "pressed afterwards: {digits(call.afterwards)}"))
   }
 
-  lines.map(line => printf.replace_control_chars(line)).join("\n") + "\n"
+  lines.join("\n") + "\n"
+}
+
+// Shows each character that could upset a terminal as U+FFFD. That includes the direction marks,
+// unless they're kept, as Hebrew and Arabic announcements need.
+fn printable(text: Str, keeps_marks: Bool = false) -> Text {
+  if not keeps_marks { return printf.replace_control_chars(text) }
+
+  var shown = ""
+  for char in text.chars {
+    is_mark = char is '\u{200e}' | '\u{200f}' | '\u{61c}'
+    shown.push_char(if char.is_unsafe_to_print() and not is_mark { '\u{fffd}' } else { char })
+  }
+
+  shown
 }
 
 // Leaves out the single keys. A pattern such as 00X+ makes the same wait after every key, and only
@@ -165,7 +182,7 @@ pub fn survey_text(plan: Plan, survey: Survey, rows: [Row]) -> Text {
     }
   }
 
-  context = printf.replace_control_chars(plan.contexts[survey.context].name)
+  context = printable(plan.contexts[survey.context].name)
   "Survey of {survey.pattern.text} in {context} at {seconds(survey.at)}\n"
     + "{numbers.with_noun("number")}, {connected.with_commas()} connected, "
     + "{paused.with_commas()} with a needless pause, {with_unused.with_commas()} with keys unused\n"
