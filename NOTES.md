@@ -1,10 +1,7 @@
 # Notes
 
 ## Open questions about the spec
-- **Should `#` end a wait even where the plan has a longer number with `#` in that place?** With the
-  rules `12` and `12#4`, ending the wait would put a caller through to 12 while they're dialling
-  12#4, which nobody could then reach. That breaks rule 1, which the ticket for `#` doesn't name. So
-  there `#` stays an ordinary key, and a caller who wants 12 still has to sit through the timer.
+None.
 
 ## Rules that must always hold
 1. My call isn't put through while I could still be dialling a longer number, unless its rule is

@@ -130,6 +130,10 @@ A `#` is an ordinary key:
 - if it could be the next key of a longer number. With the rules `12` and `12#4`, a caller can still
   dial 12#4, and one who wants 12 has to wait for the timer.
 
+That goes for a catch-all rule too, so write one as `X+`, and not as `[0-9*#]+`, which would stop `#`
+from ending any wait. Either one is a rival of every number of digits, which then waits unless its
+rule is `immediate`.
+
 ## Keys after a call has ended
 
 Once a call is committed or refused, its caller is **still dialling** for as long as each key comes

@@ -1057,6 +1057,15 @@ test "# doesn't cut short a number that has # as its next key" with scenarios {
   })
 }
 
+test "# ends a wait beside the catch-all X+, but not beside one that allows #" with scenarios {
+  with_tool(() => {
+    expect story(`12 { try a }; X+ { announce "No" }`, "1s ann presses 12#").last()
+      == "1s  committed: sent 12 on a"
+    expect story(`12 { try a }; [0-9*#]+ { announce "No" }`, "1s ann presses 12#").last()
+      == "5s  committed: an announcement only"
+  })
+}
+
 test "# ends the wait of a rewritten number, and lets the call come back afresh" with scenarios {
   with_tool(() => {
     rules = `1 { strip 1 prefix 2; goto c }; 2 { strip 1 prefix 1; goto c }; 22 { try a }`
