@@ -139,7 +139,6 @@ fn Exchange.run_timer(edit self, until: Duration?) {
   while @deadline() is some(now) and now <= (until else now) {
     decreases if @is_held_back() { 1 } else { 0 }
     invariant @is_settled() and @has_noted_waits()
-    invariant @to_come == old @to_come and identical(@start, old @start)
 
     wait = @end_wait(now, :timer) else {
       @call.has_timed_out = true

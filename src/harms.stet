@@ -124,7 +124,6 @@ pub proof fn nobody_is_cut_short(
 
   if at < call.log.size {
     a_start_of_a_log_is_allowed(start, call.log, at + 1)
-    prove call.log[..at + 1][..at] == call.log[..at]
     a_log_keeps_time(start, call.log[..at])
     a_log_shows_its_hash(start, call.log[..at])
   }
@@ -320,7 +319,7 @@ proof fn a_log_lets_only_the_timer_act(start: Audit, log: [Entry]) {
 proof fn an_entry_lets_only_the_timer_act(audit: Audit, entry: Entry, presses: [Press]) {
   require audit.allows(entry) and keeps_time(audit, audit.plan, presses) and passes_no_press(audit)
   require only_the_timer_acts(audit, presses)
-  claim only_the_timer_acts(audit.after(entry), presses) by { cases entry.event }
+  claim only_the_timer_acts(audit.after(entry), presses)
 }
 
 // The presses that are left are in order, and none is in the past.

@@ -194,8 +194,8 @@ proof fn no_other_span_covers(rows: [Row], at: Int, number: [Key]) {
 
   // Earlier spans end before this one begins, and later ones begin after it ends.
   span = rows[at].numbers
-  keys.order_is_total(span.first, number)
-  keys.order_is_total(number, span.last)  // For the later spans.
+  keys.order_is_total(span.first, number)  // For the earlier spans.
+  keys.order_is_total(number, span.last)   // For the later spans.
   prove every other in 0..rows.size { rows[other].numbers.covers(number) == (other == at) } by {
     keys.order_is_transitive(rows[other].numbers.last, span.first, number)
     keys.order_is_transitive(number, span.last, rows[other].numbers.first)  // Likewise.
