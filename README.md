@@ -233,9 +233,9 @@ Proved about lines and keys:
 - Keys are taken in order, also after a goto. Any that isn't taken is recorded as left over, too
   late, pressed afterwards or a `#` that ended a wait. If the plan strips nothing, a connected call
   sends all its other keys, in order.
-- If a connected call's caller pressed keys too late, those are the last that they dialled, and the
-  first came less than one timer after the call had gone. Keys that a goto left over are recorded
-  apart from them, though the story prints both on one line.
+- The keys that list a caller as cut off are the last that they dialled, and the first came less
+  than one timer after the call had ended. Keys that a goto left over are recorded apart from them,
+  though the story prints both on one line.
 - No plan that's accepted can strip more keys than a number has.
 - Turning a written number into keys and back leaves it unchanged, leading zeros included.
 

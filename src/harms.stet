@@ -215,7 +215,7 @@ spec fn comes_just_after(plan: Plan, press: Press, gone_at: Duration) -> Bool {
 }
 
 // The keys that list a caller as cut off are the last that they dialled, and never a goto's. The
-// first of them came just after the call had gone.
+// first of them came just after the call had ended.
 pub proof fn nobody_who_had_finished_is_cut_off(
   plan: Plan,
   lines: Availability,
@@ -228,7 +228,7 @@ pub proof fn nobody_who_had_finished_is_cut_off(
   require session.is_in_order(source.max_time)
 
   spec first = session.presses.size - call.afterwards.size - call.too_late.size
-  claim if not call.too_late.is_empty() and call.ending?.outcome is some(:connected(_, _)) {
+  claim if call.is_cut_off() {
     ends_with(keys_of(session.presses), call.too_late + call.afterwards)
       and call.ending is some(ending)
       and comes_just_after(plan, session.presses[first], ending.at)
