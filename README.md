@@ -206,7 +206,8 @@ call's record true. What's proved holds for any plan, key presses and line chang
 
 Proved about dialling:
 - A caller has their own context's rules first and then those around it, and the nearest timer.
-- A pattern stays possible exactly as long as the keys so far can lead to a match.
+- A pattern stays possible exactly as long as the keys so far can lead to a match, whatever numbers
+  were dialled before.
 - A number goes only to the first rule that matches all of it. It goes as soon as no longer number
   can match, the rule is immediate, the timer has expired or a `#` has ended the wait, and never
   before. After the timer or a `#`, a whole number that a goto brings doesn't wait again.
@@ -288,5 +289,5 @@ and 20 with 50,000.
 
 A survey plays every number, and keeps only its rows. A million numbers on the island plan take about
 a second and under 15 MB. If each of them needs its own row, they take 2 seconds and 650 MB. Against
-2,000 to 10,000 rules they take one to four seconds, and no more memory. They take about a minute if
-2,000 rules are still possible after every number's last key, or if the timer is 3,000 contexts out.
+2,000 to 10,000 rules they take up to five seconds, and hardly more memory. They still take about a
+minute if 2,000 rules stay possible after each one's last key, or in a context that's 3,000 deep.
