@@ -4,10 +4,10 @@ import random { Rng }
 import tasks
 import server/scenarios { CommandResult, run_command, start_command, write_file }
 import ./model
-
-const island_plan: Str = embed "../examples/island.plan"
-const morning_events: Str = embed "../examples/morning.events"
-const morning_report: Str = embed "../examples/morning.report"
+import ./tests/shared_plans {
+  island_plan, morning_events, morning_report, old_and_new_numbers, island_with_hotel, front_desk,
+  rooms, outside_line, overseas, six_for_emergencies,
+}
 
 fn with_tool(scene: fn()) {
   files = [("island", island_plan), ("morning", morning_events)]
@@ -54,14 +54,8 @@ test "each way for a call to end" with scenarios {
 }
 
 test "an old number reaches a subscriber who has moved" with scenarios {
-  plan = """
-    line town
-    context island \{
-      523456 \{ announce "This subscriber has moved"; strip 6 prefix 4567; goto island }
-      52[2-5]XXX \{ try town }
-      [2-5]XXX \{ prefix 52; goto island }
-    }
-    """
+  moved = `523456 { announce "This subscriber has moved"; strip 6 prefix 4567; goto island }`
+  plan = old_and_new_numbers(first: moved)
   given =
     "0s ann lifts in island; 1s ann presses 3456; 10s bo lifts in island; 11s bo presses 523456"
   with_tool(() => {
@@ -275,15 +269,6 @@ test "a refusal names the context that has no rules" with scenarios {
   })
 }
 
-const old_and_new_numbers = """
-  line town
-  context island \{
-    timer 4s
-    52[2-5]XXX \{ try town }
-    [2-5]XXX \{ try town prefix 52 }
-  }
-  """
-
 test "a key pressed at a menu doesn't hide a needless pause" with scenarios {
   given = """
     0s cy lifts in island
@@ -291,7 +276,7 @@ test "a key pressed at a menu doesn't hide a needless pause" with scenarios {
     10m cy presses 1
     """
   with_tool(() => {
-    expect report_for(old_and_new_numbers, given) == """
+    expect report_for(old_and_new_numbers(old_steps: "try town prefix 52"), given) == """
       cy lifts in island at 0s and dials 5234
           2.5s  waits 4s until the timer expires: [2-5]XXX (plan:5) has the rival 52[2-5]XXX (plan:4)
           6.5s  5234 matches [2-5]XXX (plan:5)
@@ -320,7 +305,7 @@ test "a caller is still dialling until a whole timer passes without a key" with 
     30.5s ed presses 56 every 0.5s
     """
   with_tool(() => {
-    expect report_for(old_and_new_numbers, given) == """
+    expect report_for(old_and_new_numbers(old_steps: "try town prefix 52"), given) == """
       di lifts in island at 0s and dials 523456
           2.5s  waits 4s until the timer expires: [2-5]XXX (plan:5) has the rival 52[2-5]XXX (plan:4)
           6.5s  5234 matches [2-5]XXX (plan:5)
@@ -404,14 +389,7 @@ test "the timer after a call is that of the context it was last in" with scenari
 
 test "a caller whom the timer cuts off is listed, even if the call wasn't connected"
     with scenarios {
-  plan = """
-    line town
-    context island \{
-      timer 4s
-      52[2-5]XXX \{ try town }
-      [2-5]XXX \{ announce "This number now begins with 52" }
-    }
-    """
+  plan = old_and_new_numbers(old_steps: `announce "This number now begins with 52"`)
   given = """
     0s ann lifts in island; 1s ann presses 523; 6s ann presses 456 every 0.5s
     0s bob lifts in island; 1s bob presses 5234; 5s bob presses 56
@@ -467,14 +445,6 @@ test "a key that ends a call just as the timer expires isn't taken for the timer
     expect not text.contains("Cut off")
   })
 }
-
-const six_for_emergencies = """
-  line a
-  context c \{
-    6 \{ prefix 999; goto c }
-    999 \{ try a }
-  }
-  """
 
 test "a caller isn't cut off by keys that a goto left over" with scenarios {
   given = """
@@ -564,14 +534,7 @@ test "two of the longest timers after the latest key are still exact" with scena
 }
 
 test "a survey shows which old numbers pause" with scenarios {
-  plan = """
-    line town
-    context island \{
-      timer 4s
-      52[2-5]XXX \{ try town }
-      [2-5]XXX \{ prefix 52; goto island }
-    }
-    """
+  plan = old_and_new_numbers()
   with_tool(() => {
     expect report_for(plan, "0s survey [2-5]XXX in island") == """
       Survey of [2-5]XXX in island at 0s
@@ -586,15 +549,8 @@ test "a survey shows which old numbers pause" with scenarios {
 }
 
 test "a survey shows which old numbers a mistake has broken" with scenarios {
-  plan = """
-    line town
-    line emergency
-    context island \{
-      52[2-4]XXX \{ try town }
-      [2-5]XXX \{ prefix 52; goto island }
-      311 immediate \{ try emergency }
-    }
-    """
+  sound = old_and_new_numbers(last: `311 immediate { try emergency }`) + "\nline emergency"
+  plan = sound.replace("52[2-5]XXX", "52[2-4]XXX")
   with_tool(() => {
     expect report_for(plan, "0s survey [356]1XX in island") == """
       Survey of [356]1XX in island at 0s
@@ -651,20 +607,7 @@ test "a survey finds the lines as they are when its calls are committed" with sc
 }
 
 test "surveys come after the calls, and a trace doesn't change them" with scenarios {
-  plan = """
-    line town
-    line desk
-    context island \{
-      timer 4s
-      52[2-5]XXX \{ try town }
-      [2-5]XXX \{ prefix 52; goto island }
-      context hotel \{
-        timer 2s
-        0 \{ try desk }
-        8 immediate \{ strip 1; goto island }
-      }
-    }
-    """
+  plan = island_with_hotel([front_desk, outside_line])
   given = """
     0s survey 85[23]34 in hotel
     0s survey [08] in hotel
@@ -790,19 +733,6 @@ test "control characters in a survey's names don't reach the terminal" with scen
   })
 }
 
-const overseas = """
-  line cable
-  line satellite
-  context island \{
-    timer 4s
-    00ZXXXXX+ \{
-      try cable strip 2 prefix 011
-      try satellite prefix 0
-      announce "All overseas lines are busy"
-    }
-  }
-  """
-
 test "# ends a wait, and isn't sent" with scenarios {
   given = """
     0s ann lifts in island
@@ -863,22 +793,6 @@ test "after # the lines are tried at that instant, and the pause isn't needless"
   })
 }
 
-const island_and_hotel = """
-  line town
-  line desk
-  context island \{
-    timer 4s
-    52[2-5]XXX \{ try town }
-    [2-5]XXX \{ prefix 52; goto island }
-    context hotel \{
-      timer 2s
-      0 \{ try desk }
-      0XX \{ try desk strip 1 }
-      8 immediate \{ strip 1; goto island }
-    }
-  }
-  """
-
 test "a trace shows # ending a wait, even one that took no time" with scenarios {
   given = """
     0s ann lifts in hotel
@@ -887,7 +801,7 @@ test "a trace shows # ending a wait, even one that took no time" with scenarios 
     1s bob presses 0# every 1s
     """
   with_tool(() => {
-    expect report_for(island_and_hotel, given, "--trace") == """
+    expect report_for(island_with_hotel([front_desk, rooms, outside_line]), given, "--trace") == """
       ann lifts in hotel at 0s and dials 85234#
             1s  key 8 leaves 8 (plan:11)
             1s  8 matches 8 (plan:11)
@@ -982,7 +896,7 @@ test "# is an ordinary key when no whole number is waiting" with scenarios {
     0s di lifts in island; 1s di presses 5234#6 every 0.5s
     """
   with_tool(() => {
-    expect report_for(island_and_hotel, given) == """
+    expect report_for(island_with_hotel([front_desk, rooms, outside_line]), given) == """
       ann lifts in island at 0s and dials #
             1s  refused: no pattern fits #
 
@@ -1028,7 +942,7 @@ test "in a survey, a # that ends a wait is neither a pause nor a key unused" wit
     0s survey 52[2-5]X# in island
     """
   with_tool(() => {
-    expect report_for(island_and_hotel, given) == """
+    expect report_for(island_with_hotel([front_desk, rooms, outside_line]), given) == """
       Survey of 52[2-5]X in island at 0s
       40 numbers, 40 connected, 40 with a needless pause, 0 with keys unused
       numbers       count  result                         matched                                 pause  rivals
@@ -1094,15 +1008,7 @@ test "a key just after # doesn't hide an earlier needless pause" with scenarios 
 }
 
 test "a caller whose only late keys are # had finished" with scenarios {
-  plan = """
-    line town
-    context island \{
-      timer 4s
-      52[2-5]XXX \{ try town }
-      [2-5]XXX \{ prefix 52; goto island }
-      00ZXXXXX+ \{ try town strip 2 }
-    }
-    """
+  plan = old_and_new_numbers(last: `00ZXXXXX+ { try town strip 2 }`)
   given = """
     0s ann lifts in island; 1s ann presses 523456# every 0.5s
     0s bob lifts in island; 1s bob presses 00441234## every 0.5s
@@ -1561,15 +1467,7 @@ test "it's a mistake to lift or press while a caller is still pressing keys" wit
 }
 
 test "a caller may go on at the instant of their last key, and others at any time" with scenarios {
-  plan = """
-    line town
-    context island \{
-      timer 4s
-      52[2-5]XXX \{ try town }
-      [2-5]XXX \{ prefix 52; goto island }
-      00ZXXXXX+ \{ try town strip 2 }
-    }
-    """
+  plan = old_and_new_numbers(last: `00ZXXXXX+ { try town strip 2 }`)
   given = """
     0s ann lifts in island; 0s bob lifts in island
     1s ann presses 34 every 1s
