@@ -3,7 +3,7 @@
 import tasks
 import server/scenarios { CommandResult, run_command, start_command, write_file }
 import ./model
-import ./tests/shared_plans { island_plan, morning_events, morning_report }
+import ./tests/shared_plans { island_plan, morning_events, morning_report, old_and_new_numbers }
 
 // Runs the scene on a machine that has the tool, and the example's files as island and morning.
 pub fn with_tool(scene: fn()) {
@@ -64,6 +64,24 @@ test "bad input prints no report, and each kind has its exit code" with scenario
       == CommandResult { exit_code: 2, stderr: "one-digit: \"x\": no such file or folder\n" }
     expect run_command("island").exit_code == 2
     expect run_command("--help").stdout.contains("usage")
+  })
+}
+
+test "a plan that could strip too much is refused, even if no call would" with scenarios {
+  with_tool(() => {
+    write_file("plan", "line a\ncontext c \{\n  0X+ \{ strip 1; try a strip 2 }\n}\n")
+    expect run_command("plan -", input: "0s ann lifts in c; 1s ann presses 0123") == CommandResult {
+      exit_code: 1,
+      stderr: "one-digit: plan:3: can't strip 2 from a number that may have only 1\n",
+    }
+  })
+}
+
+test "a missing file of events isn't taken for an empty one" with scenarios {
+  with_tool(() => {
+    write_file("plan", old_and_new_numbers(old_steps: "try town prefix 52"))
+    expect run_command("plan missing", input: "")
+      == CommandResult { exit_code: 2, stderr: "one-digit: \"missing\": no such file or folder\n" }
   })
 }
 

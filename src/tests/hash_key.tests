@@ -245,3 +245,51 @@ test "# ends a wait beside the catch-all X+, but not beside one that allows #" w
       == "5s  committed: an announcement only"
   })
 }
+
+test "on a long plan, # ends a wait only in the context that has one" with scenarios {
+  rules = List.filled_by(30, n => "{200 + n} \{ try town }").join("\n")
+  plan = """
+    line town
+    line desk
+    context island \{
+      {rules}
+      context hotel \{
+        timer 2s
+        21 \{ try desk }
+        8 immediate \{ strip 1; goto island }
+      }
+    }
+    """
+  given = """
+    0s ann lifts in island; 1s ann presses 21#
+    0s bob lifts in hotel; 1s bob presses 21#
+    0s cy lifts in hotel; 1s cy presses 821#
+    0s survey 2[23]9 in hotel
+    """
+  with_tool(() => {
+    expect report_for(plan, given) == """
+      ann lifts in island at 0s and dials 21#
+            1s  refused: no pattern fits 21#
+
+      bob lifts in hotel at 0s and dials 21#
+            1s  # ends the wait
+            1s  21 matches 21 (plan:36)
+            1s  committed: sent 21 on desk
+
+      cy lifts in hotel at 0s and dials 821#
+            1s  8 matches 8 (plan:37)
+            1s  rewritten to nothing
+            1s  goes to island with nothing
+            1s  refused: no pattern fits 21#
+
+      3 calls, 1 connected, 0 needless pauses
+
+      Survey of 2[23]9 in hotel at 0s
+      2 numbers, 1 connected, 0 with a needless pause, 0 with keys unused
+      numbers  count  result               matched        pause  rivals
+      229      1      sent 229 on town     229 (plan:33)  -      -
+      239      1      refused: no pattern  -              -      -
+
+      """
+  })
+}

@@ -40,6 +40,36 @@ test "a comment ends at a line break that's only a CR" with scenarios {
   })
 }
 
+test "line breaks may be mixed, and lines and lifts may be written last" with scenarios {
+  plan = "// Lines may come last.\r\n"
+    + "context c \{ // The only one.\r\n"
+    + "  timer 1500ms\r"
+    + "  0Z \{ announce \"a; b // c\"; try a }\r\n"
+    + "  0ZX \{ try a }\r\n"
+    + "}\r\n"
+    + "line a\r\n"
+  given = "1m2.5s ann presses 01 every 300ms // Before its lift.\r\n"
+    + "1m4.3s a is busy\r"
+    + "1m ann lifts in c\r\n"
+  with_tool(() => {
+    expect report_for(plan, given) == """
+      ann lifts in c at 60s and dials 01
+         62.8s  waits 1.5s until the timer expires: 0Z (plan:4) has the rival 0ZX (plan:5)
+         64.3s  01 matches 0Z (plan:4)
+         64.3s  hears "a; b // c"
+         64.3s  can't send 01 on a, which is busy
+         64.3s  committed, but no line could take it
+
+      1 call, 0 connected, 1 needless pause
+
+      Needless pauses
+      caller  lifted  dialled  pause  matched      rivals
+      ann     60s     01       1.5s   0Z (plan:4)  0ZX (plan:5)
+
+      """
+  })
+}
+
 test "names that look alike are different lines, contexts and callers" with scenarios {
   plan = """
     line town2; line Town; line town
@@ -91,6 +121,21 @@ test "it's a mistake to lift or press while a caller is still pressing keys" wit
         exit_code: 1,
         stderr: "one-digit: -:3: ann is still pressing keys at 1s\n",
       }
+  })
+}
+
+test "a key after a hang-up is reported as that, even if it also interrupts a presses"
+    with scenarios {
+  given = """
+    0s ann lifts in island
+    1s ann presses 5234 every 1s
+    1.2s ann hangs up
+    1.5s ann presses 6
+    """
+  with_tool(() => {
+    write_file("plan", old_and_new_numbers(old_steps: "try town prefix 52"))
+    expect run_command("plan -", input: given)
+      == CommandResult { exit_code: 1, stderr: "one-digit: -:4: ann's receiver is down at 1.5s\n" }
   })
 }
 

@@ -1,5 +1,4 @@
-// Keys that a call doesn't take: those that are too late, pressed afterwards or left over by a
-// goto.
+// Keys that a call doesn't take: too late, pressed afterwards, or left over by a goto.
 import server/scenarios
 import ../main { report_for, with_tool }
 import ./shared_plans { old_and_new_numbers, six_for_emergencies }
@@ -315,6 +314,67 @@ test "a slow caller is cut off however the timer ended the call, but not by # al
       ann     0s      123      -     23
       bob     0s      234      -     34
       cy      0s      345      3     45
+
+      """
+  })
+}
+
+test "a slow caller's pause counts if the call went on after it" with scenarios {
+  plan = """
+    line a
+    context c \{
+      timer 2s
+      1 \{ prefix 7; goto d }
+      2 \{ try a }
+      [12]XX \{ try a }
+    }
+    context d \{
+      timer 3s
+      7XXX \{ try a }
+    }
+    """
+  given = """
+    0s ann lifts in c; 1s ann presses 1; 7s ann presses 23
+    0s bob lifts in c; 1s bob presses 2; 4s bob presses 34
+    0s cy lifts in c; 1s cy presses 1; 4s cy presses 234
+    """
+  with_tool(() => {
+    expect report_for(plan, given) == """
+      ann lifts in c at 0s and dials 123
+            1s  waits 2s until the timer expires: 1 (plan:4) has the rival [12]XX (plan:6)
+            3s  1 matches 1 (plan:4)
+            3s  rewritten to 71
+            3s  goes to d with 71
+            6s  refused: the timer expired with 71 too short for 7XXX (plan:10)
+                too late to count: 23
+
+      bob lifts in c at 0s and dials 234
+            1s  waits 2s until the timer expires: 2 (plan:5) has the rival [12]XX (plan:6)
+            3s  2 matches 2 (plan:5)
+            3s  committed: sent 2 on a
+                too late to count: 34
+
+      cy lifts in c at 0s and dials 1234
+            1s  waits 2s until the timer expires: 1 (plan:4) has the rival [12]XX (plan:6)
+            3s  1 matches 1 (plan:4)
+            3s  rewritten to 71
+            3s  goes to d with 71
+            4s  7123 matches 7XXX (plan:10)
+            4s  committed: sent 7123 on a
+                too late to count: 4
+
+      3 calls, 2 connected, 2 needless pauses
+
+      Needless pauses
+      caller  lifted  dialled  pause  matched     rivals
+      ann     0s      123      2s     1 (plan:4)  [12]XX (plan:6)
+      cy      0s      1234     2s     1 (plan:4)  [12]XX (plan:6)
+
+      Cut off while still dialling
+      caller  lifted  dialled  sent  too late
+      ann     0s      123      -     23
+      bob     0s      234      2     34
+      cy      0s      1234     7123  4
 
       """
   })

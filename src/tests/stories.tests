@@ -1,6 +1,7 @@
 // What a call's story and the summary say of waits, rivals and endings.
 import server/scenarios { run_command }
 import ../main { report_for, story, with_tool }
+import ./shared_plans { old_and_new_numbers }
 
 test "each way for a call to end" with scenarios {
   with_tool(() => {
@@ -18,12 +19,98 @@ test "each way for a call to end" with scenarios {
   })
 }
 
+test "a caller who gives up on a whole number had a needless pause" with scenarios {
+  plan = old_and_new_numbers(old_steps: "try town prefix 52")
+  given = """
+    0s ann lifts in island; 1s ann presses 5234; 4s ann hangs up
+    0s bob lifts in island; 1s bob presses 5234; 5s bob hangs up
+    0s cy lifts in island; 1s cy presses 523; 2s cy hangs up
+    0s di lifts in island; 1s di presses 5234; 2.5s di lifts in island
+    """
+  with_tool(() => {
+    expect report_for(plan, given) == """
+      ann lifts in island at 0s and dials 5234
+            1s  waits 3s until hanging up: [2-5]XXX (plan:5) has the rival 52[2-5]XXX (plan:4)
+            4s  hangs up before the call is committed
+
+      bob lifts in island at 0s and dials 5234
+            1s  waits 4s until the timer expires: [2-5]XXX (plan:5) has the rival 52[2-5]XXX (plan:4)
+            5s  5234 matches [2-5]XXX (plan:5)
+            5s  committed: sent 525234 on town
+
+      cy lifts in island at 0s and dials 523
+            2s  hangs up before the call is committed
+
+      di lifts in island at 0s and dials 5234
+            1s  waits 1.5s until hanging up: [2-5]XXX (plan:5) has the rival 52[2-5]XXX (plan:4)
+          2.5s  hangs up before the call is committed
+
+      di lifts in island at 2.5s and dials nothing
+                left with a dial tone
+
+      5 calls, 1 connected, 3 needless pauses
+
+      Needless pauses
+      caller  lifted  dialled  pause          matched            rivals
+      ann     0s      5234     3s, gave up    [2-5]XXX (plan:5)  52[2-5]XXX (plan:4)
+      bob     0s      5234     4s             [2-5]XXX (plan:5)  52[2-5]XXX (plan:4)
+      di      0s      5234     1.5s, gave up  [2-5]XXX (plan:5)  52[2-5]XXX (plan:4)
+
+      """
+  })
+}
+
 test "every wait names all its rivals, and a repeated one is shown once" with scenarios {
   with_tool(() => {
     expect story(`1+ { try a }; 11X { try b }`, "1s ann presses 1111 every 1s")[..2] == [
       "2s  waits 1s until the next key: 1+ (plan:1) has the rivals 1+ (plan:1), 11X (plan:1)",
       "4s  waits 4s until the timer expires: 1+ (plan:1) has the rival 1+ (plan:1)",
     ]
+  })
+}
+
+test "the first rule that matches decides the wait, whatever comes after it" with scenarios {
+  plan = """
+    line a
+    line b
+    context c \{
+      1+ \{ try a }
+      11X \{ try b }
+      9X \{ try a }
+      99 immediate \{ try b }
+      99N \{ try b }
+    }
+    """
+  given = """
+    0s ann lifts in c; 1s ann presses 1111 every 1s
+    0s bob lifts in c; 1s bob presses 99
+    0s cy lifts in c; 1s cy presses 991 every 1s
+    """
+  with_tool(() => {
+    expect report_for(plan, given) == """
+      ann lifts in c at 0s and dials 1111
+            2s  waits 1s until the next key: 1+ (plan:4) has the rivals 1+ (plan:4), 11X (plan:5)
+            4s  waits 4s until the timer expires: 1+ (plan:4) has the rival 1+ (plan:4)
+            8s  1111 matches 1+ (plan:4)
+            8s  committed: sent 1111 on a
+
+      bob lifts in c at 0s and dials 99
+            1s  waits 4s until the timer expires: 9X (plan:6) has the rival 99N (plan:8)
+            5s  99 matches 9X (plan:6)
+            5s  committed: sent 99 on a
+
+      cy lifts in c at 0s and dials 991
+            2s  waits 1s until the next key: 9X (plan:6) has the rival 99N (plan:8)
+            3s  refused: no pattern fits 991
+
+      3 calls, 2 connected, 2 needless pauses
+
+      Needless pauses
+      caller  lifted  dialled  pause  matched      rivals
+      ann     0s      1111     4s     1+ (plan:4)  1+ (plan:4)
+      bob     0s      99       4s     9X (plan:6)  99N (plan:8)
+
+      """
   })
 }
 
