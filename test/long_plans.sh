@@ -1,15 +1,11 @@
 #!/bin/sh
 # Runs the largest survey through the built program, $PROGRAM, against plans of thousands of rules.
 set -eu
+. "$(dirname "$0")/helpers.sh"
 
 # Plays the events on standard input against the plan, with this many seconds of processor time.
 play_within() {
   (ulimit -t "$1"; exec "$PROGRAM" plan - > out) || { echo "it failed, or took over ${1}s"; exit 1; }
-}
-
-expect_line() {
-  tr -s ' ' < out | grep -qF -- "$1" ||
-    { echo "expected '$1', but the output begins: $(head -c 600 out)"; exit 1; }
 }
 
 # Each new number from 522000 has a rule, and the old numbers are sent on to them.
@@ -20,11 +16,11 @@ for rules in 200 2000; do
     echo '[2-5]XXX { prefix 52; goto island } }'
   } > plan
   echo '0s survey XXXXXX in island' | play_within 10
-  expect_line '000000 to 199999 200,000 refused: no pattern - - -'
-  expect_line "200000 to 200099 100 sent 522000 on town, 2 keys unused [2-5]XXX (plan:$((rules + 2)))"
-  expect_line '522199 1 sent 522199 on town 522199 (plan:201) - -'
+  expect_cells out '000000 to 199999 200,000 refused: no pattern - - -'
+  expect_cells out "200000 to 200099 100 sent 522000 on town, 2 keys unused [2-5]XXX (plan:$((rules + 2)))"
+  expect_cells out '522199 1 sent 522199 on town 522199 (plan:201) - -'
 done
-expect_line '1,000,000 numbers, 202,000 connected, 0 with a needless pause, 200,000 with keys unused'
+expect_text out '1,000,000 numbers, 202,000 connected, 0 with a needless pause, 200,000 with keys unused'
 
 # A number's work shouldn't grow with the plan, however its rules are written or reached. Each of
 # these plans has 10,000 rules in no order, and would take minutes if every number were held against
@@ -39,7 +35,7 @@ write_plan() {  # The text before the rules, the form of each, and the text afte
 
 survey_expecting() {
   echo "0s survey XXXXXX in $1" | play_within 30
-  expect_line "1,000,000 numbers, $2"
+  expect_text out "1,000,000 numbers, $2"
 }
 
 # The rules begin with a key, or with a set.
@@ -65,4 +61,4 @@ write_plan '' '52%04d' ''
 awk 'BEGIN {
   for (i = 0; i < 200000; i++) printf "%ds a lifts in island; %ds a presses 52%04d\n", i, i, i * 7 % 10000
 }' | play_within 30
-expect_line '200,000 calls, 200,000 connected, 0 needless pauses'
+expect_text out '200,000 calls, 200,000 connected, 0 needless pauses'
