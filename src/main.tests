@@ -108,15 +108,9 @@ test "damaged input doesn't crash or hang the program" (
   _ = tasks.isolated(limits: tasks.Limits { cpu: :total(1s), memory: 1 << 28 }, () => {
     plan = plan_parser.parse(plan_text) catch _ { return 0 }
     given = events.parse(events_text, plan) catch _ { return 0 }
-    var memo = Memo(plan)
-    given.sessions.sum(
-      session => report.story(
-        plan,
-        session,
-        calls.play(plan, given.lines, session, edit memo),
-        is_trace: true,
-      ).size
-    )
+    var size = 0
+    report.write(plan, given, is_trace: true, piece => size += piece.size)
+    size
   })
 }
 

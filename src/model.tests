@@ -1,12 +1,9 @@
 // Compares whole reports with those of a slow, plain model, on random plans and events. The model
 // works on text, plays all the callers on one clock, and finds rivals by trying longer numbers.
 import random { Rng }
-import ./calls
 import ./events
-import ./memo { Memo }
 import ./plan_parser
 import ./report
-import ./surveys
 
 // A way to nest three contexts: what opens each, what closes the last, and which each can reach.
 type Layout { openings: List<Text>, closing: Text, reach: List<List<Int>> }
@@ -822,19 +819,9 @@ fn expected(world: World, is_trace: Bool, stops_loops: Bool = true) -> Text {
 fn actual(world: World, is_trace: Bool) -> Text {
   plan = plan_parser.parse(world.plan_text())
   given = events.parse(world.events_text(), plan) catch e { return "{e.line_number}: {e.message}" }
-  var text = "", totals = report.Summary(), memo = Memo(plan)
-  for session in given.sessions {
-    call = calls.play(plan, given.lines, session, edit memo)
-    text += report.story(plan, session, call, is_trace) + "\n"
-    totals.add(session, call)
-  }
-
-  surveyed = given.surveys.map(survey => {
-    report.survey_text(plan, survey, surveys.run(plan, given.lines, survey))
-  })
-
-  if text.is_empty() and not surveyed.is_empty() { return surveyed.join("\n") }
-  ([text + totals.text()] + surveyed).join("\n")
+  var printed = List<u8>()
+  report.write(plan, given, is_trace, piece => printed.extend(piece))
+  printed.into_text() else panic("a report is text")
 }
 
 // The plan and the events, for a failure to show.
