@@ -4,6 +4,7 @@ import tasks
 import server/scenarios { CommandResult, run_command, start_command, write_file }
 import ./model
 import ./tests/shared_plans { island_plan, morning_events, morning_report, old_and_new_numbers }
+import ./tests/worlds { World }
 
 // Runs the scene on a machine that has the tool, and the example's files as island and morning.
 pub fn with_tool(scene: fn()) {
@@ -25,6 +26,16 @@ pub fn report_for(plan: Str, events: Str, options: Str = "") -> Text {
   result = run_command("plan - {options}", input: events)
   expect result.exit_code == 0 and result.stderr == ""
   result.stdout
+}
+
+// Returns the world's report, or the mistake in its events as LINE: MESSAGE. This has no simulated
+// machine to start, so a test can afford thousands of worlds.
+pub fn actual(world: World, is_trace: Bool) -> Text {
+  plan = plan_parser.parse(world.plan_text())
+  given = events.parse(world.events_text(), plan) catch e { return "{e.line_number}: {e.message}" }
+  var printed = List<u8>()
+  report.write(plan, given, is_trace, piece => printed.extend(piece))
+  printed.into_text() else panic("a report is text")
 }
 
 test "the example" with scenarios {

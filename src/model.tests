@@ -1,8 +1,6 @@
 // Compares whole reports with those of a slow, plain model, on random plans and events. The model
 // works on text, plays all the callers on one clock, and finds rivals by trying longer numbers.
-import ./events
-import ./plan_parser
-import ./report
+import ./main { actual }
 import ./tests/worlds {
   Order, Rule, World, crowded_world, forwarding_world, hash_world, keys_for, long_world,
   random_world, seconds, surveyed_world, tangled_world, wildcards,
@@ -460,14 +458,6 @@ fn expected(world: World, is_trace: Bool, stops_loops: Bool = true) -> Text {
   ([models.map(model => "{model.story()}\n").join("") + summary(models)] + surveyed).join("\n")
 }
 
-fn actual(world: World, is_trace: Bool) -> Text {
-  plan = plan_parser.parse(world.plan_text())
-  given = events.parse(world.events_text(), plan) catch e { return "{e.line_number}: {e.message}" }
-  var printed = List<u8>()
-  report.write(plan, given, is_trace, piece => printed.extend(piece))
-  printed.into_text() else panic("a report is text")
-}
-
 // A world's two files, and its report or its mistake, for a test of the whole command.
 pub data Sample { plan: Text, events: Text, report: Text }
 
@@ -616,75 +606,5 @@ test "the plan is said to loop only if the call really goes on and on" (seed: u6
     unstopped = from_second_line(expected(world, is_trace: false, stops_loops: false))
     expect world.input() + unstopped.first_bytes(story.size) == world.input() + story
     expect unstopped.contains("{when}endless")
-  }
-}
-
-// This doesn't use the model. The last caller stays on the line, and presses keys when all is over.
-test "keys pressed afterwards change only their own line" (seed: u64, is_trace: Bool) {
-  for drawn in [random_world(seed), forwarding_world(seed), crowded_world(seed)] {
-    world = World { ..drawn, script: drawn.script.filter(order => order.deed is not :hangs_up) }
-    stories = actual(world, is_trace).split_text("\n\n").list()
-    last = stories.find_last_where(story => story.contains(" lifts in ")) else continue
-    if stories[last].ends_with("left with a dial tone") { continue }
-
-    var wanted = stories.map(story => Text(story))
-    if not stories[last].contains("pressed afterwards") {
-      wanted[last] += "\n          pressed afterwards: "
-    }
-
-    wanted[last] += "01#"
-    at = (try world.instants().last()) + 4s  // No world has a longer timer.
-    menu = Order { at, name: stories[last].cut(' ').0, deed: :presses("01#", 1s) }
-    longer = World { ..world, script: world.script + [menu] }
-    expect longer.input() + actual(longer, is_trace) == longer.input() + wanted.join("\n\n")
-  }
-}
-
-// This doesn't use the model. With the lines left up, only the times and the waits can differ.
-test "after # a call goes just as it would after the timer" (seed: u64) {
-  drawn = random_world(seed)
-  lift = drawn.script[0]
-  for keys in ["0", "1", "00", "01", "10", "11", "010", "101"] {
-    [slow, quick] = [Text(keys), "{keys}#"].map(pressed => {
-      press = Order { at: 0s, name: "ann", deed: :presses(pressed, 0s) }
-      actual(World { ..drawn, script: [lift, press] }, is_trace: true)
-    }) else panic("there are two")
-
-    expect quick.contains("# ends the wait") == slow.contains("until the timer expires")
-    if not quick.contains("# ends the wait") { continue }
-    expect untimed(quick, without: "# ends the wait") == untimed(slow, without: "waits ")
-    expect quick.contains(" 0 needless pauses") and slow.contains(" 1 needless pause")
-  }
-}
-
-// The first story's lines, without its heading and its times.
-fn untimed(text: Str, without: Str) -> List<Text> {
-  lines = text.cut_text("\n\n").0.lines()[1..].map(line => Text(line[10..]))
-  lines.filter(line => not line.starts_with(without))
-}
-
-// The world with only its first few presses.
-fn World.stopping_after(self, presses: Int) -> World {
-  var script = List<Order>(), left = presses
-  for order in @script {
-    if order.deed is :presses(_, _) { left -= 1 }
-    if order.deed is not :presses(_, _) or left >= 0 { script.push(order) }
-  }
-
-  World { ..self, script }
-}
-
-// This doesn't use the model. Without those keys the call goes just the same, and isn't cut off.
-test "a caller is cut off only by keys that they pressed after the call had gone" (seed: u64) {
-  for world in [random_world(seed), forwarding_world(seed)] {
-    (stories, some(rows)) =
-      actual(world, is_trace: false).cut_text("Cut off while still dialling\n") else continue
-    [_, _, dialled, _, too_late] = rows.lines()[1].words().list() else panic("it has five columns")
-    ending = try stories.lines()
-      .first_where(line => line.contains("  committed") or line.contains("  refused: "))
-    expect dialled.ends_with(too_late)
-
-    finished = actual(world.stopping_after(dialled.size - too_late.size), is_trace: false)
-    expect finished.contains("{ending}\n") and not finished.contains("Cut off")
   }
 }

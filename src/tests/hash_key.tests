@@ -1,7 +1,8 @@
 // When a # ends a wait, and when it's an ordinary key.
 import server/scenarios
-import ../main { report_for, story, with_tool }
+import ../main { actual, report_for, story, with_tool }
 import ./shared_plans { front_desk, island_with_hotel, outside_line, overseas, rooms }
+import ./worlds { Order, World, random_world }
 
 test "# ends a wait, and isn't sent" with scenarios {
   given = """
@@ -173,6 +174,29 @@ test "# ends the wait of a rewritten number, and lets the call come back afresh"
       "2s  refused: the plan loops back to 2 (plan:1)",
     ]
   })
+}
+
+// The first story's lines, without its heading and its times.
+fn untimed(text: Str, without: Str) -> List<Text> {
+  lines = text.cut_text("\n\n").0.lines()[1..].map(line => Text(line[10..]))
+  lines.filter(line => not line.starts_with(without))
+}
+
+// With the lines left up, only the times and the waits can differ.
+test "after # a call goes just as it would after the timer" (seed: u64) {
+  drawn = random_world(seed)
+  lift = drawn.script[0]
+  for keys in ["0", "1", "00", "01", "10", "11", "010", "101"] {
+    [slow, quick] = [Text(keys), "{keys}#"].map(pressed => {
+      press = Order { at: 0s, name: "ann", deed: :presses(pressed, 0s) }
+      actual(World { ..drawn, script: [lift, press] }, is_trace: true)
+    }) else panic("there are two")
+
+    expect quick.contains("# ends the wait") == slow.contains("until the timer expires")
+    if not quick.contains("# ends the wait") { continue }
+    expect untimed(quick, without: "# ends the wait") == untimed(slow, without: "waits ")
+    expect quick.contains(" 0 needless pauses") and slow.contains(" 1 needless pause")
+  }
 }
 
 test "# is an ordinary key when no whole number is waiting" with scenarios {

@@ -1,7 +1,8 @@
 // Keys that a call doesn't take: too late, pressed afterwards, or left over by a goto.
 import server/scenarios
-import ../main { report_for, with_tool }
+import ../main { actual, report_for, story, with_tool }
 import ./shared_plans { old_and_new_numbers, six_for_emergencies }
+import ./worlds { Order, World, crowded_world, forwarding_world, random_world }
 
 test "a key pressed at a menu doesn't hide a needless pause" with scenarios {
   given = """
@@ -119,6 +120,27 @@ test "the timer after a call is that of the context it was last in" with scenari
 
       """
   })
+}
+
+// The last caller stays on the line, and presses keys when all is over.
+test "keys pressed afterwards change only their own line" (seed: u64, is_trace: Bool) {
+  for drawn in [random_world(seed), forwarding_world(seed), crowded_world(seed)] {
+    world = World { ..drawn, script: drawn.script.filter(order => order.deed is not :hangs_up) }
+    stories = actual(world, is_trace).split_text("\n\n").list()
+    last = stories.find_last_where(story => story.contains(" lifts in ")) else continue
+    if stories[last].ends_with("left with a dial tone") { continue }
+
+    var wanted = stories.map(story => Text(story))
+    if not stories[last].contains("pressed afterwards") {
+      wanted[last] += "\n          pressed afterwards: "
+    }
+
+    wanted[last] += "01#"
+    at = (try world.instants().last()) + 4s  // No world has a longer timer.
+    menu = Order { at, name: stories[last].cut(' ').0, deed: :presses("01#", 1s) }
+    longer = World { ..world, script: world.script + [menu] }
+    expect longer.input() + actual(longer, is_trace) == longer.input() + wanted.join("\n\n")
+  }
 }
 
 test "a caller whom the timer cuts off is listed, even if the call wasn't connected"
@@ -413,6 +435,32 @@ test "a caller isn't cut off by keys that a goto left over" with scenarios {
 
       """
   })
+}
+
+// The world with only its first few presses.
+fn World.stopping_after(self, presses: Int) -> World {
+  var script = List<Order>(), left = presses
+  for order in @script {
+    if order.deed is :presses(_, _) { left -= 1 }
+    if order.deed is not :presses(_, _) or left >= 0 { script.push(order) }
+  }
+
+  World { ..self, script }
+}
+
+// Without those keys the call goes just the same, and isn't cut off.
+test "a caller is cut off only by keys that they pressed after the call had gone" (seed: u64) {
+  for world in [random_world(seed), forwarding_world(seed)] {
+    (stories, some(rows)) =
+      actual(world, is_trace: false).cut_text("Cut off while still dialling\n") else continue
+    [_, _, dialled, _, too_late] = rows.lines()[1].words().list() else panic("it has five columns")
+    ending = try stories.lines()
+      .first_where(line => line.contains("  committed") or line.contains("  refused: "))
+    expect dialled.ends_with(too_late)
+
+    finished = actual(world.stopping_after(dialled.size - too_late.size), is_trace: false)
+    expect finished.contains("{ending}\n") and not finished.contains("Cut off")
+  }
 }
 
 test "a connected call may be cut off, have keys left over, or both" with scenarios {
