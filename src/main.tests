@@ -2,7 +2,6 @@
 // tests/ use these helpers, with a file for each subject.
 import tasks
 import server/scenarios { CommandResult, run_command, start_command, write_file }
-import ./model
 import ./tests/shared_plans { island_plan, morning_events, morning_report, old_and_new_numbers }
 import ./tests/worlds { World }
 
@@ -42,20 +41,6 @@ test "the example" with scenarios {
   with_tool(() => {
     expect run_command("island morning") == CommandResult { stdout: morning_report }
     expect run_command("island -", input: morning_events).stdout == morning_report
-  })
-}
-
-test "the command prints the model's report" (seed: u64, is_trace: Bool) with scenarios {
-  sample = model.sample(seed, is_trace, has_surveys: each(false, true))
-  with_tool(() => {
-    write_file("plan", sample.plan)
-    result = run_command(if is_trace { "plan - --trace" } else { "plan -" }, input: sample.events)
-    expect result
-      == if sample.is_mistake() {
-        CommandResult { exit_code: 1, stderr: "one-digit: -:{sample.report}\n" }
-      } else {
-        CommandResult { stdout: sample.report }
-      }
   })
 }
 

@@ -2,8 +2,8 @@
 import random { Rng }
 import server/scenarios { CommandResult, run_command, write_file }
 import ../main { report_for, story, with_tool }
-import ../model
 import ./shared_plans { morning_events, morning_report, old_and_new_numbers }
+import ./worlds { crowded_world }
 
 // Writes a file as another author might, with other blanks and line breaks, and with comments.
 fn restyled(text: Str, edit rng: Rng) -> Text {
@@ -21,13 +21,13 @@ fn restyled(text: Str, edit rng: Rng) -> Text {
 }
 
 test "blanks, comments and the kind of line break make no difference" (seed: u64) with scenarios {
-  sample = model.sample(seed, is_trace: false)
+  world = crowded_world(seed)
   with_tool(() => {
-    write_file("plan", sample.plan)
-    plain = run_command("plan -", input: sample.events)
+    write_file("plan", world.plan_text())
+    plain = run_command("plan -", input: world.events_text())
     var rng = random.new(seed)
-    write_file("plan", restyled(sample.plan, edit rng))
-    expect run_command("plan -", input: restyled(sample.events, edit rng)) == plain
+    write_file("plan", restyled(world.plan_text(), edit rng))
+    expect run_command("plan -", input: restyled(world.events_text(), edit rng)) == plain
   })
 }
 

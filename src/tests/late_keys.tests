@@ -1,6 +1,6 @@
 // Keys that a call doesn't take: too late, pressed afterwards, or left over by a goto.
 import server/scenarios
-import ../main { actual, report_for, story, with_tool }
+import ../main { actual, report_for, with_tool }
 import ./shared_plans { old_and_new_numbers, six_for_emergencies }
 import ./worlds { Order, World, crowded_world, forwarding_world, random_world }
 

@@ -1,8 +1,9 @@
 // What a survey prints, and where it goes in the report.
 import server/scenarios { CommandResult, run_command }
 import ../main { report_for, with_tool }
-import ../model
+import ./model
 import ./shared_plans { front_desk, island_with_hotel, old_and_new_numbers, outside_line, rooms }
+import ./worlds { surveyed_world }
 
 test "a survey shows which old numbers pause" with scenarios {
   plan = old_and_new_numbers()
@@ -201,24 +202,26 @@ test "surveys come after the calls, and a trace doesn't change them" with scenar
   })
 }
 
-// This takes only its input from the model.
+// The model only says which worlds have a mistake, and so no report.
 test "a survey changes nothing about any call or any other survey" (seed: u64, is_trace: Bool)
     with scenarios {
-  sample = model.sample(seed, is_trace, has_surveys: true)
-  if sample.is_mistake() { return }
-  given = sample.events.lines()
+  world = surveyed_world(seed)
+  if model.is_mistake(model.expected(world, is_trace)) { return }
+  plan = world.plan_text()
+  events = world.events_text()
+  given = events.lines()
   options = if is_trace { "--trace" } else { "" }
   with_tool(() => {
-    whole = report_for(sample.plan, sample.events, options)
+    whole = report_for(plan, events, options)
     start = whole.find_bytes("Survey of") else panic("it has a survey")
     without =
-      report_for(sample.plan, given.filter(line => not line.contains("survey")).join("\n"), options)
+      report_for(plan, given.filter(line => not line.contains("survey")).join("\n"), options)
     expect whole[..start] == if without.starts_with("0 calls") { "" } else { "{without}\n" }
 
     changes = given.filter(line => line.contains(" is ")).join("\n")
     alone = given
       .filter(line => line.contains("survey"))
-      .map(line => report_for(sample.plan, "{line}\n{changes}"))
+      .map(line => report_for(plan, "{line}\n{changes}"))
     together = whole[start..].split_text("\n\n").map(text => "{text.trim_end()}\n")
     expect together.sorted() == alone.sorted()
   })

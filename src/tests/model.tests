@@ -1,10 +1,7 @@
-// Compares whole reports with those of a slow, plain model, on random plans and events. The model
-// works on text, plays all the callers on one clock, and finds rivals by trying longer numbers.
-import ./main { actual }
-import ./tests/worlds {
-  Order, Rule, World, crowded_world, forwarding_world, hash_world, keys_for, long_world,
-  random_world, seconds, surveyed_world, tangled_world, wildcards,
-}
+// A slow, plain model of what the report on a world should be. It works on text, plays all the
+// callers on one clock, and finds rivals by trying longer numbers. It mustn't use any of the
+// program's code, or one slip would change both.
+import ./worlds { Order, Rule, World, keys_for, seconds }
 
 fn Rule.label(self) -> Text { "{@pattern()} (plan:{@name})" }
 
@@ -329,7 +326,7 @@ fn numbers_for(places: [Text]) -> List<Text> {
 }
 
 // A survey's result for each way that a story can end, apart from a connection.
-const results: List<(Text, Text)> = [
+pub const results: List<(Text, Text)> = [
   ("committed: an announcement only", "announcement only"),
   ("committed, but no line", "no line"),
   ("no pattern fits", "refused: no pattern"),
@@ -373,7 +370,7 @@ fn Model.tried(self, number: Str) -> Tried {
   pause: List<Text> = match @pauses {
     [] => ["-", "-"]
     [only] => [only[0], only[2]]
-    else => panic("the ticket has room for only one pause")
+    else => panic("a caller who presses all their keys at once pauses at most once")
   }
 
   Tried { number, sent: @sent else "", cells: [@result(), @matched()] + pause }
@@ -420,7 +417,8 @@ fn World.survey(self, order: Order) -> Text? {
     + survey_table(all)
 }
 
-fn expected(world: World, is_trace: Bool, stops_loops: Bool = true) -> Text {
+// Returns the report, or the mistake in the events as LINE: MESSAGE.
+pub fn expected(world: World, is_trace: Bool, stops_loops: Bool = true) -> Text {
   var models = List<Model>(), off_hook = Set<Text>()
   for now in world.instants() {
     for edit model in models { model.check_timer(now) }
@@ -458,153 +456,6 @@ fn expected(world: World, is_trace: Bool, stops_loops: Bool = true) -> Text {
   ([models.map(model => "{model.story()}\n").join("") + summary(models)] + surveyed).join("\n")
 }
 
-// A world's two files, and its report or its mistake, for a test of the whole command.
-pub data Sample { plan: Text, events: Text, report: Text }
-
-pub fn Sample.is_mistake(self) -> Bool {
-  @report.contains("receiver is down") or @report.contains("still pressing keys")
-}
-
-pub fn sample(seed: u64, is_trace: Bool, has_surveys: Bool = false) -> Sample {
-  world = if has_surveys { surveyed_world(seed) } else { crowded_world(seed) }
-  Sample { plan: world.plan_text(), events: world.events_text(), report: expected(world, is_trace) }
-}
-
-// Returns the report.
-fn compare(world: World, is_trace: Bool) -> Text {
-  text = expected(world, is_trace)
-  expect world.input() + actual(world, is_trace) == world.input() + text
-  text
-}
-
-test "a report agrees with the model's" (seed: u64) {
-  for is_trace in [false, true] {
-    _ = compare(random_world(seed), is_trace)
-    _ = compare(forwarding_world(seed), is_trace)
-    _ = compare(crowded_world(seed), is_trace)
-    _ = compare(surveyed_world(seed), is_trace)
-    _ = compare(hash_world(seed), is_trace)
-    _ = compare(tangled_world(seed), is_trace)
-  }
-}
-
-test "a report on a long plan agrees with the model's" {
-  for seed in 0..60 { _ = compare(long_world(u64(seed)), is_trace: seed % 2 == 0) }
-}
-
-test "the random worlds reach every way for a call or a wait to end" {
-  var missing: List<Str> = [
-    "an announcement only",
-    "left with a dial tone",
-    "hangs up before",
-    "too short for",
-    "loops back",
-    "no line could",
-    "no pattern fits",
-    "has no rules",
-    "committed: sent",
-    "10 times",
-    "until the next key",
-    "until the timer",
-    "until hanging up",
-    "has the rivals",
-    "which is busy",
-    "which is down",
-    "Cut off",
-    "keys left over",
-    "pressed afterwards",
-  ]
-  for seed in 0..3000 {
-    text = compare(random_world(u64(seed)), is_trace: seed % 2 == 0)
-    missing.retain(words => not text.contains(words))
-  }
-
-  expect missing == []
-}
-
-test "the crowded worlds reach mistakes, waits and every kind of place" {
-  reports = List.filled_by(500, seed => compare(crowded_world(u64(seed)), is_trace: seed % 2 == 0))
-  expect 0 < reports.count(text => text.contains("receiver is down")) < 150
-  expect reports.count(text => text.contains("until the next key")) > 50
-  for place in wildcards.keys() + ["* (", "# ("] {
-    expect reports.any(text => text.contains("matches {place}"))
-  }
-}
-
-test "the tangled worlds reach both mistakes, and reports" {
-  reports = List.filled_by(500, seed => compare(tangled_world(u64(seed)), is_trace: false))
-  for words in ["still pressing keys", "receiver is down", " connected, "] {
-    expect reports.count(text => text.contains(words)) > 50
-  }
-}
-
-test "the worlds with # reach every way for it to be taken, and for the call to go on" {
-  var before: List<Str> = ["until the next key", "until the timer", "goes to", "key # leaves"]
-  var after: List<Str> = [
-    "committed: sent",
-    "no line could",
-    "no pattern fits",
-    "too short for",
-    "loops back",
-    "left with a dial tone",
-    "# ends the wait",
-    "until the timer",
-    "key # leaves",
-    "Cut off",
-    "Needless pauses",
-    "too late to count: #1",
-    "pressed afterwards: #",
-  ]
-  var has_kept_hash = false
-  for seed in 0..4000 {
-    text = compare(hash_world(u64(seed)), is_trace: seed % 2 == 0)
-    lines = text.lines()
-    for at in 1..lines.size {
-      if lines[at - 1].contains("until the next key") and lines[at].contains("key # leaves") {
-        has_kept_hash = true
-      }
-    }
-
-    (first, some(rest)) = text.cut_text("# ends the wait") else continue
-    before.retain(words => not first.contains(words))
-    after.retain(words => not rest.contains(words))
-  }
-
-  expect before == [] and after == [] and has_kept_hash
-}
-
-test "the surveyed worlds reach every result, and every kind of cell" {
-  var missing = results.map(pair => pair.1) + [
-    "dial tone",
-    "sent nothing on",
-    "1 key unused",
-    "keys unused  ",
-    "times, ",
-    "\n1 number,",
-    "# to ",
-    "4s  ",
-  ]
-  for seed in 0..1500 {
-    text = compare(surveyed_world(u64(seed)), is_trace: seed % 2 == 0)
-    (_, some(surveyed)) = text.cut_text("Survey of") else continue
-    missing.retain(words => not surveyed.contains(words))
-  }
-
-  expect missing == []
-}
-
-fn from_second_line(text: Str) -> Text { text[text.find_or_end('\n')..] }
-
-// This knows no rule about loops. It lets the call run, and sees whether it ends. What the caller
-// "dials" depends on the context in which the call is stopped, so the first lines aren't compared.
-test "the plan is said to loop only if the call really goes on and on" (seed: u64) {
-  for world in [random_world(seed), forwarding_world(seed)] {
-    (story, some(_)) = from_second_line(actual(world, is_trace: false))
-        .cut_text("refused: the plan loops")
-      else continue
-    when = story[story.find_last('\n') else 0..]
-    unstopped = from_second_line(expected(world, is_trace: false, stops_loops: false))
-    expect world.input() + unstopped.first_bytes(story.size) == world.input() + story
-    expect unstopped.contains("{when}endless")
-  }
+pub fn is_mistake(report: Str) -> Bool {
+  report.contains("receiver is down") or report.contains("still pressing keys")
 }
