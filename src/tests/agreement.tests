@@ -1,7 +1,7 @@
 // Compares whole reports with the model's on random worlds, and checks that those worlds reach all
 // that a report can say.
 import server/scenarios { CommandResult, run_command, write_file }
-import ../main { actual, story, with_tool }
+import ../main { actual, with_tool }
 import ./model
 import ./worlds {
   World, crowded_world, forwarding_world, hash_world, long_world, random_world, surveyed_world,

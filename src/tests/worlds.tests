@@ -62,6 +62,19 @@ pub type Deed =
 
 pub data World { layout: Layout, rules: List<Rule>, timers: List<Duration?>, script: List<Order> }
 
+// These worlds are built on another that's drawn from the same seed. Each offsets the seed for its
+// own choices, or they'd follow from that world's, and some combinations would never be drawn. Any
+// offsets would do, so long as they differ. A forwarding world does without, since it takes
+// neither its rules nor its keys from the world that it's built on.
+table Variation | offset: u64 {
+  surveyed      | 1
+  hash          | 2
+  tangled       | 3
+  long          | 4
+}
+
+fn rng_for(variation: Variation, seed: u64) -> Rng { random.new(seed +% variation.offset) }
+
 fn pick(edit rng: Rng, choices: [Text]) -> Text { choices[rng.below(choices.size)] }
 
 fn random_text(edit rng: Rng, size: Int, symbols: [Text]) -> Text {
@@ -137,7 +150,7 @@ pub fn random_world(seed: u64) -> World {
 // One long call with # among its keys. Most rules send it on, so that it often waits again. Half of
 // the plans have # in their numbers too.
 pub fn hash_world(seed: u64) -> World {
-  var rng = random.new(seed +% 2), rules = List<Rule>()
+  var rng = rng_for(:hash, seed), rules = List<Rule>()
   keys = binary.keys + ["#"]
   alphabet = if rng.below(2) == 0 { binary } else { Alphabet { keys, places: keys + ["[02-5#]"] } }
   for context in 0..3 {
@@ -207,7 +220,7 @@ pub fn crowded_world(seed: u64) -> World {
 
 // Two callers whose moves come at any time, so that they often fall among the keys of a presses.
 pub fn tangled_world(seed: u64) -> World {
-  var rng = random.new(seed +% 3)
+  var rng = rng_for(:tangled, seed)
   names: List<Text> = ["ann", "bo"]
   var script = names.map(name => Order { at: 0s, name, deed: :lifts(0) })
   for _ in 0..2 + rng.below(5) {
@@ -253,7 +266,7 @@ pub fn forwarding_world(seed: u64) -> World {
 
 // One of the other worlds, with surveys anywhere in its script, and now and then with no calls.
 pub fn surveyed_world(seed: u64) -> World {
-  var rng = random.new(seed +% 1)
+  var rng = rng_for(:surveyed, seed)
   var world = match rng.below(3) {
     0 => random_world(seed)
     1 => forwarding_world(seed)
@@ -276,7 +289,7 @@ pub fn surveyed_world(seed: u64) -> World {
 
 // A surveyed world with so many more rules that its calls and numbers go through the memo.
 pub fn long_world(seed: u64) -> World {
-  var rng = random.new(seed +% 4), rules = List<Rule>()
+  var rng = rng_for(:long, seed), rules = List<Rule>()
   for context in 0..3 {
     for _ in 0..15 + rng.below(20) {
       rules.push(random_rule(edit rng, binary, rules.size + 2, context))
