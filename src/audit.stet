@@ -51,12 +51,12 @@ pub spec fn Audit.rivals(self) -> [Rule] {
   @rules().filter(rule => rule.pattern.matches_longer(@number))
 }
 
-pub spec fn Audit.is_final(self) -> Bool { @has_expired or @has_hash }
+pub spec fn Audit.is_wait_over(self) -> Bool { @has_expired or @has_hash }
 
 // A whole number goes if no longer one could match, its rule is immediate or its wait has ended.
 pub spec fn Audit.is_due(self) -> Bool {
   @winner() is some(rule)
-    and (@rivals().is_empty() or rule.is_immediate or (@is_final() and @pending.is_empty()))
+    and (@rivals().is_empty() or rule.is_immediate or (@is_wait_over() and @pending.is_empty()))
 }
 
 // Whether the call needs another key.

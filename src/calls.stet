@@ -145,7 +145,7 @@ fn Exchange.run_timer(edit self, until: Duration?) {
       return @end(now, :incomplete(@dialling.number, @dialling.possible))
     }
 
-    @advance(now, is_final: true)
+    @advance(now, is_wait_over: true)
     @call.has_timed_out = @call.ending is not none
     @call.needless_pauses.push(wait)
   }
@@ -199,9 +199,9 @@ fn Exchange.press(edit self, key: Key, now: Duration) {
 
   @to_come = proof_only(@to_come[1..])
   _ = @end_wait(now, :next_key)
-  is_final = @dialling.is_ended_by(key)
-  if is_final { @log(now, :ended_by_hash) } else { @take_key(key, now) }
-  @advance(now, is_final)
+  is_wait_over = @dialling.is_ended_by(key)
+  if is_wait_over { @log(now, :ended_by_hash) } else { @take_key(key, now) }
+  @advance(now, is_wait_over)
 }
 
 fn Exchange.take_key(edit self, key: Key, now: Duration) {
@@ -211,7 +211,7 @@ fn Exchange.take_key(edit self, key: Key, now: Duration) {
   claim if (old @audit).pending.is_empty() {
     @audit.pending.is_empty()
       and @audit.presses == (old @audit).presses[1..]
-      and not @audit.is_final()
+      and not @audit.is_wait_over()
       and @audit.visits.is_empty()
       and @audit.sat_through == old @audit.sat_through
   } else {
@@ -247,7 +247,7 @@ fn Exchange.end_wait(edit self, now: Duration, end: WaitEnd) -> Wait? {
     none => identical(@audit, old @audit)
   }
 
-  :pause(rule, rivals) = @dialling.verdict(has_timer_expired: false) else return none
+  :pause(rule, rivals) = @dialling.verdict(is_wait_over: false) else return none
   if now == @since { return none }
   wait = Wait { rule, rivals, length: now - @since, end }
   @log(@since, :waited(wait))
@@ -255,15 +255,16 @@ fn Exchange.end_wait(edit self, now: Duration, end: WaitEnd) -> Wait? {
 }
 
 // Follows rules until the call ends or has to wait. A goto puts its number in a queue, so that the
-// new context sees it just as if it were being dialled. `is_final` says that the timer has just
-// expired, or that a # has ended the wait as if it had.
-fn Exchange.advance(edit self, now: Duration, is_final: Bool) {
+// new context sees it just as if it were being dialled.
+fn Exchange.advance(edit self, now: Duration, is_wait_over: Bool) {
   proved require @is_at([]) and @call.ending is none and is_in_range(@audit)
   proved require not @dialling.number.is_empty()
-  proved require now == @audit.now and is_final == @audit.is_final() and @audit.visits.is_empty()
+  proved require now == @audit.now
+    and is_wait_over == @audit.is_wait_over()
+    and @audit.visits.is_empty()
   claim @is_settled() and @to_come == old @to_come
   claim is_same_instant(@audit, old @audit) and @ends_only_at(now)
-  claim if is_final { not @is_held_back() }
+  claim if is_wait_over { not @is_held_back() }
 
   var queue = Queue([]), visited = Map<RuleId, Visits>()
   @since = now
@@ -283,7 +284,7 @@ fn Exchange.advance(edit self, now: Duration, is_final: Bool) {
       queue.size,
     )
 
-    match @dialling.verdict(is_final and queue.is_empty()) {
+    match @dialling.verdict(is_wait_over and queue.is_empty()) {
       :pause(_, _) | :incomplete => if queue.is_empty() { return }
       :no_match if @dialling.number.is_empty() => @end(now, :no_rules(@context))
       :no_match => @end(now, :no_match(@dialling.number))

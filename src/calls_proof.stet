@@ -62,5 +62,5 @@ spec fn is_in_range(audit: Audit) -> Bool {
 }
 
 spec fn Exchange.is_held_back(self) -> Bool {
-  @call.ending is none and @dialling.verdict(has_timer_expired: false) is :pause(_, _)
+  @call.ending is none and @dialling.verdict(is_wait_over: false) is :pause(_, _)
 }

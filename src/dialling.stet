@@ -44,15 +44,15 @@ pub fn Dialling.press(edit self, key: Key) {
   @rivals = Frozen.of(@possible.filter(rule => rule.pattern.has_room_after(@number.size)))
 }
 
-pub fn Dialling.verdict(self, has_timer_expired: Bool) -> Verdict {
+// `is_wait_over` says that the timer has just expired, or that a # has ended the wait as if it had.
+pub fn Dialling.verdict(self, is_wait_over: Bool) -> Verdict {
   spec winner = @rules.first_where(rule => rule.pattern.matches(@number))
   spec longer = @rules.filter(rule => rule.pattern.matches_longer(@number))
   claim match result {
-    :commit(rule) =>
-      winner == rule and (longer.is_empty() or rule.is_immediate or has_timer_expired)
+    :commit(rule) => winner == rule and (longer.is_empty() or rule.is_immediate or is_wait_over)
     :pause(rule, rivals) => winner == rule
       and rivals.value == longer
-      and not (longer.is_empty() or rule.is_immediate or has_timer_expired)
+      and not (longer.is_empty() or rule.is_immediate or is_wait_over)
     :incomplete => winner is none and not longer.is_empty()
     :no_match => winner is none and longer.is_empty()
   }
@@ -74,7 +74,7 @@ pub fn Dialling.verdict(self, has_timer_expired: Bool) -> Verdict {
     rule => rule.pattern.matches_longer(@number),
   )
   whole = @whole else return if @rivals.is_empty() { :no_match } else { :incomplete }
-  if @rivals.is_empty() or whole.is_immediate or has_timer_expired {
+  if @rivals.is_empty() or whole.is_immediate or is_wait_over {
     :commit(whole)
   } else {
     :pause(whole, @rivals)
@@ -86,11 +86,11 @@ pub fn Dialling.verdict(self, has_timer_expired: Bool) -> Verdict {
 pub fn Dialling.is_ended_by(self, key: Key) -> Bool {
   claim result
     == (key is :hash
-      and @verdict(has_timer_expired: false) is :pause(_, _)
+      and @verdict(is_wait_over: false) is :pause(_, _)
       and every rule in @rules { not rule.pattern.is_possible(@number + [key]) })
 
   key is :hash
-    and @verdict(has_timer_expired: false) is :pause(_, rivals)
+    and @verdict(is_wait_over: false) is :pause(_, rivals)
     and not rivals.any(rival => rival.pattern.allows(@number.size, key))
 }
 
@@ -98,7 +98,7 @@ pub fn Dialling.is_ended_by(self, key: Key) -> Bool {
 // timer runs, only an immediate rule can send them somewhere else.
 pub proof fn lets_the_caller_finish(dialling: Dialling, wanted: Rule, rest: [Key]) {
   require dialling.rules.has(wanted), rest.size > 0, wanted.pattern.matches(dialling.number + rest)
-  claim match dialling.verdict(has_timer_expired: false) {
+  claim match dialling.verdict(is_wait_over: false) {
     :commit(rule) => rule.is_immediate
     :pause(_, rivals) => rivals.has(wanted)
     :incomplete => true

@@ -1,12 +1,12 @@
 import ./plan_parser
 
 // Dials a number against rules such as "12" and "12 immediate", and describes the verdict.
-fn dial(rules: [Str], number: Str, has_timer_expired: Bool = false) -> Text {
+fn dial(rules: [Str], number: Str, is_wait_over: Bool = false) -> Text {
   bodies = rules.map(rule => "{rule} \{ try a }").join("\n")
   plan = plan_parser.parse("line a; context c \{ {bodies} }")
   var dialling = Dialling(plan.rules_in(plan.find_context("c") else panic("c is declared")))
   for key in keys.read_number(number) else panic("not a number") { dialling.press(key) }
-  match dialling.verdict(has_timer_expired) {
+  match dialling.verdict(is_wait_over) {
     :commit(rule) => "commit {rules[rule.line_number - 1]}"
     :pause(rule, rivals) => {
       names = rivals.map(rival => rules[rival.line_number - 1]).join(" ")
@@ -26,7 +26,7 @@ test "a whole number waits only while a longer one could match" {
 }
 
 test "the timer or an immediate rule ends the wait" {
-  expect dial(["99", "99X"], "99", has_timer_expired: true) == "commit 99"
+  expect dial(["99", "99X"], "99", is_wait_over: true) == "commit 99"
   expect dial(["99X", "99 immediate"], "99") == "commit 99 immediate"
 }
 

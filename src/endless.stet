@@ -14,7 +14,7 @@ spec data Spot {
   plan: Plan,
   lines: Availability,
   now: Duration,
-  is_final: Bool,
+  is_wait_over: Bool,
   context: ContextId,
   number: List<Key>,
   pending: List<Key>,
@@ -22,7 +22,7 @@ spec data Spot {
 
 spec fn spot_of(audit: Audit) -> Spot {
   Audit { plan, lines, now, context, number, pending, .. } = audit
-  Spot { plan, lines, now, is_final: audit.is_final(), context, number, pending }
+  Spot { plan, lines, now, is_wait_over: audit.is_wait_over(), context, number, pending }
 }
 
 // Where the visit's rule sends the call, unless it ends there.
@@ -39,7 +39,7 @@ spec fn Spot.next(self) -> Spot? {
   rules = @plan.reach(@context)
   could_grow = not rules.filter(rule => rule.pattern.matches_longer(@number)).is_empty()
   if rules.first_where(rule => rule.pattern.matches(@number)) is some(rule)
-      and (not could_grow or rule.is_immediate or (@is_final and @pending.is_empty())) {
+      and (not could_grow or rule.is_immediate or (@is_wait_over and @pending.is_empty())) {
     return @sent_on(Visit { rule, arrival: Arrival { number: @number, pending: @pending } })
   }
 

@@ -173,7 +173,7 @@ fn Model.run(edit self, rule: Rule, now: Duration, rest: Str) -> Text? {
 }
 
 // Adds the first of the keys to the number, decides, and goes on with the rest.
-fn Model.dial(edit self, keys: Str, now: Duration, is_final: Bool, followed: List<Visit>) {
+fn Model.dial(edit self, keys: Str, now: Duration, is_wait_over: Bool, followed: List<Visit>) {
   @since = now
   @number += keys.first_bytes(1)
   if @is_trace and not keys.is_empty() {
@@ -183,7 +183,7 @@ fn Model.dial(edit self, keys: Str, now: Duration, is_final: Bool, followed: Lis
 
   rest = keys[min(1, keys.size)..]
   if @winner() is some(rule)
-      and (@rivals().is_empty() or rule.is_immediate or (is_final and rest.is_empty())) {
+      and (@rivals().is_empty() or rule.is_immediate or (is_wait_over and rest.is_empty())) {
     visits = followed + [Visit { rule: rule.name, number: @number, rest }]
     if not @stops_loops {
       if followed.size == patience { return @end(now, "endless") }
@@ -201,18 +201,18 @@ fn Model.dial(edit self, keys: Str, now: Duration, is_final: Bool, followed: Lis
     }
 
     @number = ""
-    @dial(number + rest, now, is_final, visits)
+    @dial(number + rest, now, is_wait_over, visits)
   } else if @rivals().is_empty() {
     @end(now, "refused: no pattern fits {@number}", rest)
   } else if not rest.is_empty() {
-    @dial(rest, now, is_final, followed)
+    @dial(rest, now, is_wait_over, followed)
   }
 }
 
 fn Model.check_timer(edit self, now: Duration) {
   if @has_ended or @number.is_empty() or now - @since != @timer() { return }
   if @stop_waiting(now, "the timer expires") is some(pause) {
-    @dial("", now, is_final: true, followed: [])
+    @dial("", now, is_wait_over: true, followed: [])
     @pauses.push(pause)
     @has_just_sat_through = @has_ended
   } else {
@@ -242,10 +242,10 @@ fn Model.press(edit self, key: Str, now: Duration) {
     @rules().any(rule => rule.matches("{@number}#") or rule.matches_longer("{@number}#"))
   if key == "#" and @winner() is not none and not could_go_on {
     @say(now, "# ends the wait")
-    return @dial("", now, is_final: true, followed: [])
+    return @dial("", now, is_wait_over: true, followed: [])
   }
 
-  @dial(key, now, is_final: false, followed: [])
+  @dial(key, now, is_wait_over: false, followed: [])
 }
 
 fn Model.hang_up(edit self, now: Duration) {
