@@ -65,7 +65,6 @@ type Exchange {
   lines: read Availability,
   context: ContextId,
   dialling: Dialling,
-  memo: Memo,
   since: Duration,
   call: Call = Call {},
   start: ProofOnly<Audit>,          // Where the call began.
@@ -75,7 +74,6 @@ type Exchange {
   claim every rule in @dialling.rules { @plan.all_rules().has(rule) }
   claim @start.allows_all(@call.log) and identical(@audit, @start.after_all(@call.log))
   claim identical(@audit.plan, @plan) and identical(@audit.lines, @lines)
-  claim identical(@memo.plan, @plan)
   claim @audit.hung_up_at == @start.hung_up_at
   claim every method {
     identical(@start, old @start) and identical(@plan, old @plan) and identical(@lines, old @lines)
@@ -95,7 +93,6 @@ pub fn play(plan: Plan, lines: Availability, session: Session, edit memo: Memo) 
     lines,
     context,
     dialling,
-    memo: replace(edit memo, Memo(plan)),  // It's given back when the call is over.
     since: session.lifted_at,
     start: proof_only(start),
     audit: proof_only(start),
@@ -107,19 +104,17 @@ pub fn play(plan: Plan, lines: Availability, session: Session, edit memo: Memo) 
     invariant exchange.is_settled() and exchange.has_noted_waits()
     invariant exchange.to_come == session.presses[done..]
 
-    exchange.run_timer(until: press.at)
+    exchange.run_timer(until: press.at, edit memo)
     if exchange.call.ending is some(ending) {
       exchange.sort_late_keys(session.presses[done..], ending)
-      memo = take exchange.memo
       return take exchange.call
     }
 
-    exchange.press(press.key, press.at)
+    exchange.press(press.key, press.at, edit memo)
   }
 
-  exchange.run_timer(until: session.hung_up_at)
+  exchange.run_timer(until: session.hung_up_at, edit memo)
   if session.hung_up_at is some(at) { exchange.hang_up(at) }
-  memo = take exchange.memo
   take exchange.call
 }
 
@@ -130,7 +125,8 @@ fn Exchange.deadline(self) -> Duration? {
 }
 
 // Lets time pass. A timer that's due at the same instant as a key or a hang-up comes first.
-fn Exchange.run_timer(edit self, until: Duration?) {
+fn Exchange.run_timer(edit self, until: Duration?, edit memo: Memo) {
+  proved require identical(memo.plan, @plan)
   proved require @is_settled() and until == (@to_come.first()?.at else @start.hung_up_at)
   proved require @has_noted_waits()
   claim @is_settled() and @has_noted_waits() and @to_come == old @to_come
@@ -145,7 +141,7 @@ fn Exchange.run_timer(edit self, until: Duration?) {
       return @end(now, :incomplete(@dialling.number, @dialling.possible))
     }
 
-    @advance(now, is_wait_over: true)
+    @advance(now, is_wait_over: true, edit memo)
     @call.has_timed_out = @call.ending is not none
     @call.needless_pauses.push(wait)
   }
@@ -191,7 +187,8 @@ fn Exchange.count_soon(self, presses: [Press], ended_at: Duration) -> Size {
   presses.size
 }
 
-fn Exchange.press(edit self, key: Key, now: Duration) {
+fn Exchange.press(edit self, key: Key, now: Duration, edit memo: Memo) {
+  proved require identical(memo.plan, @plan)
   proved require @is_settled() and @has_noted_waits()
   proved require @to_come.first() is some(press) and press.key == key and press.at == now
   proved require @call.ending is none and @audit.expiry() is none
@@ -200,11 +197,12 @@ fn Exchange.press(edit self, key: Key, now: Duration) {
   @to_come = proof_only(@to_come[1..])
   _ = @end_wait(now, :next_key)
   is_wait_over = @dialling.is_ended_by(key)
-  if is_wait_over { @log(now, :ended_by_hash) } else { @take_key(key, now) }
-  @advance(now, is_wait_over)
+  if is_wait_over { @log(now, :ended_by_hash) } else { @take_key(key, now, edit memo) }
+  @advance(now, is_wait_over, edit memo)
 }
 
-fn Exchange.take_key(edit self, key: Key, now: Duration) {
+fn Exchange.take_key(edit self, key: Key, now: Duration, edit memo: Memo) {
+  proved require identical(memo.plan, @plan)
   proved require @is_dialling() and @audit.may_take(key, now)
 
   claim @is_dialling() and @audit.now == now and not @dialling.number.is_empty()
@@ -220,7 +218,7 @@ fn Exchange.take_key(edit self, key: Key, now: Duration) {
       and identical(@audit.visits, old @audit.visits)
   }
 
-  @memo.press(@context, edit @dialling, key)
+  memo.press(@context, edit @dialling, key)
   @log(now, :took_key(key, @dialling.possible))
 }
 
@@ -256,7 +254,8 @@ fn Exchange.end_wait(edit self, now: Duration, end: WaitEnd) -> Wait? {
 
 // Follows rules until the call ends or has to wait. A goto puts its number in a queue, so that the
 // new context sees it just as if it were being dialled.
-fn Exchange.advance(edit self, now: Duration, is_wait_over: Bool) {
+fn Exchange.advance(edit self, now: Duration, is_wait_over: Bool, edit memo: Memo) {
+  proved require identical(memo.plan, @plan)
   proved require @is_at([]) and @call.ending is none and is_in_range(@audit)
   proved require not @dialling.number.is_empty()
   proved require now == @audit.now
@@ -288,10 +287,10 @@ fn Exchange.advance(edit self, now: Duration, is_wait_over: Bool) {
       :pause(_, _) | :incomplete => if queue.is_empty() { return }
       :no_match if @dialling.number.is_empty() => @end(now, :no_rules(@context))
       :no_match => @end(now, :no_match(@dialling.number))
-      :commit(rule) => @commit(rule, edit queue, edit visited, now)
+      :commit(rule) => @commit(rule, edit queue, edit visited, now, edit memo)
     }
 
-    if @call.ending is none and queue.pop() is some(key) { @take_key(key, now) }
+    if @call.ending is none and queue.pop() is some(key) { @take_key(key, now, edit memo) }
   }
 
   @call.left_over = queue.list()
@@ -304,7 +303,9 @@ fn Exchange.commit(
   edit queue: Queue,
   edit visited: Map<RuleId, Visits>,
   now: Duration,
+  edit memo: Memo,
 ) {
+  proved require identical(memo.plan, @plan)
   proved require @is_at(queue.keys()) and @call.ending is none
   proved require @audit.is_due() and @audit.winner() == rule and @audit.now == now
   proved require has_visits(@audit, visited)
@@ -337,11 +338,12 @@ fn Exchange.commit(
     }
   }
 
-  if @follow(rule, now) is some(number) { queue.put_in_front(number) }
+  if @follow(rule, now, edit memo) is some(number) { queue.put_in_front(number) }
 }
 
 // Runs a rule, and either ends the call or returns the number to dial in its new context.
-fn Exchange.follow(edit self, rule: Rule, now: Duration) -> Number? {
+fn Exchange.follow(edit self, rule: Rule, now: Duration, edit memo: Memo) -> Number? {
+  proved require identical(memo.plan, @plan)
   proved require @is_dialling() and @audit.is_due_at(rule, :admitted) and @audit.now == now
   claim is_same_instant(@audit, old @audit)
   claim match result {
@@ -372,7 +374,7 @@ fn Exchange.follow(edit self, rule: Rule, now: Duration) -> Number? {
     @end(now, :connected(line, route.number))
   } else if rule.goto is some(context) {
     @context = context
-    @dialling = @memo.start(@plan, context)
+    @dialling = memo.start(@plan, context)
     @log(now, :entered(context, route.number))
     return route.number
   } else {
