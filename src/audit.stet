@@ -2,7 +2,7 @@
 // the lines and what the caller did, and each entry has to be one that they allow.
 // calls.play is proved to pass it, so none of this runs.
 import ./availability { Availability }
-import ./calls { Call, Ending, Entry, Wait, WaitEnd }
+import ./calls { Call, Ending, Entry, Outcome, Wait, WaitEnd }
 import ./events { Press, Session }
 import ./keys { Key }
 import ./plans { ContextId, Plan, Rule, RuleId }
@@ -266,10 +266,10 @@ pub spec fn Audit.allows_late_keys(self, call: Call, ended_at: Duration) -> Bool
 }
 
 // Whether the timer ended the call, because its number was too short or by ending its wait.
-pub spec fn Audit.has_timed_out(self, ending: Ending?) -> Bool {
-  match ending?.outcome {
-    some(:incomplete(_, _)) => true
-    some(:hung_up) | none => false
+pub spec fn Audit.has_timed_out(self, outcome: Outcome) -> Bool {
+  match outcome {
+    :incomplete(_, _) => true
+    :hung_up => false
     else => @has_expired
   }
 }
@@ -290,10 +290,11 @@ pub spec fn Audit.passes(self, call: Call) -> Bool {
   @allows_all(call.log)
     and call.left_over == last.pending
     and call.too_late + call.afterwards == keys_of(last.presses)
-    and call.has_timed_out == last.has_timed_out(call.ending)
     and call.needless_pauses == last.needless_pauses(call.ending)
     and match call.ending {
-      some(ending) => last.allows_ending(ending) and last.allows_late_keys(call, ending.at)
+      some(ending) => last.allows_ending(ending)
+        and ending.has_timed_out == last.has_timed_out(ending.outcome)
+        and last.allows_late_keys(call, ending.at)
       none => last.is_idle() and last.expiry() is none and last.next_move() is none
     }
 }

@@ -15,10 +15,9 @@ import ./visits { Visit, Visits }
 
 pub data Call {
   log: List<Entry> = [],
-  ending: Ending? = none,  // This stays none if the caller is left listening to a dial tone.
-  has_timed_out: Bool = false,  // Whether it ended as its timer expired.
-  left_over: Number = [],  // The keys from a goto that were still to be taken when the call ended.
-  too_late: Number = [],  // The keys that the caller pressed after that, while still dialling.
+  ending: Ending? = none,   // This stays none if the caller is left listening to a dial tone.
+  left_over: Number = [],   // The keys from a goto that were still to be taken when the call ended.
+  too_late: Number = [],    // The keys that the caller pressed after that, while still dialling.
   afterwards: Number = [],  // The keys that the caller pressed when they had finished dialling.
   needless_pauses: List<Wait> = [],
 }
@@ -29,7 +28,8 @@ pub fn Call.dialled(self, session: Session) -> Number {
 
 // A call that a key ended without connecting it isn't cut off, whatever keys follow.
 pub fn Call.is_cut_off(self) -> Bool {
-  not @too_late.is_empty() and (@has_timed_out or @ending?.outcome is some(:connected(_, _)))
+  ending = @ending else return false
+  not @too_late.is_empty() and (ending.has_timed_out or ending.outcome is :connected(_, _))
 }
 
 pub data Entry { at: Duration, event: Event }
@@ -46,7 +46,8 @@ pub type Event =
 pub data Wait { rule: Rule, rivals: Rules, length: Duration, end: WaitEnd }
 pub type WaitEnd = next_key | timer | hang_up
 
-pub data Ending { at: Duration, outcome: Outcome }
+// `has_timed_out` says that the call ended as its timer expired, whatever the outcome.
+pub data Ending { at: Duration, outcome: Outcome, has_timed_out: Bool = false }
 
 pub type Outcome =
   | connected(LineId, Number)
@@ -66,10 +67,10 @@ type Exchange {
   context: ContextId,
   dialling: Dialling,
   since: Duration,
+  to_come: [Press],  // The presses that haven't been played.
   call: Call = Call {},
-  start: ProofOnly<Audit>,          // Where the call began.
-  audit: ProofOnly<Audit>,          // Where the log so far leaves it.
-  to_come: ProofOnly<List<Press>>,  // The presses that haven't been played yet.
+  start: ProofOnly<Audit>,  // Where the call began.
+  audit: ProofOnly<Audit>,  // Where the log so far leaves it.
 }
   claim every rule in @dialling.rules { @plan.all_rules().has(rule) }
   claim @start.allows_all(@call.log) and identical(@audit, @start.after_all(@call.log))
@@ -94,27 +95,23 @@ pub fn play(plan: Plan, lines: Availability, session: Session, edit memo: Memo) 
     context,
     dialling,
     since: session.lifted_at,
+    to_come: session.presses,
     start: proof_only(start),
     audit: proof_only(start),
-    to_come: proof_only(session.presses),
   }
 
-  for done, press in session.presses {
+  while exchange.call.ending is none and exchange.to_come.first() is some(press) {
+    decreases exchange.to_come.size
+
     // Between presses, the call is where the audit of its log says.
     invariant exchange.is_settled() and exchange.has_noted_waits()
-    invariant exchange.to_come == session.presses[done..]
-
-    exchange.run_timer(until: press.at, edit memo)
-    if exchange.call.ending is some(ending) {
-      exchange.sort_late_keys(session.presses[done..], ending)
-      return take exchange.call
-    }
+    invariant if exchange.call.ending is none { exchange.audit.expiry() is none }
 
     exchange.press(press.key, press.at, edit memo)
+    exchange.run_timer(until: exchange.to_come.first()?.at else session.hung_up_at, edit memo)
   }
 
-  exchange.run_timer(until: session.hung_up_at, edit memo)
-  if session.hung_up_at is some(at) { exchange.hang_up(at) }
+  if exchange.call.ending is none and session.hung_up_at is some(at) { exchange.hang_up(at) }
   take exchange.call
 }
 
@@ -133,58 +130,18 @@ fn Exchange.run_timer(edit self, until: Duration?, edit memo: Memo) {
   claim if @call.ending is none { @audit.expiry() is none }
 
   while @deadline() is some(now) and now <= (until else now) {
-    decreases if @is_held_back() { 1 } else { 0 }
+    decreases (if @call.ending is none { 1 } else { 0 }, if @is_held_back() { 1 } else { 0 })
     invariant @is_settled() and @has_noted_waits()
 
-    wait = @end_wait(now, :timer) else {
-      @call.has_timed_out = true
-      return @end(now, :incomplete(@dialling.number, @dialling.possible))
+    if @end_wait(now, :timer) is some(wait) {
+      @advance(now, is_wait_over: true, edit memo)
+      @note_pause(wait)
+    } else {
+      @end(now, :incomplete(@dialling.number, @dialling.possible))
     }
 
-    @advance(now, is_wait_over: true, edit memo)
-    @call.has_timed_out = @call.ending is not none
-    @call.needless_pauses.push(wait)
+    if edit @call.ending is some(ending) { ending.has_timed_out = true }
   }
-}
-
-// The keys that follow the end of the call are too late, until the caller has finished dialling.
-fn Exchange.sort_late_keys(edit self, presses: [Press], ending: Ending) {
-  proved require @is_at([])
-    and @has_noted_waits()
-    and presses == @to_come
-    and @call.ending == ending
-  claim @call.too_late + @call.afterwards == audit.keys_of(presses)
-  claim @audit.allows_late_keys(@call, ending.at)
-  claim @call.needless_pauses == @audit.needless_pauses(@call.ending)
-
-  soon = presses[..@count_soon(presses, ending.at)]
-  late = if soon.all(press => press.key is :hash) { 0 } else { soon.size }
-  @call.too_late = presses[..late].map(press => press.key)
-  @call.afterwards = presses[late..].map(press => press.key)
-
-  // If the timer ended a wait and the call with it, a caller who dials on was only slow.
-  if late > 0 and @call.has_timed_out and ending.outcome is not :incomplete(_, _) {
-    _ = @call.needless_pauses.pop()
-  }
-}
-
-// How many of the presses come before a whole timer passes with no key. This is a guess at what a
-// caller means by a key that comes after their call has ended.
-fn Exchange.count_soon(self, presses: [Press], ended_at: Duration) -> Size {
-  proved require @is_at([]) and presses == @to_come
-  claim result <= presses.size and not @audit.comes_soon(result, ended_at)
-  claim every at in 0..result { @audit.comes_soon(at, ended_at) }
-
-  timer = @plan.timer_in(@context)
-  var since = ended_at
-  for done, press in presses {
-    invariant since == max(ended_at, presses.get(done - 1)?.at else ended_at)
-
-    if press.at - since >= timer { return done }
-    since = max(ended_at, press.at)
-  }
-
-  presses.size
 }
 
 fn Exchange.press(edit self, key: Key, now: Duration, edit memo: Memo) {
@@ -194,7 +151,7 @@ fn Exchange.press(edit self, key: Key, now: Duration, edit memo: Memo) {
   proved require @call.ending is none and @audit.expiry() is none
   claim @is_settled() and @has_noted_waits() and @to_come == (old @to_come)[1..]
 
-  @to_come = proof_only(@to_come[1..])
+  @to_come = @to_come[1..]
   _ = @end_wait(now, :next_key)
   is_wait_over = @dialling.is_ended_by(key)
   if is_wait_over { @log(now, :ended_by_hash) } else { @take_key(key, now, edit memo) }
@@ -225,12 +182,17 @@ fn Exchange.take_key(edit self, key: Key, now: Duration, edit memo: Memo) {
 fn Exchange.hang_up(edit self, now: Duration) {
   proved require @is_settled() and @has_noted_waits()
   proved require @to_come.is_empty() and @start.hung_up_at == now
-  proved require if @call.ending is none { @audit.expiry() is none }
+  proved require @call.ending is none and @audit.expiry() is none
   claim @is_settled() and @has_noted_waits() and @call.ending is not none
 
-  if @call.ending is not none { return }
-  if @end_wait(now, :hang_up) is some(wait) { @call.needless_pauses.push(wait) }
+  if @end_wait(now, :hang_up) is some(wait) { @note_pause(wait) }
   @end(now, :hung_up)
+}
+
+// A wait that the timer or a hang-up ended was needless, unless the caller was only slow. They were
+// if the call ended with the wait and they dialled on, so the rules have to be followed first.
+fn Exchange.note_pause(edit self, take wait: Wait) {
+  if @call.too_late.is_empty() { @call.needless_pauses.push(wait) }
 }
 
 // Logs and returns the wait that has just ended, if a whole number was held back for any time.
@@ -345,7 +307,8 @@ fn Exchange.commit(
 fn Exchange.follow(edit self, rule: Rule, now: Duration, edit memo: Memo) -> Number? {
   proved require identical(memo.plan, @plan)
   proved require @is_dialling() and @audit.is_due_at(rule, :admitted) and @audit.now == now
-  claim is_same_instant(@audit, old @audit)
+  proved require @audit.presses == @to_come
+  claim is_same_instant(@audit, old @audit) and @audit.context == @context
   claim match result {
     some(number) => @is_dialling()
       and rule.goto is not none
@@ -358,6 +321,8 @@ fn Exchange.follow(edit self, rule: Rule, now: Duration, edit memo: Memo) -> Num
       and @audit.pending == number + old @audit.pending
     none => @call.ending is some(ending)
       and @audit.allows_ending(ending)
+      and @has_sorted_late_keys(ending.at)
+      and not ending.has_timed_out
       and @audit.pending == old @audit.pending
   }
 
@@ -393,6 +358,36 @@ fn Exchange.log(edit self, at: Duration, take event: Event) {
   @call.log.push(Entry { at, event })
 }
 
+// Ends the call. The keys still to come are too late, until the caller has finished dialling.
 fn Exchange.end(edit self, at: Duration, take outcome: Outcome) {
+  proved require @audit.context == @context and @audit.presses == @to_come
+  proved require @call.too_late.is_empty() and @call.afterwards.is_empty()
+  claim @call.ending == Ending { at, outcome: old outcome } and @has_sorted_late_keys(at)
+
   @call.ending = Ending { at, outcome }
+  if @to_come.is_empty() { return }  // This is only for speed.
+
+  soon = @to_come[..@count_soon(at)]
+  late = if soon.all(press => press.key is :hash) { 0 } else { soon.size }
+  @call.too_late = @to_come[..late].map(press => press.key)
+  @call.afterwards = @to_come[late..].map(press => press.key)
+}
+
+// How many presses come before a whole timer passes with no key. This is a guess at what a caller
+// means by a key that comes after their call has ended.
+fn Exchange.count_soon(self, ended_at: Duration) -> Size {
+  proved require @audit.context == @context and @audit.presses == @to_come
+  claim result <= @to_come.size and not @audit.comes_soon(result, ended_at)
+  claim every at in 0..result { @audit.comes_soon(at, ended_at) }
+
+  timer = @plan.timer_in(@context)
+  var since = ended_at
+  for done, press in @to_come {
+    invariant since == max(ended_at, @to_come.get(done - 1)?.at else ended_at)
+
+    if press.at - since >= timer { return done }
+    since = max(ended_at, press.at)
+  }
+
+  @to_come.size
 }

@@ -5,6 +5,8 @@ part of calls
 spec fn Exchange.is_dialling(self) -> Bool {
   @call.ending is none
     and @call.left_over.is_empty()
+    and @call.too_late.is_empty()
+    and @call.afterwards.is_empty()
     and @audit.running is none
     and @audit.context == @context
     and @audit.number == @dialling.number
@@ -16,9 +18,16 @@ spec fn Exchange.is_at(self, queued: [Key]) -> Bool {
   @audit.context == @context
     and @audit.presses == @to_come
     and @audit.pending == @call.left_over + queued
-    and @call.too_late.is_empty()
-    and @call.afterwards.is_empty()
-    and if @call.ending is some(ending) { @audit.allows_ending(ending) } else { @is_dialling() }
+    and match @call.ending {
+      some(ending) => @audit.allows_ending(ending) and @has_sorted_late_keys(ending.at)
+      none => @is_dialling()
+    }
+}
+
+// Each press that the call didn't take is too late or pressed afterwards, as the audit says.
+spec fn Exchange.has_sorted_late_keys(self, ended_at: Duration) -> Bool {
+  @call.too_late + @call.afterwards == audit.keys_of(@audit.presses)
+    and @audit.allows_late_keys(@call, ended_at)
 }
 
 // The call has done all that it can until the caller moves or the timer expires.
@@ -31,13 +40,19 @@ spec fn Exchange.is_settled(self) -> Bool {
 
 // The call's record says what came of its waits so far.
 spec fn Exchange.has_noted_waits(self) -> Bool {
-  @call.needless_pauses == @audit.sat_through
-    and @call.has_timed_out == @audit.has_timed_out(@call.ending)
+  @call.needless_pauses == @audit.needless_pauses(@call.ending)
+    and if @call.ending is some(ending) {
+      ending.has_timed_out == @audit.has_timed_out(ending.outcome)
+    }
 }
 
 // If the call has ended, it was the plan that ended it, at this instant.
 spec fn Exchange.ends_only_at(self, now: Duration) -> Bool {
-  if @call.ending is some(ending) { ending.at == now and ending.outcome is not :hung_up }
+  if @call.ending is some(ending) {
+    ending.at == now
+      and ending.outcome is not :hung_up | :incomplete(_, _)
+      and not ending.has_timed_out
+  }
 }
 
 // No time has passed between these, and no key has been pressed.
