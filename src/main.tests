@@ -33,7 +33,7 @@ pub fn actual(world: World, is_trace: Bool) -> Text {
   plan = plan_parser.parse(world.plan_text())
   given = events.parse(world.events_text(), plan) catch e { return "{e.line_number}: {e.message}" }
   var printed = List<u8>()
-  report.write(plan, given, is_trace, piece => printed.extend(piece))
+  write_report(plan, given, is_trace, piece => printed.extend(piece))
   printed.into_text() else panic("a report is text")
 }
 
@@ -105,7 +105,7 @@ test "damaged input doesn't crash or hang the program" (
     plan = plan_parser.parse(plan_text) catch _ { return 0 }
     given = events.parse(events_text, plan) catch _ { return 0 }
     var size = 0
-    report.write(plan, given, is_trace: true, piece => size += piece.size)
+    write_report(plan, given, is_trace: true, piece => size += piece.size)
     size
   })
 }

@@ -2,9 +2,8 @@
 import printf
 import unicode
 import ./calls { Call, Entry, Event, Outcome, Wait }
-import ./events { Events, Session, Survey }
+import ./events { Session, Survey }
 import ./keys { Key }
-import ./memo { Memo }
 import ./plans { Plan, Rule }
 import ./routing { Action }
 import ./surveys { Row, Span }
@@ -12,25 +11,8 @@ import ./visits { return_limit }
 
 type Seconds = Decimal(6)
 
-// Plays the calls and the surveys, and passes the whole report to `add` a piece at a time.
-pub fn write<E>(plan: Plan, given: Events, is_trace: Bool, add: fn([u8]) fails E) {
-  var summary = Summary(), memo = Memo(plan)
-  for session in given.sessions {
-    call = calls.play(plan, given.lines, session, edit memo)
-    add(story(plan, session, call, is_trace) + "\n")
-    summary.add(session, call)
-  }
-
-  has_summary = not given.sessions.is_empty() or given.surveys.is_empty()
-  if has_summary { add(summary.text()) }
-  for index, survey in given.surveys {
-    if has_summary or index > 0 { add("\n") }
-    add(survey_text(plan, survey, surveys.run(plan, given.lines, survey)))
-  }
-}
-
 // The story of one call, with a line for each decision, or in a trace for each key too.
-fn story(plan: Plan, session: Session, call: Call, is_trace: Bool) -> Text {
+pub fn story(plan: Plan, session: Session, call: Call, is_trace: Bool) -> Text {
   context = plan.contexts[session.context].name
   dialled = digits(call.dialled(session))
   var lines: List<Text> = [
@@ -141,7 +123,7 @@ fn describe_outcome(plan: Plan, outcome: Outcome) -> Text {
 }
 
 // The callers whom the plan served badly, as the rows of three tables.
-type Summary {
+pub type Summary {
   calls: Int = 0,
   connected: Int = 0,
   pauses: List<List<Text>> = [],
@@ -149,9 +131,9 @@ type Summary {
   left_over: List<List<Text>> = [],
 }
 
-fn Summary.new() -> Summary { Summary {} }
+pub fn Summary.new() -> Summary { Summary {} }
 
-fn Summary.add(edit self, session: Session, call: Call) {
+pub fn Summary.add(edit self, session: Session, call: Call) {
   claim @cut_off.size == (old @cut_off).size + if call.is_cut_off() { 1 } else { 0 }
 
   who: List<Text> = [session.caller, seconds(session.lifted_at), digits(call.dialled(session))]
@@ -171,7 +153,7 @@ fn Summary.add(edit self, session: Session, call: Call) {
   if call.is_cut_off() { @cut_off.push(who + [sent, digits(call.too_late)]) }
 }
 
-fn Summary.text(self) -> Text {
+pub fn Summary.text(self) -> Text {
   pauses = @pauses.size.with_noun("needless pause", "needless pauses")
   "{@calls.with_noun("call", "calls")}, {@connected.with_commas()} connected, {pauses}\n"
     + section("Needless pauses", ["pause", "matched", "rivals"], @pauses)
@@ -187,7 +169,7 @@ fn section(title: Str, headings: [Text], rows: [List<Text>]) -> Text {
   "\n{title}\n{unicode.format_table(table, [])}"
 }
 
-fn survey_text(plan: Plan, survey: Survey, rows: [Row]) -> Text {
+pub fn survey_text(plan: Plan, survey: Survey, rows: [Row]) -> Text {
   var table: List<List<Text>> = [["numbers", "count", "result", "matched", "pause", "rivals"]]
   var numbers = 0, connected = 0, paused = 0, with_unused = 0
   for row in rows {
