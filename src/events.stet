@@ -32,18 +32,13 @@ pub spec fn Session.is_in_order(self, by: Duration) -> Bool {
 // A request to try every number that the pattern matches.
 pub data Survey { at: Time, pattern: Pattern, context: ContextId } where not pattern.repeats
 
-type Move = lift(ContextId) | press(Key) | hang_up
+// A presses makes a move for each of its keys.
+type Move = lift(ContextId) | press(Key, Position) | hang_up
 
-// A presses makes an event for each key. `is_first` and `is_last` say where one is in its
-// statement.
-type CallerEvent {
-  at: Time,
-  caller: Str,
-  move: Move,
-  line_number: Int,
-  is_first: Bool,
-  is_last: Bool,
-}
+// Where a key comes in its presses.
+type Position = only | first | middle | last
+
+type CallerEvent { at: Time, caller: Str, move: Move, line_number: Int }
 
 fn CallerEvent.mistake(self, take message: Text) -> source.Mistake {
   source.Mistake { line_number: @line_number, message }
@@ -65,18 +60,12 @@ pub fn parse(text: Str, plan: Plan) -> Events {
       status = Status.from_name(word) else fail statement.mistake(usage)
       changes.push(Change { at, line: plan.read_line(statement, name), status })
     } else if statement.words[1..] is ["survey", pattern, "in", context] and pattern != "lifts" {
+      // "survey lifts in CONTEXT" has this shape too, but it's a lift by a caller named survey.
       surveys.push(parse_survey(statement, plan, at, pattern, context))
     } else {
-      moves = parse_moves(statement, plan, longest: source.max_time - at)
-      for index, (delay, move) in moves {
-        events.push(CallerEvent {
-          at: at + delay,
-          caller: name,
-          move,
-          line_number: statement.line_number,
-          is_first: index == 0,
-          is_last: index == moves.size - 1,
-        })
+      line_number = statement.line_number
+      for (delay, move) in parse_moves(statement, plan, longest: source.max_time - at) {
+        events.push(CallerEvent { at: at + delay, caller: name, move, line_number })
       }
     }
   }
@@ -105,7 +94,7 @@ fn parse_moves(statement: Statement, plan: Plan, longest: Duration) -> List<(Dur
   match statement.words[2..] {
     ["lifts", "in", context] => [(0s, :lift(plan.read_context(statement, context)))]
     ["hangs", "up"] => [(0s, :hang_up)]
-    ["presses", word] => statement.read_number(word).map(key => (0s, Move.press(key)))
+    ["presses", word] => moves_for(statement.read_number(word), gap: 0s)
     ["presses", word, "every", time] => {
       number = statement.read_number(word)
       gap = statement.read_time(time)
@@ -113,20 +102,35 @@ fn parse_moves(statement: Statement, plan: Plan, longest: Duration) -> List<(Dur
         fail statement.mistake("the last key comes after 10,000 years")
       }
 
-      List.filled_by(number.size, index => (gap * index, Move.press(number[index])))
+      moves_for(number, gap)
     }
     else => fail statement.mistake(usage)
   }
 }
 
+fn moves_for(number: [Key], gap: Duration) -> List<(Duration, Move)> {
+  List.filled_by(number.size, index => {
+    position = position_of(is_first: index == 0, is_last: index == number.size - 1)
+    (gap * index, Move.press(number[index], position))
+  })
+}
+
+table position_of(is_first: Bool, is_last: Bool) -> Position {
+  true  | true  => :only
+  true  | false => :first
+  false | false => :middle
+  false | true  => :last
+}
+
+// Only one mistake is reported. Each event gets all its checks before the next gets any, so that
+// it's the first in the order of play.
 fn gather_sessions(events: [CallerEvent]) -> List<Session> {
   proved require events.sorted((a, b) => a.at < b.at)
   claim if succeeds {
     every session in result { session.is_in_order(source.max_time) }
   }
 
-  var sessions = List<Session>(), off_hook = Map<Text, Size>()
-  var pressing = Set<Text>()  // Who is between two keys of one presses, even if they've hung up.
+  var sessions = List<Session>(), off_hook = Map<Text, Size>(), pressing = Pressing {}
   for done, event in events {
     invariant every session in sessions { done > 0 and session.is_in_order(events[done - 1].at) }
     invariant every caller, index in off_hook {
@@ -143,7 +147,7 @@ fn gather_sessions(events: [CallerEvent]) -> List<Session> {
         off_hook[event.caller] = sessions.size
         sessions.push(Session { caller: event.caller, context, lifted_at: event.at })
       }
-      (:press(key), some(index)) => sessions[index].presses.push(Press { at: event.at, key })
+      (:press(key, _), some(index)) => sessions[index].presses.push(Press { at: event.at, key })
       (:hang_up, some(index)) => {
         sessions[index].hung_up_at = event.at
         _ = off_hook.swap_remove(event.caller)
@@ -151,13 +155,27 @@ fn gather_sessions(events: [CallerEvent]) -> List<Session> {
       (_, none) => fail event.mistake("{event.caller}'s receiver is down at {event.at}")
     }
 
-    if event.is_first and event.move is not :hang_up and pressing.has(event.caller) {
-      fail event.mistake("{event.caller} is still pressing keys at {event.at}")
-    }
-
-    if event.is_first and not event.is_last { pressing.add(event.caller) }
-    if event.is_last and not event.is_first { _ = pressing.swap_remove(event.caller) }
+    // A key after a hang-up may also interrupt a presses. This check comes second, so that the
+    // receiver's being down is what's reported.
+    pressing.follow(event)
   }
 
   sessions
+}
+
+// The callers who are between two keys of one presses. Hanging up doesn't take a caller out, or
+// they could lift again and have the rest of those keys go to another call.
+type Pressing { callers: Set<Text> = Set() }
+
+// Takes the next event in the order of play, and fails if it interrupts its caller's presses.
+fn Pressing.follow(edit self, event: CallerEvent) {
+  if event.move is :lift(_) | :press(_, :only | :first) and @callers.has(event.caller) {
+    fail event.mistake("{event.caller} is still pressing keys at {event.at}")
+  }
+
+  match event.move {
+    :press(_, :first) => @callers.add(event.caller)
+    :press(_, :last) => { _ = @callers.swap_remove(event.caller) }
+    :press(_, :only | :middle) | :lift(_) | :hang_up => {}
+  }
 }
