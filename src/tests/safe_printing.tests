@@ -112,3 +112,28 @@ test "control characters in a survey's names don't reach the terminal" with scen
     expect lines[3].contains("sent 1 on a\u{fffd}  ")
   })
 }
+
+test "a table leaves out a name's direction marks, and hides its other unsafe characters"
+    with scenarios {
+  (odd, shown) = each(
+    ("\u{200e}", ""),
+    ("\u{200f}", ""),
+    ("\u{61c}", ""),
+    ("\u{202e}", "\u{fffd}"),
+    ("\u{2028}", "\u{fffd}"),
+    ("\u{1b}", "\u{fffd}"),
+  )
+
+  // The caller is in all three tables, and the line is in the survey's.
+  plan =
+    "line a{odd}; context c \{ 6 \{ prefix 999; goto c }; 66 \{ try a{odd} }; 999 \{ try a{odd} } }"
+  given = "0s x{odd} lifts in c; 0s x{odd} presses 6; 0s survey 6 in c"
+    + "; 9s x{odd} lifts in c; 9s x{odd} presses 9991"
+  with_tool(() => {
+    tables = report_for(plan, given).cut_text("\nNeedless pauses\n").1
+    expect tables is some(text) and text.count("\nx{shown}  ") == 3
+    expect tables
+      == report_for(plan.replace(odd, shown), given.replace(odd, shown))
+        .cut_text("\nNeedless pauses\n").1
+  })
+}
