@@ -1,10 +1,14 @@
 // Puts into words what happened to each call, and what each survey found.
+//
+// Only a name or an announcement can have characters that would upset a terminal, since the parsers
+// allow none in a number or a pattern. Each has to go through one of the safe_ functions at the
+// end.
 import printf
 import unicode
 import ./calls { Call, Entry, Event, Outcome, Wait }
 import ./events { Session, Survey }
 import ./keys { Key }
-import ./plans { Plan, Rule }
+import ./plans { ContextId, LineId, Plan, Rule }
 import ./routing { Action }
 import ./surveys { Row, Span }
 import ./visits { return_limit }
@@ -13,20 +17,16 @@ type Seconds = Decimal(6)
 
 // The story of one call, with a line for each decision, or in a trace for each key too.
 pub fn story(plan: Plan, session: Session, call: Call, is_trace: Bool) -> Text {
-  context = plan.contexts[session.context].name
-  dialled = digits(call.dialled(session))
+  who = "{safe_name(session.caller)} lifts in {name_context(plan, session.context)}"
   var lines: List<Text> = [
-    printable(
-      "{session.caller} lifts in {context} at {seconds(session.lifted_at)} and dials {dialled}"
-    ),
+    "{who} at {seconds(session.lifted_at)} and dials {digits(call.dialled(session))}",
   ]
   for entry in if is_trace { call.log } else { decisions(call.log) } {
-    text = describe_event(plan, entry.event)
-    lines.push(timed(entry.at, printable(text, keeps_marks: entry.event is :acted(:announced(_)))))
+    lines.push(timed(entry.at, describe_event(plan, entry.event)))
   }
 
   if call.ending is some(ending) {
-    lines.push(timed(ending.at, printable(describe_outcome(plan, ending.outcome))))
+    lines.push(timed(ending.at, describe_outcome(plan, ending.outcome)))
   } else {
     lines.push(indented("", "left with a dial tone"))
   }
@@ -41,20 +41,6 @@ pub fn story(plan: Plan, session: Session, call: Call, is_trace: Bool) -> Text {
   }
 
   lines.join("\n") + "\n"
-}
-
-// Shows each character that could upset a terminal as U+FFFD. That includes the direction marks,
-// unless they're kept, as Hebrew and Arabic announcements need.
-fn printable(text: Str, keeps_marks: Bool = false) -> Text {
-  if not keeps_marks { return printf.replace_control_chars(text) }
-
-  var shown = ""
-  for char in text.chars {
-    is_mark = char is '\u{200e}' | '\u{200f}' | '\u{61c}'
-    shown.push_char(if char.is_unsafe_to_print() and not is_mark { '\u{fffd}' } else { char })
-  }
-
-  shown
 }
 
 // Leaves out the single keys. A pattern such as 00X+ makes the same wait after every key, and only
@@ -83,7 +69,7 @@ fn describe_event(plan: Plan, event: Event) -> Text {
     :ended_by_hash => "# ends the wait"
     :matched(rule, number) => "{digits(number)} matches {name_rule(rule)}"
     :acted(action) => describe_action(plan, action)
-    :entered(context, number) => "goes to {plan.contexts[context].name} with {digits(number)}"
+    :entered(context, number) => "goes to {name_context(plan, context)} with {digits(number)}"
   }
 }
 
@@ -101,19 +87,19 @@ fn describe_wait(wait: Wait) -> Text {
 fn describe_action(plan: Plan, action: Action) -> Text {
   match action {
     :rewrote(number) => "rewritten to {digits(number)}"
-    :announced(text) => "hears \"{text}\""
+    :announced(text) => "hears \"{safe_announcement(text)}\""
     :failed(line, status, offered) =>
-      "can't send {digits(offered)} on {plan.lines[line]}, which is {status.name}"
+      "can't send {digits(offered)} on {name_line(plan, line)}, which is {status.name}"
   }
 }
 
 fn describe_outcome(plan: Plan, outcome: Outcome) -> Text {
   match outcome {
-    :connected(line, number) => "committed: sent {digits(number)} on {plan.lines[line]}"
+    :connected(line, number) => "committed: sent {digits(number)} on {name_line(plan, line)}"
     :announced => "committed: an announcement only"
     :no_line => "committed, but no line could take it"
     :no_match(number) => "refused: no pattern fits {digits(number)}"
-    :no_rules(context) => "refused: {plan.contexts[context].name} has no rules"
+    :no_rules(context) => "refused: {name_context(plan, context)} has no rules"
     :incomplete(number, possible) =>
       "refused: the timer expired with {digits(number)} too short for {list_rules(possible)}"
     :looped(rule) => "refused: the plan loops back to {name_rule(rule)}"
@@ -166,7 +152,7 @@ fn section(title: Str, headings: [Text], rows: [List<Text>]) -> Text {
   var table: List<List<Text>> = [["caller", "lifted", "dialled"]]
   table[0].extend(headings)
   table.extend(rows)
-  "\n{title}\n{unicode.format_table(table, [])}"
+  "\n{title}\n{safe_table(table)}"
 }
 
 pub fn survey_text(plan: Plan, survey: Survey, rows: [Row]) -> Text {
@@ -182,11 +168,11 @@ pub fn survey_text(plan: Plan, survey: Survey, rows: [Row]) -> Text {
     }
   }
 
-  context = printable(plan.contexts[survey.context].name)
+  context = name_context(plan, survey.context)
   "Survey of {survey.pattern.text} in {context} at {seconds(survey.at)}\n"
     + "{numbers.with_noun("number")}, {connected.with_commas()} connected, "
     + "{paused.with_commas()} with a needless pause, {with_unused.with_commas()} with keys unused\n"
-    + unicode.format_table(table, [])
+    + safe_table(table)
 }
 
 fn survey_cells(plan: Plan, row: Row) -> List<Text> {
@@ -249,3 +235,26 @@ fn name_rule(rule: Rule) -> Text { "{rule.pattern.text} (plan:{rule.line_number}
 fn list_rules(rules: [Rule]) -> Text {
   if rules.is_empty() { "nothing" } else { rules.map(rule => name_rule(rule)).join(", ") }
 }
+
+fn name_line(plan: Plan, line: LineId) -> Text { safe_name(plan.lines[line]) }
+fn name_context(plan: Plan, context: ContextId) -> Text { safe_name(plan.contexts[context].name) }
+
+// Shows each character that could upset a terminal as U+FFFD, and that includes the direction
+// marks.
+fn safe_name(name: Str) -> Text { printf.replace_control_chars(name) }
+
+// Does the same, but keeps the direction marks, which Hebrew and Arabic announcements need.
+fn safe_announcement(text: Str) -> Text {
+  var shown = ""
+  for char in text.chars {
+    is_mark = char is '\u{200e}' | '\u{200f}' | '\u{61c}'
+    shown.push_char(if char.is_unsafe_to_print() and not is_mark { '\u{fffd}' } else { char })
+  }
+
+  shown
+}
+
+// format_table makes the cells safe itself. It leaves out the direction marks, and shows the other
+// unsafe characters as U+FFFD. So a name goes into a cell as it was written, since safe_name would
+// make its marks show.
+fn safe_table(rows: [List<Text>]) -> Text { unicode.format_table(rows, []) }
