@@ -1,8 +1,7 @@
 // Puts into words what happened to each call, and what each survey found.
 //
 // Only a name or an announcement can have characters that would upset a terminal, since the parsers
-// allow none in a number or a pattern. Each has to go through one of the safe_ functions at the
-// end.
+// allow none in a number or a pattern. Each has to go through one of the safe_ functions.
 import printf
 import unicode
 import ./calls { Call, Entry, Event, Outcome, Wait }
@@ -239,8 +238,7 @@ fn list_rules(rules: [Rule]) -> Text {
 fn name_line(plan: Plan, line: LineId) -> Text { safe_name(plan.lines[line]) }
 fn name_context(plan: Plan, context: ContextId) -> Text { safe_name(plan.contexts[context].name) }
 
-// Shows each character that could upset a terminal as U+FFFD, and that includes the direction
-// marks.
+// Shows each character that could upset a terminal as U+FFFD, even a direction mark.
 fn safe_name(name: Str) -> Text { printf.replace_control_chars(name) }
 
 // Does the same, but keeps the direction marks, which Hebrew and Arabic announcements need.
