@@ -137,36 +137,6 @@ pub proof fn every_key_is_shown_once(
   a_log_keeps_time(start, call.log)
 }
 
-// The caller pressed this key once the call had gone, and before a whole timer had passed.
-spec fn comes_just_after(plan: Plan, press: Press, gone_at: Duration) -> Bool {
-  press.at >= gone_at
-    and any context: ContextId { press.at - gone_at < plan.nearest_timer(context) }
-}
-
-// The keys that list a caller as cut off are the last that they dialled, and never a goto's. The
-// first of them came just after the call had ended.
-pub proof fn nobody_who_had_finished_is_cut_off(
-  plan: Plan,
-  lines: Availability,
-  session: Session,
-  call: Call,
-) {
-  spec start = audit.start(plan, lines, session)
-
-  require start.passes(call)
-  require session.is_in_order(source.max_time)
-
-  spec first = session.presses.size - call.afterwards.size - call.too_late.size
-  claim if call.is_cut_off() {
-    ends_with(keys_of(session.presses), call.too_late + call.afterwards)
-      and call.ending is some(ending)
-      and comes_just_after(plan, session.presses[first], ending.at)
-  }
-
-  a_log_keeps_time(start, call.log)
-  a_log_passes_no_press(start, call.log)
-}
-
 // The caller pressed this key, and each from `first` up to it, without a whole timer of silence
 // since the call ended.
 spec fn dials_on(
@@ -209,6 +179,33 @@ pub proof fn exactly_those_still_dialling_are_cut_off(
         presses[at].key is not :hash
           and dials_on(presses, taken, at, ending.at, plan.nearest_timer(last.context))
       })
+
+  a_log_keeps_time(start, call.log)
+  a_log_passes_no_press(start, call.log)
+  a_log_lets_only_the_timer_act(start, call.log)
+}
+
+// The keys that are listed for a cut-off caller begin with the first press that the call didn't
+// take, so they're never a goto's. The call ended between that press and the one before.
+pub proof fn late_keys_are_the_callers_own(
+  plan: Plan,
+  lines: Availability,
+  session: Session,
+  call: Call,
+) {
+  spec start = audit.start(plan, lines, session)
+
+  require start.passes(call)
+  require session.is_in_order(source.max_time)
+
+  spec presses = session.presses
+  spec taken = presses.size - start.after_all(call.log).presses.size
+  claim if call.is_cut_off() {
+    0 < taken < presses.size
+      and call.too_late + call.afterwards == keys_of(presses[taken..])
+      and call.ending is some(ending)
+      and presses[taken - 1].at <= ending.at <= presses[taken].at
+  }
 
   a_log_keeps_time(start, call.log)
   a_log_passes_no_press(start, call.log)
