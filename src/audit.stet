@@ -24,11 +24,12 @@ pub spec data Audit {
   pending: List<Key> = [],       // The keys that a goto put back, which come before any press.
   running: Rule? = none,         // The rule that has taken the number,
   actions: List<Action> = [],    // and what it has done so far.
-  visits: List<Visit> = [],      // The rules that sent the call on since the last press or wait.
+  hops: List<Hop> = [],          // The gotos that were followed since the last press or wait.
   sat_through: List<Wait> = [],  // The waits that no key ended.
 }
 
-pub spec data Visit { rule: Rule, arrival: Arrival }
+// A rule that sent the call on by its goto, and how the call had arrived at it.
+pub spec data Hop { rule: Rule, arrival: Arrival }
 
 pub spec fn start(plan: Plan, lines: Availability, session: Session) -> Audit {
   Audit {
@@ -108,7 +109,7 @@ pub spec fn Audit.may_take(self, key: Key, at: Duration) -> Bool {
 pub spec fn Audit.arrival(self) -> Arrival { Arrival { number: @number, pending: @pending } }
 
 pub spec fn Audit.arrivals_at(self, id: RuleId) -> [Arrival] {
-  @visits.filter(visit => visit.rule.id == id).map(visit => visit.arrival)
+  @hops.filter(hop => hop.rule.id == id).map(hop => hop.arrival)
 }
 
 // Whether the number is due to go to this rule, and is admitted or refused as given. A call can't
@@ -163,7 +164,7 @@ pub spec fn Audit.after(self, entry: Entry) -> Audit {
         now: entry.at,
         has_expired: false,
         has_hash: false,
-        visits: [],
+        hops: [],
       }
     } else {
       Audit { ..self, number: @number + [key], pending: @pending[1..] }
@@ -173,21 +174,21 @@ pub spec fn Audit.after(self, entry: Entry) -> Audit {
       now: @now + wait.length,
       has_expired: wait.end is :timer,
       has_hash: false,
-      visits: [],
+      hops: [],
       sat_through: if wait.end is :next_key { @sat_through } else { @sat_through + [wait] },
     }
     :ended_by_hash => Audit {
       ..self,
       presses: @presses[min(1, @presses.size)..],
       has_hash: true,
-      visits: [],
+      hops: [],
     }
     :matched(rule, _) => Audit { ..self, running: rule, actions: [] }
     :acted(action) => Audit { ..self, actions: @actions + [action] }
     :entered(context, number) => {
       rule = @running else return self
-      visits = @visits + [Visit { rule, arrival: @arrival() }]
-      Audit { ..self, context, number: [], pending: number + @pending, running: none, visits }
+      hops = @hops + [Hop { rule, arrival: @arrival() }]
+      Audit { ..self, context, number: [], pending: number + @pending, running: none, hops }
     }
   }
 }

@@ -167,12 +167,12 @@ fn Exchange.take_key(edit self, key: Key, now: Duration, edit memo: Memo) {
     @audit.pending.is_empty()
       and @audit.presses == (old @audit).presses[1..]
       and not @audit.is_wait_over()
-      and @audit.visits.is_empty()
+      and @audit.hops.is_empty()
       and @audit.sat_through == old @audit.sat_through
   } else {
     @audit.pending == (old @audit).pending[1..]
       and is_same_instant(@audit, old @audit)
-      and identical(@audit.visits, old @audit.visits)
+      and identical(@audit.hops, old @audit.hops)
   }
 
   memo.press(@context, edit @dialling, key)
@@ -222,7 +222,7 @@ fn Exchange.advance(edit self, now: Duration, is_wait_over: Bool, edit memo: Mem
   proved require not @dialling.number.is_empty()
   proved require now == @audit.now
     and is_wait_over == @audit.is_wait_over()
-    and @audit.visits.is_empty()
+    and @audit.hops.is_empty()
   claim @is_settled() and @to_come == old @to_come
   claim is_same_instant(@audit, old @audit) and @ends_only_at(now)
   claim if is_wait_over { not @is_held_back() }

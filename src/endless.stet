@@ -1,6 +1,6 @@
 // Proves that a call which is refused as a loop really would go round for ever. It plays the call
 // on with no rule about loops, and none of this runs.
-import ./audit { Audit, Visit }
+import ./audit { Audit, Hop }
 import ./availability { Availability }
 import ./calls { Call, Entry }
 import ./events { Session }
@@ -25,12 +25,12 @@ spec fn spot_of(audit: Audit) -> Spot {
   Spot { plan, lines, now, is_wait_over: audit.is_wait_over(), context, number, pending }
 }
 
-// Where the visit's rule sends the call, unless it ends there.
-spec fn Spot.sent_on(self, visit: Visit) -> Spot? {
-  steps = visit.rule.steps
-  context = visit.rule.goto else return none
+// Where the hop's rule sends the call, unless it ends there.
+spec fn Spot.sent_on(self, hop: Hop) -> Spot? {
+  steps = hop.rule.steps
+  context = hop.rule.goto else return none
   if routing.line_taken(steps, @lines, @now) is not none { return none }
-  pending = routing.number_out(steps, visit.arrival.number, @lines, @now) + visit.arrival.pending
+  pending = routing.number_out(steps, hop.arrival.number, @lines, @now) + hop.arrival.pending
   Spot { ..self, context, number: [], pending }
 }
 
@@ -40,7 +40,7 @@ spec fn Spot.next(self) -> Spot? {
   could_grow = not rules.filter(rule => rule.pattern.matches_longer(@number)).is_empty()
   if rules.first_where(rule => rule.pattern.matches(@number)) is some(rule)
       and (not could_grow or rule.is_immediate or (@is_wait_over and @pending.is_empty())) {
-    return @sent_on(Visit { rule, arrival: Arrival { number: @number, pending: @pending } })
+    return @sent_on(Hop { rule, arrival: Arrival { number: @number, pending: @pending } })
   }
 
   if @pending.is_empty() or not (could_grow or @number.is_empty()) { return none }
@@ -78,7 +78,7 @@ pub proof fn a_loop_never_ends(
 }
 
 proof fn a_repeat_lasts(start: Audit, log: [Entry], rule: plans.Rule, turns: Int) {
-  require start.visits.is_empty() and start.running is none and start.allows_all(log)
+  require start.hops.is_empty() and start.running is none and start.allows_all(log)
   require start.after_all(log).is_due_at(rule, :repeated)
   decreases max(turns, 0)
   claim spot_of(start.after_all(log)).lasts(turns)
@@ -86,25 +86,24 @@ proof fn a_repeat_lasts(start: Audit, log: [Entry], rule: plans.Rule, turns: Int
   last = start.after_all(log)
   if turns > 0 {
     a_repeat_lasts(start, log, rule, turns - 1)
-    visits_lead_here(start, log, turns - 1)
+    hops_lead_here(start, log, turns - 1)
     prove last.arrivals_at(rule.id).has(last.arrival())
-    prove any visit in last.visits { visit.rule.id == rule.id and visit.arrival == last.arrival() }
-    if last.visits.first_where(
-      visit => visit.rule.id == rule.id and visit.arrival == last.arrival()
-    ) is some(visit) {
-      plans.ids_tell_rules_apart(last.plan, rule, visit.rule)
+    prove any hop in last.hops { hop.rule.id == rule.id and hop.arrival == last.arrival() }
+    if last.hops.first_where(hop => hop.rule.id == rule.id and hop.arrival == last.arrival())
+        is some(hop) {
+      plans.ids_tell_rules_apart(last.plan, rule, hop.rule)
 
-      // The next turn takes the call to where the earlier visit did, which leads back here.
-      prove identical(spot_of(last).next(), spot_of(last).sent_on(visit))
+      // The next turn takes the call to where the earlier hop did, which leads back here.
+      prove identical(spot_of(last).next(), spot_of(last).sent_on(hop))
     }
   }
 }
 
-// Each visit led to where the call is now, so the call lasts from there if it does from here.
+// Each hop led to where the call is now, so the call lasts from there if it does from here.
 spec fn leads_here(audit: Audit, turns: Int) -> Bool {
-  every visit in audit.visits {
-    audit.plan.all_rules().has(visit.rule)
-      and spot_of(audit).sent_on(visit) is some(sent)
+  every hop in audit.hops {
+    audit.plan.all_rules().has(hop.rule)
+      and spot_of(audit).sent_on(hop) is some(sent)
       and if spot_of(audit).lasts(turns) { sent.lasts(turns) }
   }
 }
@@ -113,12 +112,12 @@ spec fn runs_what_is_due(audit: Audit) -> Bool {
   if audit.running is some(rule) { audit.is_due() and audit.winner() == rule }
 }
 
-proof fn visits_lead_here(start: Audit, log: [Entry], turns: Int) {
-  require start.visits.is_empty() and start.running is none and start.allows_all(log)
+proof fn hops_lead_here(start: Audit, log: [Entry], turns: Int) {
+  require start.hops.is_empty() and start.running is none and start.allows_all(log)
   claim leads_here(start.after_all(log), turns) and runs_what_is_due(start.after_all(log))
 
   if log.last() is some(entry) {
-    visits_lead_here(start, log[..log.size - 1], turns)
+    hops_lead_here(start, log[..log.size - 1], turns)
     an_entry_leads_on(start.after_all(log[..log.size - 1]), entry, turns)
   }
 }

@@ -251,7 +251,7 @@ pub proof fn a_hash_moves_the_call_on(
       last = start.after_all(call.log)
       prove call.log[..at + 1] == call.log
       prove if call.log[at].event is :ended_by_hash {
-        last.is_due() and last.running is none and last.visits.is_empty()
+        last.is_due() and last.running is none and last.hops.is_empty()
       }
 
       prove visits.admission(last.arrival(), []) is :admitted

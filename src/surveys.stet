@@ -54,7 +54,7 @@ pub fn run(plan: Plan, lines: Availability, survey: Survey) -> List<Row> {
 
   // Each has the true record of a call that dialled it.
   claim every trial in trials_in(result) {
-    dialling(plan, lines, survey, trial.number).passes(trial.call)
+    trial_start(plan, lines, survey, trial.number).passes(trial.call)
   }
 
   claim has_no_needless_break(result)

@@ -44,8 +44,9 @@ proof fn one_more_number(pattern: Pattern, done: [Trial], trial: Trial, next: Nu
   claim has_reached(pattern, done + [trial], next)
 }
 
-// A caller lifts in the survey's context at its time, presses all the keys, and never hangs up.
-spec fn dialling(plan: Plan, lines: Availability, survey: Survey, number: [Key]) -> Audit {
+// Where the audit of a number's call starts. The caller lifts in the survey's context at its time,
+// presses all the keys, and never hangs up.
+spec fn trial_start(plan: Plan, lines: Availability, survey: Survey, number: [Key]) -> Audit {
   presses = number.map(key => Press { at: survey.at, key })
   Audit { plan, lines, presses, hung_up_at: none, now: survey.at, context: survey.context }
 }
@@ -99,7 +100,7 @@ pub proof fn a_row_hides_nothing(
   number: Number,
   call: Call,
 ) {
-  spec start = dialling(plan, lines, survey, number)
+  spec start = trial_start(plan, lines, survey, number)
 
   require start.passes(call)
 
@@ -192,12 +193,15 @@ proof fn no_other_span_covers(rows: [Row], at: Int, number: [Key]) {
   require are_apart(rows), 0 <= at < rows.size, rows[at].numbers.covers(number)
   claim is_only_in(rows, at, number)
 
-  // Earlier spans end before this one begins, and later ones begin after it ends.
+  // The number is neither before this span nor after it, so first <= number <= last.
   span = rows[at].numbers
-  keys.order_is_total(span.first, number)  // For the earlier spans.
-  keys.order_is_total(number, span.last)   // For the later spans.
+  keys.order_is_total(span.first, number)
+  keys.order_is_total(number, span.last)
   prove every other in 0..rows.size { rows[other].numbers.covers(number) == (other == at) } by {
+    // An earlier span ends before this one begins, and so before the number.
     keys.order_is_transitive(rows[other].numbers.last, span.first, number)
-    keys.order_is_transitive(number, span.last, rows[other].numbers.first)  // Likewise.
+
+    // A later span begins after this one ends, and so after the number.
+    keys.order_is_transitive(number, span.last, rows[other].numbers.first)
   }
 }
