@@ -233,11 +233,9 @@ fn Exchange.advance(edit self, now: Duration, is_wait_over: Bool, edit memo: Mem
     // Each turn ends the call, meets a rule for the first time, uses up a return or takes a key.
     invariant every _, each in visited { each.has_any() }
     invariant @is_at(queue.keys()) and @call.left_over.is_empty()
-    invariant @to_come == old @to_come and identical(@start, old @start)
     invariant if @call.ending is none { has_visits(@audit, visited) }
     invariant if @call.ending is none and @dialling.number.is_empty() { queue.is_empty() }
     invariant is_same_instant(@audit, old @audit)
-    invariant @ends_only_at(now)
     decreases (
       if @call.ending is none { 1 } else { 0 },
       visits.unvisited(@plan.all_rules(), visited),

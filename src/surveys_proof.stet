@@ -193,10 +193,9 @@ proof fn no_other_span_covers(rows: [Row], at: Int, number: [Key]) {
   require are_apart(rows), 0 <= at < rows.size, rows[at].numbers.covers(number)
   claim is_only_in(rows, at, number)
 
-  // The number is neither before this span nor after it, so first <= number <= last.
   span = rows[at].numbers
-  keys.order_is_total(span.first, number)
-  keys.order_is_total(number, span.last)
+  keys.order_is_total(span.first, number)  // It isn't before this span, so first <= number.
+  keys.order_is_total(number, span.last)   // It isn't after this span, so number <= last.
   prove every other in 0..rows.size { rows[other].numbers.covers(number) == (other == at) } by {
     // An earlier span ends before this one begins, and so before the number.
     keys.order_is_transitive(rows[other].numbers.last, span.first, number)
