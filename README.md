@@ -70,6 +70,13 @@ still match, unless that rule is `immediate`, the timer expires or the caller
 | `announce "TEXT"` | Plays an announcement. |
 | `goto CONTEXT` | Dials the number again there, and the caller may add to it. This has to come last. |
 
+Two slips are easy to make, and a plan with either is accepted:
+- An inner rule can hide an outer one. If the hotel had `9X+ { strip 1; goto island }`, it would
+  take a guest's 999, and the island's `999 immediate` wouldn't count. A [survey](#surveys) of 999 in
+  the hotel shows that.
+- A rewrite on the line after its `try` is a step of its own. It doesn't apply to that attempt, and
+  does change the number for every later one.
+
 A call may come back to a rule. Of its visits to one rule, with no key press or timer expiry in
 between:
 - One with the same number as an earlier visit, and the same keys still to be taken after it, is
