@@ -1,15 +1,26 @@
 # One Digit at a Time
 
-A dial plan language that runs as digits arrive. Give it a plan and some timed key presses, and it
-prints when each call was committed, the number that was sent, the rival patterns behind each wait,
-and which callers sat through a needless pause.
+This program is for telephone engineers who need to change a dial plan without breaking anyone's
+calls. A dial plan is the set of rules by which an exchange decides, as each digit arrives, whether
+to wait for more, rewrite the number or connect the call.
+
+Say that an island's phone company is lengthening its numbers, and the old ones must keep working.
+Some old numbers look like the start of a new one, so their callers sit through a needless pause,
+and someone who dials a new number slowly may reach an old one. You write the plan, and some callers'
+timed key presses. The program plays them, and prints when each call was committed, the number that
+was sent, and the rival pattern behind each wait. It can also [survey](#surveys) a whole block of
+numbers at once.
+
+## Running it
+
+Build the program with Stet, and give it a plan and a file of events, or `-` to read the events from
+standard input. In [examples/island.plan](examples/island.plan), four-digit numbers are gaining the
+prefix 52. Here a caller named cy dials the old number 5234:
 
     stet build
-    tmp/main examples/island.plan examples/morning.events
     echo '0s cy lifts in island; 1s cy presses 5234 every 0.5s' | tmp/main examples/island.plan -
 
-In that plan, four-digit numbers are gaining the prefix 52. The old number 5234 looks like the
-start of a new one, so the last command prints:
+The second command prints:
 
     cy lifts in island at 0s and dials 5234
         2.5s  waits 4s until the timer expires: [2-5]XXX (plan:15) has the rival 52[2-5]XXX (plan:12)
@@ -26,9 +37,14 @@ start of a new one, so the last command prints:
     caller  lifted  dialled  pause  matched             rivals
     cy      0s      5234     4s     [2-5]XXX (plan:15)  52[2-5]XXX (plan:12)
 
-`plan:15` is a line of the plan. Add `--trace` to see which patterns each key leaves possible. The
-exit code is 1 for a mistake in either file, 2 for a wrong argument or a file that can't be read,
-and 3 if output was lost. A call that fails is part of the report, and not an error.
+The call got through, but cy waited 4s because 5234 could have been the start of a new number.
+`plan:15` means line 15 of the plan. For a longer example, with overseas calls and a hotel, run:
+
+    tmp/main examples/island.plan examples/morning.events
+
+Add `--trace` to see which patterns each key leaves possible. The exit code is 1 for a mistake in
+either file, 2 for a wrong argument or a file that can't be read, and 3 if output was lost. A call
+that fails is part of the report, and not an error.
 
 ## Plans
 
