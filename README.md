@@ -6,9 +6,9 @@ to wait for more, rewrite the number or connect the call.
 
 Say that an island's phone company is lengthening its numbers, and the old ones must keep working.
 Some old numbers look like the start of a new one, so their callers sit through a needless pause,
-and someone who dials a new number slowly may reach an old one. You write the plan, and some callers'
-timed key presses. The program plays them, and prints when each call was committed, the number that
-was sent, and the rival pattern behind each wait. It can also [survey](#surveys) a whole block of
+and someone who dials a new number slowly may reach an old one. You write the plan and some timed key
+presses. The program plays them, and prints when each call was committed, the number that was sent,
+and the longer pattern, or rival, behind each wait. It can also [survey](#surveys) a whole block of
 numbers at once.
 
 ## Running it
@@ -85,6 +85,12 @@ still match, unless that rule is `immediate`, the timer expires or the caller
 | `try LINE`, which may be followed by a rewrite | Sends the call if the line is up. If not, the next step gets the number as it was before this attempt. |
 | `announce "TEXT"` | Plays an announcement. |
 | `goto CONTEXT` | Dials the number again there, and the caller may add to it. This has to come last. |
+
+It's a mistake if a rule could strip more keys than its number has.
+
+An announcement is printed exactly as written, with any spaces at its ends and the direction marks
+U+200E, U+200F and U+061C. Only a control character, a line or paragraph separator, or another change
+of direction, such as U+202E, is shown as U+FFFD, so that it can't reach the terminal.
 
 Two slips are easy to make, and a plan with either is accepted:
 - An inner rule can hide an outer one. If the hotel had `9X+ { strip 1; goto island }`, it would
@@ -180,12 +186,16 @@ The calls' summary is followed by up to three tables, each in the order of the c
 
 | Table | What it lists |
 |-|-|
-| Needless pauses | Each wait that a caller sat through after dialling a whole number. |
+| Needless pauses | Each wait that a caller sat through after dialling a whole number, until the timer expired or they hung up. |
 | Cut off while still dialling | Each call whose caller was still dialling after it was connected, or after its timer ended it in any way, with those keys. If it wasn't connected, `-` stands for the number sent. |
 | Sent with keys left over | Each connected call that ended with keys from a goto still to be taken, which is a fault in the plan. |
 
-A call may be in both of the last two. Its story shows both kinds of key as `too late to count`, the
-goto's first.
+If the timer ends a wait and the call with it, a caller who is then still dialling was only slow.
+They're listed as cut off, and that wait isn't a needless pause. It is one if the call went on,
+because a goto asked for more keys.
+
+A call may be in both of the last two tables. Its story shows both kinds of key as
+`too late to count`, the goto's first.
 
 ## Surveys
 
@@ -221,96 +231,54 @@ and `--trace` doesn't change them. If there are surveys and no calls, there's no
 It's a mistake if the pattern ends in `+` or matches more than 1,000,000 numbers, but a survey that
 finds broken numbers exits with 0.
 
-## How far it can be trusted
+## What is proved, and what is only tested
 
-Most of the proofs begin once both files have been read, and end at the record of a call from which
-its report is printed, or at a survey's rows. [src/audit.stet](src/audit.stet) says what makes a
-call's record true. What's proved holds for any plan, key presses and line changes.
+The proofs hold for any plan, key presses and line changes. They begin once the two files have been
+read, and end at the record of a call, or the rows of a survey, from which the report is printed.
+These things are proved:
 
-Proved about dialling:
-- A caller has their own context's rules first and then those around it, and the nearest timer.
-- A pattern stays possible exactly as long as the keys so far can lead to a match, whatever numbers
-  were dialled before.
-- A number goes only to the first rule that matches all of it. It goes as soon as no longer number
-  can match, the rule is immediate, the timer has expired or a `#` has ended the wait, and never
-  before. After the timer or a `#`, a whole number that a goto brings doesn't wait again.
-- A `#` ends a wait exactly when the caller presses it while a whole number is kept waiting, and none
-  of the rivals allows `#` next. So it ends no wait where a catch-all such as `[0-9*#]+` is a rival.
-- When a `#` ends a wait, a rule takes the number at that instant. That `#` isn't sent, and the wait
-  isn't a needless pause.
-- The timer starts again at each key or expiry, and doesn't run at a dial tone. It expires exactly
-  when its time is up, unless the caller has pressed a key or hung up before that.
-- Whenever a whole number is kept waiting, the wait is recorded with its start, its length and what
-  ended it. Its rivals are exactly the patterns that match some longer number.
-- A wait is a needless pause exactly when a hang-up or the timer ends it, unless the timer ended the
-  call too, while the caller was [still dialling](#keys-after-a-call-has-ended). So a slow caller's
-  wait does count if a goto then asks for more keys.
-- Each call's lift, keys and hang-up are played in order of time.
+- **No call goes too soon, or by the wrong rule.** A number goes only to the first rule that matches
+  all of it, with the caller's own context first. While a longer number could match, it goes only if
+  that rule is immediate, the timer has expired or a `#` has ended the wait.
+- **No caller waits without a reason.** A whole number goes as soon as that allows, and the timer
+  expires exactly on time. The rivals that are recorded for a wait are exactly the patterns that
+  match a longer number.
+- **A `#` ends a wait just when this page says,** and is then neither sent nor counted as a pause.
+- **A call takes the first of its rule's lines that is up,** and no line gets a failed attempt's
+  rewriting.
+- **No key is lost, not even a leading zero.** If the plan strips nothing, a connected call sends
+  all the caller's keys in order, apart from those recorded as unsent and any `#` that ended a wait.
+- **No plan can hold a call for ever,** and a call that's refused as a loop really would go round for
+  ever, with the lines as they are at that instant.
+- **Needless pauses and cut-off callers are recorded exactly as [described above](#the-tables).**
+- **A survey has each of its numbers in exactly one row,** and that row is true of the number's call.
 
-Proved about lines and keys:
-- A line has the status of its latest change, whatever order the changes are given in.
-- A rule sends its call on the first of its lines that is up at that time. Each line that it tries
-  is offered the rule's rewrites so far and its own, and none from a failed attempt.
-- Every key that's pressed is recorded once, in order, as dialled or as pressed afterwards.
-- A caller is listed as cut off exactly when, after their call was connected or the timer ended it,
-  they were still dialling a key other than `#`.
-- Keys are taken in order, also after a goto. Any that isn't taken is recorded as left over, too
-  late, pressed afterwards or a `#` that ended a wait. If the plan strips nothing, a connected call
-  sends all its other keys, in order.
-- The keys that list a caller as cut off are the last that they dialled, and the first came less
-  than one timer after the call had ended. Keys that a goto left over are recorded apart from them,
-  though the story prints both on one line.
-- No plan that's accepted can strip more keys than a number has.
-- Turning a written number into keys and back leaves it unchanged, leading zeros included.
+[src/audit.stet](src/audit.stet) says in full what makes a call's record true, and
+[src/harms.stet](src/harms.stet) rules out the worst harms in other words. `stet prove --list-claims`
+lists every claim.
 
-Proved about refusals and loops:
-- A call is refused for having no rules only if its context reaches none, and no keys are left. "No
-  pattern fits" is never said of an empty number.
-- Playing a call always comes to an end.
-- A return to a rule is refused as a loop exactly when it repeats a visit since the last key press
-  or timer expiry, and otherwise exactly when it's the tenth that counts. Two rules never share
-  a count.
-- A call that's refused as a loop would go round for ever, with the lines as they are at that
-  instant. Steps take no time, so a rule can't keep trying a busy line until it comes up.
+Reading the files and printing the report are only tested. That includes which keys a pattern's
+places allow, which call each key belongs to, and that surveys and keys pressed afterwards change
+nothing else in the report. The tests have worked examples, and compare whole reports with those of
+a separate model on random plans. The exit codes, most messages for mistakes and the limit on a
+survey's size are tested by examples alone. Safe printing is tested by examples, and on every
+character that an announcement can have.
 
-Proved about surveys:
-- A survey's rows have each number that its pattern matches once, in order, and no others. Each
-  row's count is exact, and each number lies between the first and last of just one row.
-- A row's result, matched rules, pause and rivals are true of each of its numbers, when all its keys
-  are pressed at once, in the survey's context at its time. No such call has a second needless pause.
-- The numbers that a row sends are in order, from the first that it shows to the last. A new row
-  begins only where that order would break, or the result, rules, pause or rivals change.
-
-Only tested, by examples and by comparing whole reports with a separate model's on random plans with
-several callers:
-- Reading the plan, such as which keys a place in a pattern allows, which context a rule is in, and
-  which line or context a name stands for.
-- Reading the events, giving each key to the right caller's call, and that the keys of one `presses`
-  stay together.
-- Printing a survey's rows and totals, and the order of the surveys.
-- That a survey changes nothing that's reported about a call or another survey.
-- Printing the records with all their keys and rivals, leaving out repeated waits, and the summary,
-  including what each row shows, and which calls go in the tables of pauses and of keys left over.
-- That a key pressed afterwards changes nothing in the report but its own line.
-- That a context with no rules gives a first dial tone, but not a second after a goto.
-- That a rule is accepted if its strips do fit.
-
-Tested by examples alone: the messages for mistakes, the limit on a survey's size, and the exit
-codes. That an announcement is printed as written, with the direction marks U+200E, U+200F and
-U+061C, is tested on random texts and on every character. A control character, a line or paragraph
-separator, or any other change of direction, such as U+202E, is shown as U+FFFD.
-
-Checked as it runs: that a context begins after the one around it, that times are within their
-limits, that a survey's pattern isn't endless, and that the ids of lines and contexts are in range.
 It isn't proved that a survey ends, or that the program never panics, though both are tested on
-damaged and on large input.
+large input, and calls on damaged input too. A few of its own assumptions, such as that each id of a
+line or a context is in range, are checked as it runs.
 
-Numbers that begin alike share the work of finding their rules. 200,000 calls against 10,000 rules
-take about a second, and a million calls against one rule take 5 seconds and 1 GB. Looking up a name
-is slower the more lines or contexts there are: 200,000 calls take 3 seconds with 10,000 contexts,
-and 20 with 50,000.
+To check all this yourself, run `stet prove` and `stet test --scripts`.
 
-A survey plays every number, and keeps only its rows. A million numbers on the island plan take about
-a second and under 15 MB. If each of them needs its own row, they take 2 seconds and 650 MB. Against
-2,000 to 10,000 rules they take up to five seconds, and hardly more memory. They still take about a
-minute if 2,000 rules stay possible after each one's last key, or in a context that's 3,000 deep.
+## Known limits
+
+- Announcements, rewrites and attempts take no time. So a rule can't keep trying a busy line until it
+  comes up, and one that tries to is refused as a loop.
+- 200,000 calls against 10,000 rules take about a second, and a million calls against one rule take
+  5 seconds and 1 GB.
+- Looking up a name is slower the more lines or contexts there are. 200,000 calls take 3 seconds with
+  10,000 contexts, and 20 with 50,000.
+- A survey of a million numbers on the island plan takes about a second and under 15 MB. If each of
+  them needs its own row, it takes 2 seconds and 650 MB. Against 2,000 to 10,000 rules it takes up to
+  five seconds, and hardly more memory. It takes about a minute if 2,000 rules stay possible after
+  each number's last key, or in a context that's 3,000 deep.
